@@ -1,0 +1,52 @@
+// A family's parameters. Its cases are all the combinations of their values.
+import server/store
+import ./names { Name }
+import ./rejection { Rejection }
+
+pub const max_cases = 100_000
+const max_parameters = 16
+
+pub type Whole = Int where it >= 0
+
+// A value for each parameter, in the order that they were declared.
+pub type Point = List<Whole>
+
+// A case's number in its family. They count from 0, and the last parameter changes fastest.
+pub type Position = Int
+
+pub data Parameter { name: Name, values: List<Whole> }
+
+pub type Grid { parameters: List<Parameter> }
+
+pub Grid is store.Row
+
+pub fn Grid.new(take parameters: List<Parameter>) -> Grid {
+  if not 1 <= parameters.size <= max_parameters { fail Rejection.parameters }
+
+  var names = Set<Name>(), size = 1
+  for parameter in parameters {
+    if not names.add(parameter.name) or not is_rising(parameter.values) {
+      fail Rejection.parameters
+    }
+
+    size *= parameter.values.size
+    if size > max_cases { fail Rejection.too_large }
+  }
+
+  Grid { parameters }
+}
+
+fn is_rising(values: [Whole]) -> Bool {
+  for i in 1..values.size {
+    if values[i - 1] >= values[i] { return false }
+  }
+
+  not values.is_empty()
+}
+
+// The number of cases.
+pub fn Grid.size(self) -> Int {
+  var size = 1
+  for parameter in @parameters { size *= parameter.values.size }
+  size
+}

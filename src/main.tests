@@ -1,0 +1,38 @@
+// These tests run the real main on a simulated network, disk and clock.
+import server/scenarios { power_loss, start, write_bytes }
+
+with scenarios
+
+const listen: List<Str> = ["--listen", "127.0.0.1:8090"]
+
+fn with_server(scenario: fn()) { scenarios.run(main, settings: listen, scenario) }
+
+// Sends a request on the named connection, which stays open. Returns the reply, which is empty if
+// there wasn't one.
+fn send(connection: Str, request: Str) -> Text {
+  write_bytes(connection, "{request}\n", 10s).bytes().utf8_lossy().trim_end()
+}
+
+test "a queued family survives a power failure" {
+  with_server(() => {
+    expect send("before", "QUEUE f n=1..4 p=2,3,5") == "OK 12"
+    power_loss()
+    start([])
+    expect send("after", "QUEUE f n=1").starts_with("ERR exists ")
+  })
+}
+
+test "a line that isn't a command closes the connection, and the lines after it aren't run" {
+  with_server(() => {
+    reply = write_bytes("stranger", "HELLO\nQUEUE f n=1\n", 1s)
+    expect reply.bytes() == "ERR unknown there is no such command\n"
+    expect reply.is_closed()
+    expect send("team", "QUEUE f n=1") == "OK 1"
+  })
+}
+
+test "a line that's too long is refused" {
+  with_server(() => {
+    expect send("team", "QUEUE {"f".repeat(9_000)}").starts_with("ERR too_long ")
+  })
+}

@@ -1,0 +1,9 @@
+// The words that clients choose. Each is checked once, where it's read from a request or the disk.
+
+// The name of a family, a parameter, a strategy or a worker.
+pub type Name = Text where is_name(it)
+
+fn is_name(text: Str) -> Bool {
+  1 <= text.size <= 64
+    and text.bytes.all(c => c is 'a'..='z' | 'A'..='Z' | '0'..='9' | '-' | '_' | '.')
+}

@@ -1,0 +1,25 @@
+test "a parameter's values are numbers and ranges" {
+  expect parse_parameter("p=0,2..4,7", 5) == Parameter { name: "p", values: [0, 2, 3, 4, 7] }
+  expect parse_parameter("p=9223372036854775807", 1).values == [Int.max_value()]
+}
+
+test "malformed parameters are rejected" {
+  words = each("", "n", "n=", "n=-1", "n=1.5", "n=3..2", "n=1,1", "n=2,1", "n=1..", "n=1 n=2")
+  expect parse_grid(words.words().list()) fails :parameters
+  expect parse_grid(["n=9223372036854775808"]) fails :parameters
+  expect parse_grid(["n/2=1"]) fails :bad_name
+}
+
+test "a family has at most 16 parameters and 100,000 cases" {
+  words = List.filled_by(17, i => "x{i}=0")
+  expect parse_grid(words[..16].join(" ").words().list()).size() == 1
+  expect parse_grid(words.join(" ").words().list()) fails :parameters
+
+  expect parse_grid(["a=1..1000", "b=1..100"]).size() == 100_000
+  expect parse_grid(["a=1..1000", "b=0..100"]) fails :too_large
+  expect parse_grid(["a=0..9223372036854775807"]) fails :too_large
+}
+
+test "no line makes the parser panic" (line: List<u8>) {
+  _ = parse(line) catch _ {}
+}

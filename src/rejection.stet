@@ -1,0 +1,10 @@
+// Why a request was rejected. The client gets "ERR", the case's name and its explanation.
+pub table Rejection | explanation: Str {
+  unknown           | "there is no such command"
+  arguments         | "wrong number of arguments"
+  bad_name          | "a name is 1 to 64 letters, digits, hyphens, underscores and dots"
+  parameters        | "give 1 to 16 different parameters with rising whole numbers, as in p=2,3,5..7"
+  too_large         | "a family has at most 100000 cases"
+  exists            | "a family already has that name"
+  full              | "the server has no room for this"
+}

@@ -1,0 +1,54 @@
+// Handles one connection. A write gets its reply only once it's safely on disk, and a read sees
+// only what's on disk.
+import error
+import net
+import server/listener
+import server/rules
+import ./commands
+import ./protocol
+import ./rejection { Rejection }
+import ./state { database }
+
+const max_line_size = 8_192
+
+pub const options: listener.Options = listener.Options {
+  idle_timeout: 10m,
+  request_read_timeout: 30s,
+  shutdown_timeout: 4s,
+}
+
+pub fn handle_connection(edit connection: listener.Connection) {
+  loop {
+    connection.mark_idle()  // A shutdown doesn't wait for a connection that is between requests.
+    line = connection.read_line(max_line_size)
+    reply = respond(line) catch e {
+      match e {
+        // The client may be speaking another protocol, so its later lines mustn't run as commands.
+        Rejection(:unknown) => return connection.send("{refusal(:unknown)}\n")
+        Rejection(reason) => refusal(reason)
+        error.Error(failure) => {
+          Log.line("can't save a change: {failure}")
+          "ERR down the request may not have been saved, so send it again later"
+        }
+      }
+    }
+
+    connection.send("{reply}\n")
+  }
+}
+
+fn respond(line: [u8]) -> Text {
+  command = protocol.parse(line)
+  database.change(rules.no_caller(), (state, _) => commands.run(edit state, command))
+}
+
+fn refusal(reason: Rejection) -> Text { "ERR {reason.name} {reason.explanation}" }
+
+// The listener calls this when it's the one that ends a connection.
+pub fn send_goodbye(socket: net.Conn, reason: listener.EndReason) {
+  match reason {
+    :full => _ = Net.write(socket, "ERR busy the server is overloaded, so try again later\n")
+    :too_long => _ = Net.write(socket, "ERR too_long a line has at most {max_line_size} bytes\n")
+    :draining | :idle | :stopped(_) | :closed | :aborted => {}
+  }
+}
