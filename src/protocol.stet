@@ -1,8 +1,11 @@
 // Parses a line into a request. README.md lists the commands.
+import ./escalation { Allowance, Amount, Plan }
 import ./grid { Grid, Parameter, Whole }
 import ./names { Name }
 import ./rejection { Rejection }
 import ./state { Family }
+
+const max_strategies = 16
 
 pub type Command = queue(name: Name, family: Family)
 
@@ -10,7 +13,14 @@ pub fn parse(line: [u8]) -> Command {
   text = line.utf8() else fail Rejection.unknown
   words = text.words().list()
   match words[..] {
-    ["QUEUE", name, ..] => :queue(parse_name(name), Family { grid: parse_grid(words[2..]) })
+    ["QUEUE", name, strategies, seconds, megabytes, _, ..] => {
+      family = Family {
+        plan: parse_plan(strategies, seconds, megabytes),
+        grid: parse_grid(words[5..]),
+      }
+
+      :queue(parse_name(name), family)
+    }
     [word, ..] if is_command(word) => fail Rejection.arguments
     else => fail Rejection.unknown
   }
@@ -26,6 +36,33 @@ fn parse_range(word: Str) -> (Whole, Whole)? {
   first = try Whole.of(try first_word.parse_digits(10))
   last = try Whole.of(try (last_word else first_word).parse_digits(10))
   if first <= last { (first, last) } else { none }
+}
+
+// ## Plans
+
+fn parse_plan(strategies: Str, seconds: Str, megabytes: Str) -> Plan {
+  Plan {
+    strategies: parse_strategies(strategies),
+    seconds: parse_allowance(seconds, "s") else fail Rejection.budget,
+    megabytes: parse_allowance(megabytes, "MB") else fail Rejection.budget,
+  }
+}
+
+fn parse_strategies(word: Str) -> List<Name> {
+  var strategies = List<Name>()
+  for part in word.split(',') {
+    name = parse_name(part)
+    if strategies.size == max_strategies or strategies.has(name) { fail Rejection.strategies }
+    strategies.push(name)
+  }
+
+  strategies
+}
+
+// Reads a word such as "1..3600s". The unit is required, so that two budgets can't be swapped.
+fn parse_allowance(word: Str, unit: Str) -> Allowance? {
+  (first, most) = try parse_range(try word.strip_suffix(unit))
+  Allowance { first: try Amount.of(first), most: try Amount.of(most) }
 }
 
 // ## Parameters

@@ -20,6 +20,19 @@ test "a family has at most 16 parameters and 100,000 cases" {
   expect parse_grid(["a=0..9223372036854775807"]) fails :too_large
 }
 
+test "a plan has different strategies, and budgets with their units" {
+  expect parse_plan("a,b", "1..60s", "64MB") == Plan {
+    strategies: ["a", "b"],
+    seconds: Allowance { first: 1, most: 60 },
+    megabytes: Allowance { first: 64, most: 64 },
+  }
+
+  expect parse_plan("a,a", "1s", "1MB") fails :strategies
+  expect parse_plan(List.filled_by(17, i => "s{i}").join(","), "1s", "1MB") fails :strategies
+  expect parse_plan("a,", "1s", "1MB") fails :bad_name
+  expect parse_plan("a", each("0s", "1", "1MB", "2..1s", "1..1000000001s"), "1MB") fails :budget
+}
+
 test "no line makes the parser panic" (line: List<u8>) {
   _ = parse(line) catch _ {}
 }

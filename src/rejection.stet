@@ -6,5 +6,7 @@ pub table Rejection | explanation: Str {
   parameters        | "give 1 to 16 different parameters with rising whole numbers, as in p=2,3,5..7"
   too_large         | "a family has at most 100000 cases"
   exists            | "a family already has that name"
+  strategies        | "give 1 to 16 different strategies, as in groebner,resultant"
+  budget            | "give the first and largest budgets, from 1 to 1000000000, as in 1..3600s 512..8192MB"
   full              | "the server has no room for this"
 }

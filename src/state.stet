@@ -1,13 +1,14 @@
 // The stored data, and the rules that every change to it has to follow.
 import server/saved_state
 import server/store
+import ./escalation { Plan }
 import ./grid { Grid }
 import ./names { Name }
 import ./rejection { Rejection }
 
 const max_families = 10_000
 
-pub data Family { grid: Grid }
+pub data Family { plan: Plan, grid: Grid }
 
 pub type State { pub readonly families: store.Table<Name, Family> = store.Table() }
 

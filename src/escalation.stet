@@ -1,0 +1,104 @@
+// Chooses the strategy and the budget for each attempt at a case. Strategies take turns, and each
+// gets twice as much of whatever it last ran out of.
+import server/store
+import ./names { Name }
+
+// A strategy is dropped for a case once it has crashed on it this many times.
+const max_crashes = 3
+
+// Seconds or megabytes. The limit is over 30 years, or a petabyte.
+pub type Amount = Int where 1 <= it <= 1_000_000_000
+
+// The most of a resource that turned out to be too little, or 0 if it has never run out.
+type Exceeded = Int where 0 <= it <= 1_000_000_000
+
+// How much of a resource the first attempt gets, and the most that any may get.
+pub data Allowance { first: Amount, most: Amount } where first <= most
+
+pub data Plan { strategies: List<Name>, seconds: Allowance, megabytes: Allowance }
+
+// What one attempt is given.
+pub data Step { strategy: Name, seconds: Amount, megabytes: Amount }
+
+// The ways in which an attempt can end with no answer.
+pub type Setback = out_of_time | out_of_memory | crashed
+
+// How one strategy has done on one case.
+data Track { tries: Int = 0, seconds: Exceeded = 0, megabytes: Exceeded = 0, crashes: Int = 0 }
+
+// How all the strategies have done on one case.
+pub type Progress { tracks: Map<Name, Track> = Map() }
+
+pub Progress is store.Row, Equal
+
+pub fn Progress.new() -> Progress { Progress {} }
+
+fn Progress.track(self, strategy: Name) -> Track { @tracks.get(strategy) else Track {} }
+
+// ## Choosing
+
+fn Allowance.after(self, exceeded: Exceeded) -> Amount { min(max(2 * exceeded, @first), @most) }
+
+fn Plan.has_room_for(self, track: Track) -> Bool {
+  claim result
+    == (track.seconds < @seconds.most
+      and track.megabytes < @megabytes.most
+      and track.crashes < max_crashes)
+
+  @seconds.after(track.seconds) > track.seconds
+    and @megabytes.after(track.megabytes) > track.megabytes
+    and track.crashes < max_crashes
+}
+
+// Returns none if the case has used all that the plan allows. Among the strategies that have had
+// the fewest tries, the first in the plan goes next.
+pub fn Progress.next_step(self, plan: Plan) -> Step? {
+  // A case is given up only when every strategy is spent.
+  claim (result is none) == plan.strategies.all(name => not plan.has_room_for(@track(name)))
+
+  // No attempt gets more than the plan allows.
+  claim if result is some(step) {
+    plan.strategies.has(step.strategy)
+      and plan.seconds.first <= step.seconds <= plan.seconds.most
+      and plan.megabytes.first <= step.megabytes <= plan.megabytes.most
+  }
+
+  // No worker repeats a strategy with a budget that's known to be too small for it.
+  claim if result is some(step) {
+    step.seconds > @track(step.strategy).seconds
+      and step.megabytes > @track(step.strategy).megabytes
+  }
+
+  usable = plan.strategies.filter(name => plan.has_room_for(@track(name)))
+  strategy = try usable.min_by(name => @track(name).tries)
+  track = @track(strategy)
+  Step {
+    strategy,
+    seconds: plan.seconds.after(track.seconds),
+    megabytes: plan.megabytes.after(track.megabytes),
+  }
+}
+
+// ## Recording
+
+pub fn Progress.count_try(edit self, strategy: Name) {
+  @tracks.get_or_insert(strategy, Track {}).tries += 1
+}
+
+pub fn Progress.record(edit self, step: Step, setback: Setback) {
+  claim if setback is :out_of_time { @track(step.strategy).seconds >= step.seconds }
+  claim if setback is :out_of_memory { @track(step.strategy).megabytes >= step.megabytes }
+
+  // A late report of a smaller budget doesn't undo what's been learned.
+  claim every name: Name {
+    @track(name).seconds >= (old self).track(name).seconds
+      and @track(name).megabytes >= (old self).track(name).megabytes
+  }
+
+  edit track = @tracks.get_or_insert(step.strategy, Track {})
+  match setback {
+    :out_of_time => track.seconds = max(track.seconds, step.seconds)
+    :out_of_memory => track.megabytes = max(track.megabytes, step.megabytes)
+    :crashed => track.crashes += 1
+  }
+}
