@@ -1,13 +1,22 @@
 // The commands that write. Each edits a draft of the State, which is discarded if it's rejected.
+import ./names { AttemptId }
 import ./protocol { Command }
 import ./state { State }
 
 // Returns the reply.
-pub fn run(edit state: State, command: Command) -> Text {
+pub fn run(edit state: State, command: Command, now: Moment, new_id: fn() -> AttemptId) -> Text {
   match command {
     :queue(name, family) => {
       state.add_family(name, family)
       "OK {family.grid.size()}"
+    }
+    :next(worker, family) => {
+      id = new_id()
+      attempt = state.start_attempt(id, worker, family, now) else return "OK none"
+      name = attempt.case.0
+      step = attempt.step
+      point = state.family(name).grid.describe(state.case(attempt.case).point)
+      "OK {id} {name} {step.strategy} {step.seconds} {step.megabytes} {point}"
     }
   }
 }

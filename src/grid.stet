@@ -50,3 +50,24 @@ pub fn Grid.size(self) -> Int {
   for parameter in @parameters { size *= parameter.values.size }
   size
 }
+
+// Returns, for each parameter, the index of the value that it has at this position.
+fn Grid.indexes_at(self, position: Position) -> List<Int> {
+  var indexes = List<Int>(), rest = position
+  for parameter in reverse @parameters {
+    indexes.push(rest % parameter.values.size)
+    rest /= parameter.values.size
+  }
+
+  indexes.reversed()
+}
+
+pub fn Grid.point_at(self, position: Position) -> Point {
+  indexes = @indexes_at(position)
+  List.filled_by(indexes.size, i => @parameters[i].values[indexes[i]])
+}
+
+// Writes a point as "n=3 p=7".
+pub fn Grid.describe(self, point: Point) -> Text {
+  List.filled_by(point.size, i => "{@parameters[i].name}={point[i]}").join(" ")
+}

@@ -1,4 +1,5 @@
 // These tests run the real main on a simulated network, disk and clock.
+import tasks
 import server/scenarios { power_loss, start, write_bytes }
 
 with scenarios
@@ -34,5 +35,13 @@ test "a line that isn't a command closes the connection, and the lines after it 
 test "a line that's too long is refused" {
   with_server(() => {
     expect send("team", "QUEUE {"f".repeat(9_000)}").starts_with("ERR too_long ")
+  })
+}
+
+test "workers that call at once get different cases" {
+  with_server(() => {
+    expect send("team", "QUEUE f a 1..4s 64MB n=1..2") == "OK 2"
+    replies = simulate(only: [], () => tasks.map_index(3, i => send("w{i}", "NEXT w{i}")))
+    expect replies.map(reply => reply.cut_last(' ').1 else "").sorted() == ["n=1", "n=2", "none"]
   })
 }

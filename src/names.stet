@@ -7,3 +7,6 @@ fn is_name(text: Str) -> Bool {
   1 <= text.size <= 64
     and text.bytes.all(c => c is 'a'..='z' | 'A'..='Z' | '0'..='9' | '-' | '_' | '.')
 }
+
+// The server chooses this one, and it can't be guessed.
+pub type AttemptId = Text

@@ -7,7 +7,7 @@ import ./state { Family }
 
 const max_strategies = 16
 
-pub type Command = queue(name: Name, family: Family)
+pub type Command = queue(name: Name, family: Family) | next(worker: Name, family: Name?)
 
 pub fn parse(line: [u8]) -> Command {
   text = line.utf8() else fail Rejection.unknown
@@ -21,12 +21,14 @@ pub fn parse(line: [u8]) -> Command {
 
       :queue(parse_name(name), family)
     }
+    ["NEXT", worker] => :next(parse_name(worker), none)
+    ["NEXT", worker, family] => :next(parse_name(worker), parse_name(family))
     [word, ..] if is_command(word) => fail Rejection.arguments
     else => fail Rejection.unknown
   }
 }
 
-fn is_command(word: Str) -> Bool { word is "QUEUE" }
+fn is_command(word: Str) -> Bool { word is "QUEUE" | "NEXT" }
 
 fn parse_name(word: Str) -> Name { Name.of(word) else fail Rejection.bad_name }
 

@@ -8,5 +8,6 @@ pub table Rejection | explanation: Str {
   exists            | "a family already has that name"
   strategies        | "give 1 to 16 different strategies, as in groebner,resultant"
   budget            | "give the first and largest budgets, from 1 to 1000000000, as in 1..3600s 512..8192MB"
+  missing           | "there is no such family, case or attempt"
   full              | "the server has no room for this"
 }

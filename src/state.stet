@@ -1,16 +1,36 @@
 // The stored data, and the rules that every change to it has to follow.
 import server/saved_state
 import server/store
+import ./attempts { Attempt, CaseKey }
+import ./cases { Case }
 import ./escalation { Plan }
 import ./grid { Grid }
-import ./names { Name }
+import ./names { AttemptId, Name }
 import ./rejection { Rejection }
 
 const max_families = 10_000
+const max_total_cases = 1_000_000
 
 pub data Family { plan: Plan, grid: Grid }
 
-pub type State { pub readonly families: store.Table<Name, Family> = store.Table() }
+// The queue is a view of the cases that are waiting, so it can't disagree with them. Those with the
+// fewest tries go first, so that the easy cases finish before the hard ones get large budgets.
+data CaseIndexes { queue: store.Index<Int>, family_queue: store.Index<(Name, Int)> }
+
+CaseIndexes is store.Indexes<CaseKey, Case> {
+  fn add_keys(edit self, key: CaseKey, case: Case) {
+    if case.status() is :waiting {
+      @queue.add(case.tries)
+      @family_queue.add((key.0, case.tries))
+    }
+  }
+}
+
+pub type State {
+  families: store.Table<Name, Family> = store.Table(),
+  cases: store.Table<CaseKey, Case, store.InMemory, CaseIndexes> = store.Table(),
+  attempts: store.Table<AttemptId, Attempt> = store.Table(),
+}
 
 pub State is store.Tables
 
@@ -25,8 +45,47 @@ pub State is saved_state.Stored {
 
 // ## Families
 
+pub fn State.family(self, name: Name) -> Family { @families.get(name) else fail Rejection.missing }
+
 pub fn State.add_family(edit self, name: Name, family: Family) {
   if @families.has(name) { fail Rejection.exists }
-  if @families.size() >= max_families { fail Rejection.full }
+  size = family.grid.size()
+  if @families.size() >= max_families or @cases.size() + size > max_total_cases {
+    fail Rejection.full
+  }
+
   @families.insert(name, family)
+  for position in 0..size {
+    @cases.insert((name, position), Case(family.grid.point_at(position)))
+  }
+}
+
+// ## Cases
+
+pub fn State.case(self, key: CaseKey) -> Case {
+  @cases.get(key) else panic("a case is never removed")
+}
+
+fn State.first_in_queue(self, family: Name?) -> CaseKey? {
+  name = family else return @cases.all_by(it => it.queue).limit(1).keys().first()
+  if not @families.has(name) { fail Rejection.missing }
+  @cases.all_by(it => it.family_queue).under(name).limit(1).keys().first()
+}
+
+// ## Attempts
+
+// Gives a worker the next case, from one family or from any. Returns none if no case is waiting.
+pub fn State.start_attempt(
+  edit self,
+  id: AttemptId,
+  worker: Name,
+  family: Name?,
+  now: Moment,
+) -> Attempt? {
+  key = try @first_in_queue(family)
+  var case = @case(key)
+  attempt = Attempt(key, worker, case.start(@family(key.0).plan), now)
+  @cases.put(key, case)
+  @attempts.insert(id, attempt)
+  attempt
 }

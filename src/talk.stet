@@ -39,7 +39,10 @@ pub fn handle_connection(edit connection: listener.Connection) {
 
 fn respond(line: [u8]) -> Text {
   command = protocol.parse(line)
-  database.change(rules.no_caller(), (state, _) => commands.run(edit state, command))
+  database.change(rules.no_caller(), (state, tx) => {
+    now = tx.now
+    commands.run(edit state, command, now, () => tx.new_id())
+  })
 }
 
 fn refusal(reason: Rejection) -> Text { "ERR {reason.name} {reason.explanation}" }

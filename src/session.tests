@@ -1,0 +1,44 @@
+// A server with no network and no disk, for tests of its commands.
+import server/saved_state
+import ./commands
+import ./protocol
+import ./state { State }
+
+// Its attempts' ids count from 1.
+pub type Session {
+  pub state: State = State.new(),
+  pub now: Moment = Moment.epoch(),
+  pub attempts: Int = 0,
+}
+
+// A job as a worker sees it. `task` is all that follows the attempt's id.
+pub data Job { id: Text, task: Text }
+
+pub fn session_after(lines: [Str]) -> Session {
+  var session = Session {}
+  for line in lines { expect session.send(line).starts_with("OK") }
+  session
+}
+
+// Handles a request as talk.stet does. A rejected request's draft is discarded.
+pub fn Session.send(edit self, line: Str) -> Text {
+  var draft = copy @state, tx = saved_state.fake_tx("", @now)
+  reply = commands.run(edit draft, protocol.parse(line), @now, () => "{@attempts + 1}") catch e {
+    return "ERR {e.name}"
+  }
+
+  saved_state.run_rules(@state, draft, edit tx)
+  expect tx.broken_rule is none
+  @state = draft
+  reply
+}
+
+pub fn Session.try_next(edit self, request: Str = "NEXT w") -> Job? {
+  reply = @send(request)
+  expect reply.starts_with("OK ")
+  (id, task) = reply[3..].cut(' ')
+  if task is not none { @attempts += 1 }
+  Job { id, task: try task }
+}
+
+pub fn Session.next(edit self) -> Job { @try_next() else panic("no case is waiting") }
