@@ -1,15 +1,19 @@
 // One case: what's known about it, and whether it needs a worker.
 import server/store
-import ./escalation { Plan, Progress, Step }
+import ./escalation { Plan, Progress, Setback, Step }
 import ./grid { Point }
 
-pub type Status = waiting | running
+pub type Status =
+  | waiting    // It's in the queue.
+  | running    // A worker has it.
+  | exhausted  // It has used all that its family's plan allows, and has no answer.
 
 pub type Case {
   pub readonly point: Point,
   pub readonly progress: Progress = Progress.new(),
   pub readonly tries: Size = 0,
-  pub readonly workers: Size = 0,  // How many attempts hold a lease on it.
+  pub readonly workers: Size = 0,  // How many attempts at it are running.
+  is_exhausted: Bool = false,
 }
 
 pub Case is store.Row, Equal
@@ -17,7 +21,7 @@ pub Case is store.Row, Equal
 pub fn Case.new(point: Point) -> Case { Case { point } }
 
 pub fn Case.status(self) -> Status {
-  if @workers > 0 { :running } else { :waiting }
+  if @workers > 0 { :running } else if @is_exhausted { :exhausted } else { :waiting }
 }
 
 // ## Attempts
@@ -31,4 +35,11 @@ pub fn Case.start(edit self, plan: Plan) -> Step {
   @tries += 1
   @workers += 1
   step
+}
+
+pub fn Case.remove_worker(edit self) { @workers -= 1 }
+
+pub fn Case.record_setback(edit self, plan: Plan, step: Step, setback: Setback) {
+  @progress.record(step, setback)
+  @is_exhausted = @progress.next_step(plan) is none
 }

@@ -1,4 +1,5 @@
 // The commands that write. Each edits a draft of the State, which is discarded if it's rejected.
+import ./attempts { Report }
 import ./names { AttemptId }
 import ./protocol { Command }
 import ./state { State }
@@ -17,6 +18,10 @@ pub fn run(edit state: State, command: Command, now: Moment, new_id: fn() -> Att
       step = attempt.step
       point = state.family(name).grid.describe(state.case(attempt.case).point)
       "OK {id} {name} {step.strategy} {step.seconds} {step.megabytes} {point}"
+    }
+    :report(id, outcome, note) => {
+      state.report(id, Report { outcome, note, received: now })
+      "OK"
     }
   }
 }

@@ -10,3 +10,7 @@ fn is_name(text: Str) -> Bool {
 
 // The server chooses this one, and it can't be guessed.
 pub type AttemptId = Text
+
+// Whatever a worker wants kept with its report, such as where it put a certificate. People will
+// print it on their terminals.
+pub type Note = Text where not it.chars.any(c => c.is_unsafe_to_print())

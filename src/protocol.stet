@@ -1,13 +1,17 @@
 // Parses a line into a request. README.md lists the commands.
-import ./escalation { Allowance, Amount, Plan }
+import ./attempts { Outcome }
+import ./escalation { Allowance, Amount, Plan, Setback }
 import ./grid { Grid, Parameter, Whole }
-import ./names { Name }
+import ./names { AttemptId, Name, Note }
 import ./rejection { Rejection }
 import ./state { Family }
 
 const max_strategies = 16
 
-pub type Command = queue(name: Name, family: Family) | next(worker: Name, family: Name?)
+pub type Command =
+  | queue(name: Name, family: Family)
+  | next(worker: Name, family: Name?)
+  | report(id: AttemptId, outcome: Outcome, note: Note)
 
 pub fn parse(line: [u8]) -> Command {
   text = line.utf8() else fail Rejection.unknown
@@ -23,14 +27,21 @@ pub fn parse(line: [u8]) -> Command {
     }
     ["NEXT", worker] => :next(parse_name(worker), none)
     ["NEXT", worker, family] => :next(parse_name(worker), parse_name(family))
+    ["REPORT", id, outcome, ..] => :report(id, parse_outcome(outcome), parse_note(words[3..]))
     [word, ..] if is_command(word) => fail Rejection.arguments
     else => fail Rejection.unknown
   }
 }
 
-fn is_command(word: Str) -> Bool { word is "QUEUE" | "NEXT" }
+fn is_command(word: Str) -> Bool { word is "QUEUE" | "NEXT" | "REPORT" }
 
 fn parse_name(word: Str) -> Name { Name.of(word) else fail Rejection.bad_name }
+
+fn parse_outcome(word: Str) -> Outcome {
+  :unfinished(Setback.from_name(word) else fail Rejection.outcome)
+}
+
+fn parse_note(words: [Str]) -> Note { Note.of(words.join(" ")) else fail Rejection.note }
 
 // Reads "7" or "2..9", and returns the first number and the last.
 fn parse_range(word: Str) -> (Whole, Whole)? {

@@ -42,3 +42,18 @@ pub fn Session.try_next(edit self, request: Str = "NEXT w") -> Job? {
 }
 
 pub fn Session.next(edit self) -> Job { @try_next() else panic("no case is waiting") }
+
+pub fn Session.report(edit self, job: Job, outcome: Str) {
+  expect @send("REPORT {job.id} {outcome}") == "OK"
+}
+
+// Plays one worker until no case is waiting, and returns the tasks that it was given.
+pub fn Session.drain(edit self, outcome: fn(Str) -> Text) -> List<Text> {
+  var tasks = List<Text>()
+  while @try_next() is some(job) {
+    @report(job, outcome(job.task))
+    tasks.push(job.task)
+  }
+
+  tasks
+}

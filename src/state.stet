@@ -1,7 +1,7 @@
 // The stored data, and the rules that every change to it has to follow.
 import server/saved_state
 import server/store
-import ./attempts { Attempt, CaseKey }
+import ./attempts { Attempt, CaseKey, Report }
 import ./cases { Case }
 import ./escalation { Plan }
 import ./grid { Grid }
@@ -40,7 +40,14 @@ pub fn State.new() -> State { State {} }
 
 pub State is saved_state.Stored {
   // This runs after every change, and nothing is saved if a rule is broken.
-  fn rules(_before: State, _after: State, edit _tx: saved_state.Tx) {}
+  fn rules(before: State, after: State, edit tx: saved_state.Tx) {
+    reports_are_kept = after.attempts.all_changes(before.attempts, (_, earlier, later) => {
+      stored = earlier else return true
+      later is some(attempt) and attempt.continues(stored)
+    })
+
+    tx.guard_rule("a report is never changed or removed", reports_are_kept)
+  }
 }
 
 // ## Families
@@ -66,6 +73,12 @@ pub fn State.case(self, key: CaseKey) -> Case {
   @cases.get(key) else panic("a case is never removed")
 }
 
+fn State.update_case(edit self, key: CaseKey, make_edit: fn(edit Case)) {
+  var case = @case(key)
+  make_edit(edit case)
+  @cases.put(key, case)
+}
+
 fn State.first_in_queue(self, family: Name?) -> CaseKey? {
   name = family else return @cases.all_by(it => it.queue).limit(1).keys().first()
   if not @families.has(name) { fail Rejection.missing }
@@ -73,6 +86,10 @@ fn State.first_in_queue(self, family: Name?) -> CaseKey? {
 }
 
 // ## Attempts
+
+pub fn State.attempt(self, id: AttemptId) -> Attempt {
+  @attempts.get(id) else fail Rejection.missing
+}
 
 // Gives a worker the next case, from one family or from any. Returns none if no case is waiting.
 pub fn State.start_attempt(
@@ -88,4 +105,19 @@ pub fn State.start_attempt(
   @cases.put(key, case)
   @attempts.insert(id, attempt)
   attempt
+}
+
+pub fn State.report(edit self, id: AttemptId, report: Report) {
+  var attempt = @attempt(id)
+  was_running = attempt.is_running()
+  if not attempt.add_report(report) { return }
+  @attempts.put(id, attempt)
+  if was_running { @update_case(attempt.case, case => case.remove_worker()) }
+
+  match report.outcome {
+    :unfinished(setback) => {
+      plan = @family(attempt.case.0).plan
+      @update_case(attempt.case, case => case.record_setback(plan, attempt.step, setback))
+    }
+  }
 }
