@@ -2,12 +2,13 @@
 import server/store
 import ./escalation { Setback, Step }
 import ./grid { Position }
+import ./inference { Verdict }
 import ./names { Name, Note }
 
 // A family's name, and the case's position in it.
 pub type CaseKey = (Name, Position)
 
-pub type Outcome = unfinished(Setback)
+pub type Outcome = answered(Verdict) | unfinished(Setback)
 
 pub data Report { outcome: Outcome, note: Note, received: Moment }
 

@@ -2,14 +2,28 @@
 import server/store
 import ./escalation { Plan, Progress, Setback, Step }
 import ./grid { Point }
+import ./inference { Result, Rule, Verdict }
+import ./names { AttemptId }
 
 pub type Status =
+  | computed   // It has a result of its own.
+  | skipped    // Results at other points imply one verdict for it, and not the other.
   | waiting    // It's in the queue.
   | running    // A worker has it.
   | exhausted  // It has used all that its family's plan allows, and has no answer.
 
+// The reasons to believe one verdict about a case. Each is the first attempt that gave one.
+pub data Evidence {
+  computed: AttemptId? = none,  // an attempt at this case
+  implied: AttemptId? = none,   // an attempt at another case, by the family's rule
+}
+
+pub fn Evidence.witness(self) -> AttemptId? { @computed else @implied }
+
 pub type Case {
   pub readonly point: Point,
+  pub readonly success: Evidence = Evidence {},
+  pub readonly failure: Evidence = Evidence {},
   pub readonly progress: Progress = Progress.new(),
   pub readonly tries: Size = 0,
   pub readonly workers: Size = 0,  // How many attempts at it are running.
@@ -21,7 +35,49 @@ pub Case is store.Row, Equal
 pub fn Case.new(point: Point) -> Case { Case { point } }
 
 pub fn Case.status(self) -> Status {
-  if @workers > 0 { :running } else if @is_exhausted { :exhausted } else { :waiting }
+  claim (result is :computed) == (@success.computed is not none or @failure.computed is not none)
+
+  // A case is skipped exactly when it has no result, and others imply just one verdict for it.
+  claim (result is :skipped)
+    == (result is not :computed and (@success.implied is none) != (@failure.implied is none))
+
+  // Only a case that nobody is running is in the queue.
+  claim if result is :waiting { @workers == 0 }
+
+  if Verdict.all.any(verdict => @evidence(verdict).computed is not none) { return :computed }
+  if Verdict.all.count(verdict => @has_evidence(verdict)) == 1 { return :skipped }
+  if @workers > 0 { return :running }
+  if @is_exhausted { :exhausted } else { :waiting }
+}
+
+// ## Results
+
+pub fn Case.evidence(self, verdict: Verdict) -> Evidence {
+  if verdict is :success { @success } else { @failure }
+}
+
+pub fn Case.has_evidence(self, verdict: Verdict) -> Bool {
+  @evidence(verdict).witness() is not none
+}
+
+// Takes note of a result in this case's family, and returns whether that changed anything.
+pub fn Case.learn(edit self, rule: Rule, known: Result) -> Bool {
+  // The case gains a verdict exactly when the result implies it.
+  claim @has_evidence(known.verdict)
+    == ((old self).has_evidence(known.verdict) or rule.implies(known, @point))
+
+  // Evidence for the opposite verdict is kept.
+  claim @evidence(known.verdict.opposite()) == (old self).evidence(known.verdict.opposite())
+
+  claim result or identical(self, old self)
+
+  if not rule.implies(known, @point) { return false }
+  is_here = known.point == @point
+  edit evidence = if known.verdict is :success { @success } else { @failure }
+  edit reason = if is_here { evidence.computed } else { evidence.implied }
+  if reason is not none { return false }
+  reason = known.attempt
+  true
 }
 
 // ## Attempts

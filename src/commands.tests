@@ -1,15 +1,16 @@
 import ./session { session_after }
 
 test "a rejected request is told why" {
-  var server = session_after(["QUEUE f a 1s 1MB n=1"])
+  var server = session_after(["QUEUE f monotone a 1s 1MB n=1"])
   for (line, rejection) in [
     ("", "unknown"),
     ("next w", "unknown"),
     ("NEXT", "arguments"),
     ("NEXT w/1", "bad_name"),
     ("NEXT w g", "missing"),
-    ("QUEUE f a 1s 1MB n=1", "exists"),
-    ("QUEUE g a 1s 1MB", "arguments"),
+    ("QUEUE f monotone a 1s 1MB n=1", "exists"),
+    ("QUEUE g monotone a 1s 1MB", "arguments"),
+    ("QUEUE g rising a 1s 1MB n=1", "rule"),
     ("REPORT 1", "arguments"),
     ("REPORT 1 crashed", "missing"),
     ("REPORT 1 timeout", "outcome"),
@@ -20,7 +21,7 @@ test "a rejected request is told why" {
 }
 
 test "each case is handed out once, with the first strategy and budgets" {
-  var server = session_after(["QUEUE f a,b 2..9s 64..99MB n=0..1 p=2,7"])
+  var server = session_after(["QUEUE f monotone a,b 2..9s 64..99MB n=0..1 p=2,7"])
   tasks = List.filled_by(4, _ => server.next().task)
   expect tasks.sorted()
     == ["f a 2 64 n=0 p=2", "f a 2 64 n=0 p=7", "f a 2 64 n=1 p=2", "f a 2 64 n=1 p=7"]
@@ -28,21 +29,22 @@ test "each case is handed out once, with the first strategy and budgets" {
 }
 
 test "a worker can ask for just one family" {
-  var server = session_after(["QUEUE f a 1s 1MB n=1", "QUEUE ff a 1s 1MB n=2"])
+  var server = session_after(["QUEUE f monotone a 1s 1MB n=1", "QUEUE ff monotone a 1s 1MB n=2"])
   expect server.try_next("NEXT w ff")?.task == "ff a 1 1 n=2"
   expect server.try_next("NEXT w ff") is none
   expect server.next().task == "f a 1 1 n=1"
 }
 
 test "every case gets a small budget before any gets a large one" {
-  var server = session_after(["QUEUE f a,b 1..2s 1MB n=1", "QUEUE g a 5..99s 1..2MB n=1"])
+  var server =
+    session_after(["QUEUE f monotone a,b 1..2s 1MB n=1", "QUEUE g monotone a 5..99s 1..2MB n=1"])
   tasks = server.drain(task => if task.starts_with("f") { "out_of_time" } else { "out_of_memory" })
   expect tasks
     == ["f a 1 1 n=1", "g a 5 1 n=1", "f b 1 1 n=1", "g a 5 2 n=1", "f a 2 1 n=1", "f b 2 1 n=1"]
 }
 
 test "a repeated report counts once, and doesn't end the next worker's attempt" {
-  var server = session_after(["QUEUE f a 1s 1MB n=1"])
+  var server = session_after(["QUEUE f monotone a 1s 1MB n=1"])
   first = server.next()
   server.report(first, "crashed")
   second = server.next()
@@ -51,4 +53,41 @@ test "a repeated report counts once, and doesn't end the next worker's attempt" 
 
   server.report(second, "crashed")
   expect server.try_next() is not none
+}
+
+// Gives some of a family's cases an answer, lets the rest run out of time, and returns the points
+// that are handed out again.
+fn retried_after(rule: Str, parameters: Str, answers: [(Str, Str)]) -> List<Text> {
+  var server = session_after(["QUEUE f {rule} a 1..2s 1MB {parameters}"])
+  jobs = server.take_all()
+  for (point, outcome) in answers { server.report(jobs[point], outcome) }
+  for _, job in jobs { server.report(job, "out_of_time") }
+  server.take_all().keys().sorted()
+}
+
+test "a success settles the smaller cases, and a failure the larger ones" {
+  expect retried_after("monotone", "n=1..7", [("n=3", "success"), ("n=6", "failure")])
+    == ["n=4", "n=5"]
+  expect retried_after("monotone", "n=1..2 d=1..3", [("n=1 d=2", "success")])
+    == ["n=1 d=3", "n=2 d=1", "n=2 d=2", "n=2 d=3"]
+}
+
+test "without the rule, a result settles only its own case" {
+  expect retried_after("independent", "n=1..3", [("n=2", each("success", "failure"))])
+    == ["n=1", "n=3"]
+}
+
+test "running out of budget settles nothing" {
+  expect retried_after("monotone", "n=1..3", []) == ["n=1", "n=2", "n=3"]
+}
+
+test "the cases between two contradictory results are computed after all" {
+  expect retried_after("monotone", "n=1..6", [("n=5", "success"), ("n=2", "failure")])
+    == ["n=3", "n=4"]
+}
+
+test "a result says nothing about another family" {
+  var server = session_after(["QUEUE f monotone a 1s 1MB n=9", "QUEUE ff monotone a 1s 1MB n=1"])
+  server.report(server.next(), "success")
+  expect server.next().task == "ff a 1 1 n=1"
 }

@@ -16,19 +16,19 @@ fn send(connection: Str, request: Str) -> Text {
 
 test "a queued family survives a power failure" {
   with_server(() => {
-    expect send("before", "QUEUE f a 1..4s 64MB n=1..4 p=2,3,5") == "OK 12"
+    expect send("before", "QUEUE f monotone a 1..4s 64MB n=1..4 p=2,3,5") == "OK 12"
     power_loss()
     start([])
-    expect send("after", "QUEUE f a 1..4s 64MB n=1").starts_with("ERR exists ")
+    expect send("after", "QUEUE f monotone a 1..4s 64MB n=1").starts_with("ERR exists ")
   })
 }
 
 test "a line that isn't a command closes the connection, and the lines after it aren't run" {
   with_server(() => {
-    reply = write_bytes("stranger", "HELLO\nQUEUE f a 1..4s 64MB n=1\n", 1s)
+    reply = write_bytes("stranger", "HELLO\nQUEUE f monotone a 1..4s 64MB n=1\n", 1s)
     expect reply.bytes() == "ERR unknown there is no such command\n"
     expect reply.is_closed()
-    expect send("team", "QUEUE f a 1..4s 64MB n=1") == "OK 1"
+    expect send("team", "QUEUE f monotone a 1..4s 64MB n=1") == "OK 1"
   })
 }
 
@@ -40,7 +40,7 @@ test "a line that's too long is refused" {
 
 test "workers that call at once get different cases" {
   with_server(() => {
-    expect send("team", "QUEUE f a 1..4s 64MB n=1..2") == "OK 2"
+    expect send("team", "QUEUE f monotone a 1..4s 64MB n=1..2") == "OK 2"
     replies = simulate(only: [], () => tasks.map_index(3, i => send("w{i}", "NEXT w{i}")))
     expect replies.map(reply => reply.cut_last(' ').1 else "").sorted() == ["n=1", "n=2", "none"]
   })

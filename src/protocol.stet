@@ -2,6 +2,7 @@
 import ./attempts { Outcome }
 import ./escalation { Allowance, Amount, Plan, Setback }
 import ./grid { Grid, Parameter, Whole }
+import ./inference { Rule, Verdict }
 import ./names { AttemptId, Name, Note }
 import ./rejection { Rejection }
 import ./state { Family }
@@ -17,10 +18,11 @@ pub fn parse(line: [u8]) -> Command {
   text = line.utf8() else fail Rejection.unknown
   words = text.words().list()
   match words[..] {
-    ["QUEUE", name, strategies, seconds, megabytes, _, ..] => {
+    ["QUEUE", name, rule, strategies, seconds, megabytes, _, ..] => {
       family = Family {
+        rule: Rule.from_name(rule) else fail Rejection.rule,
         plan: parse_plan(strategies, seconds, megabytes),
-        grid: parse_grid(words[5..]),
+        grid: parse_grid(words[6..]),
       }
 
       :queue(parse_name(name), family)
@@ -38,6 +40,7 @@ fn is_command(word: Str) -> Bool { word is "QUEUE" | "NEXT" | "REPORT" }
 fn parse_name(word: Str) -> Name { Name.of(word) else fail Rejection.bad_name }
 
 fn parse_outcome(word: Str) -> Outcome {
+  if Verdict.from_name(word) is some(verdict) { return :answered(verdict) }
   :unfinished(Setback.from_name(word) else fail Rejection.outcome)
 }
 

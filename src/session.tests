@@ -57,3 +57,12 @@ pub fn Session.drain(edit self, outcome: fn(Str) -> Text) -> List<Text> {
 
   tasks
 }
+
+// Takes every waiting case, and returns the jobs by their points, such as "n=1 d=2".
+pub fn Session.take_all(edit self) -> Map<Text, Job> {
+  var jobs = Map<Text, Job>()
+  while @try_next() is some(job) { jobs[job.point()] = job }
+  jobs
+}
+
+pub fn Job.point(self) -> Text { @task.words().list()[4..].join(" ") }

@@ -5,13 +5,14 @@ import ./attempts { Attempt, CaseKey, Report }
 import ./cases { Case }
 import ./escalation { Plan }
 import ./grid { Grid }
+import ./inference { Result, Rule }
 import ./names { AttemptId, Name }
 import ./rejection { Rejection }
 
 const max_families = 10_000
 const max_total_cases = 1_000_000
 
-pub data Family { plan: Plan, grid: Grid }
+pub data Family { rule: Rule, plan: Plan, grid: Grid }
 
 // The queue is a view of the cases that are waiting, so it can't disagree with them. Those with the
 // fewest tries go first, so that the easy cases finish before the hard ones get large budgets.
@@ -85,6 +86,20 @@ fn State.first_in_queue(self, family: Name?) -> CaseKey? {
   @cases.all_by(it => it.family_queue).under(name).limit(1).keys().first()
 }
 
+// Tells every case that the result at `source` says something about.
+fn State.spread(edit self, source: CaseKey, known: Result) {
+  rule = @family(source.0).rule
+  keys: List<CaseKey> = match rule {
+    :monotone => @cases.all().under(source.0).keys()
+    :independent => [source]
+  }
+
+  for key in keys {
+    var case = @case(key)
+    if case.learn(rule, known) { @cases.put(key, case) }
+  }
+}
+
 // ## Attempts
 
 pub fn State.attempt(self, id: AttemptId) -> Attempt {
@@ -115,6 +130,10 @@ pub fn State.report(edit self, id: AttemptId, report: Report) {
   if was_running { @update_case(attempt.case, case => case.remove_worker()) }
 
   match report.outcome {
+    :answered(verdict) => {
+      known = Result { attempt: id, point: @case(attempt.case).point, verdict }
+      @spread(attempt.case, known)
+    }
     :unfinished(setback) => {
       plan = @family(attempt.case.0).plan
       @update_case(attempt.case, case => case.record_setback(plan, attempt.step, setback))
