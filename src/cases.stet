@@ -20,6 +20,11 @@ pub data Evidence {
 
 pub fn Evidence.witness(self) -> AttemptId? { @computed else @implied }
 
+fn Evidence.includes(self, earlier: Evidence) -> Bool {
+  (earlier.computed is none or @computed == earlier.computed)
+    and (earlier.implied is none or @implied == earlier.implied)
+}
+
 pub type Case {
   pub readonly point: Point,
   pub readonly success: Evidence = Evidence {},
@@ -58,6 +63,13 @@ pub fn Case.evidence(self, verdict: Verdict) -> Evidence {
 
 pub fn Case.has_evidence(self, verdict: Verdict) -> Bool {
   @evidence(verdict).witness() is not none
+}
+
+// Whether this is the same case as `earlier`, with all of its evidence.
+pub fn Case.continues(self, earlier: Case) -> Bool {
+  @point == earlier.point
+    and @success.includes(earlier.success)
+    and @failure.includes(earlier.failure)
 }
 
 // Takes note of a result in this case's family, and returns whether that changed anything.

@@ -5,7 +5,7 @@ import ./attempts { Attempt, CaseKey, Report }
 import ./cases { Case }
 import ./escalation { Plan }
 import ./grid { Grid }
-import ./inference { Result, Rule }
+import ./inference { Result, Rule, Verdict }
 import ./names { AttemptId, Name }
 import ./rejection { Rejection }
 
@@ -48,7 +48,47 @@ pub State is saved_state.Stored {
     })
 
     tx.guard_rule("a report is never changed or removed", reports_are_kept)
+
+    rules_are_fixed = after.families.all_changes(
+      before.families,
+      (_, earlier, later) => earlier is none or later?.rule == earlier?.rule,
+    )
+    tx.guard_rule("a family's rule never changes", rules_are_fixed)
+
+    cases_are_kept = after.cases.all_changes(before.cases, (_, earlier, later) => {
+      stored = earlier else return true
+      later is some(case) and case.continues(stored)
+    })
+
+    tx.guard_rule("a case keeps its point and its evidence", cases_are_kept)
+
+    evidence_is_real = after.cases.all_changes(before.cases, (key, _, later) => {
+      case = later else return true
+      after.supports(key, case, :success) and after.supports(key, case, :failure)
+    })
+
+    tx.guard_rule("a case's verdict follows from a stored result", evidence_is_real)
   }
+}
+
+// Whether stored results bear out the case's evidence for a verdict.
+fn State.supports(self, key: CaseKey, case: Case, verdict: Verdict) -> Bool {
+  evidence = case.evidence(verdict)
+  if evidence.computed is some(id) {
+    if @stored_result(id, key.0, verdict)?.point != case.point { return false }
+  }
+
+  id = evidence.implied else return true
+  known = @stored_result(id, key.0, verdict) else return false
+  rule = @families.read(key.0, family => family.rule) else return false
+  rule.implies(known, case.point)
+}
+
+// Returns none unless the attempt was in this family, and reported this verdict.
+fn State.stored_result(self, id: AttemptId, family: Name, verdict: Verdict) -> Result? {
+  attempt = try @attempts.get(id)
+  if attempt.case.0 != family or not attempt.has_reported(:answered(verdict)) { return none }
+  Result { attempt: id, point: (try @cases.get(attempt.case)).point, verdict }
 }
 
 // ## Families
@@ -86,15 +126,35 @@ fn State.first_in_queue(self, family: Name?) -> CaseKey? {
   @cases.all_by(it => it.family_queue).under(name).limit(1).keys().first()
 }
 
+// The case holds the verdict, if the result implies it.
+spec fn has_heard(case: Case?, rule: Rule, known: Result) -> Bool {
+  told = case else return true
+  told.has_evidence(known.verdict) or not rule.implies(known, told.point)
+}
+
 // Tells every case that the result at `source` says something about.
 fn State.spread(edit self, source: CaseKey, known: Result) {
+  // No case that the result settles or contradicts is missed.
+  claim if succeeds and @families.row(source.0)?.rule == :monotone {
+    every position: Int {
+      has_heard(@cases.row((source.0, position)), :monotone, known)
+    }
+  }
+
+  claim if succeeds { has_heard(@cases.row(source), :independent, known) }
+
   rule = @family(source.0).rule
   keys: List<CaseKey> = match rule {
     :monotone => @cases.all().under(source.0).keys()
     :independent => [source]
   }
 
-  for key in keys {
+  for done, key in keys {
+    invariant every i in 0..done { has_heard(@cases.row(keys[i]), rule, known) }
+    invariant every other: CaseKey {
+      (@cases.row(other) is none) == ((old @cases).row(other) is none)
+    }
+
     var case = @case(key)
     if case.learn(rule, known) { @cases.put(key, case) }
   }
@@ -123,6 +183,23 @@ pub fn State.start_attempt(
 }
 
 pub fn State.report(edit self, id: AttemptId, report: Report) {
+  // An attempt that ends with no answer adds nothing to what's known about any case.
+  claim if report.outcome is :unfinished(_) {
+    every key: CaseKey {
+      @cases.row(key)?.success == (old @cases).row(key)?.success
+        and @cases.row(key)?.failure == (old @cases).row(key)?.failure
+    }
+  }
+
+  // A report on a known attempt is stored, even if it's late or contradicts another.
+  claim if succeeds {
+    @attempts.row(id) is some(stored) and stored.has_reported(report.outcome)
+  }
+
+  claim if fails {
+    not (old @attempts.row(id) is some(stored) and (old @families).has(stored.case.0))
+  }
+
   var attempt = @attempt(id)
   was_running = attempt.is_running()
   if not attempt.add_report(report) { return }

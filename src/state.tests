@@ -1,0 +1,63 @@
+// These tests break each rule in `State.rules` on purpose, which the commands never do.
+import ./session { session_after }
+
+// Returns whether the rules allow an edit. Before it, attempt 1 has succeeded at n=2 in the family
+// f, and attempt 2 has run out of time at n=2 in g.
+fn is_allowed(make_edit: fn(edit State) fails Rejection) -> Bool {
+  var server = session_after(["QUEUE f monotone a 1s 1MB n=2", "QUEUE g monotone a 1s 1MB n=2"])
+  server.report(server.next(), "success")
+  server.report(server.next(), "out_of_time")
+
+  var after = copy server.state, tx = saved_state.fake_tx("", server.now)
+  make_edit(edit after)
+  saved_state.run_rules(server.state, after, edit tx)
+  tx.broken_rule is none
+}
+
+// Whether a new case at `n` may hold a verdict, if it's told that the attempt reached it at
+// `source`.
+fn may_believe(
+  family: Name,
+  n: grid.Whole,
+  attempt: Str,
+  source: grid.Whole,
+  verdict: Verdict,
+) -> Bool {
+  var case = Case([n])
+  expect case.learn(:monotone, Result { attempt, point: [source], verdict })
+  is_allowed(state => state.cases.insert((family, 1), case))
+}
+
+test "a verdict needs a stored result in the same family that implies it" {
+  expect may_believe("f", 1, "1", 2, :success)
+  expect not may_believe("f", 3, "1", 4, :success)
+  expect not may_believe("f", 1, "1", 1, :success)
+  expect not may_believe("f", 3, "1", 2, :failure)
+  expect not may_believe("f", 1, "9", 2, :success)
+  expect not may_believe("g", 1, "1", 2, :success)
+}
+
+test "running out of time isn't evidence of failure" {
+  expect not may_believe("g", each(2, 3), "2", 2, :failure)
+}
+
+test "a report can't be erased" {
+  expect not is_allowed(state => state.attempts.remove("1"))
+  expect not is_allowed(state => {
+    attempt = state.attempt("1")
+    state.attempts.put("1", Attempt(attempt.case, attempt.worker, attempt.step, attempt.started))
+  })
+}
+
+test "a case can't be removed, moved or made to forget" {
+  expect not is_allowed(state => state.cases.remove(("g", 0)))
+  expect not is_allowed(state => state.cases.put(("g", 0), Case([3])))
+  expect not is_allowed(state => state.cases.put(("f", 0), Case([2])))
+}
+
+test "a family's rule can't be changed" {
+  expect not is_allowed(state => state.families.put("f", Family {
+    ..state.family("f"),
+    rule: :independent,
+  }))
+}
