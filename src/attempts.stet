@@ -10,6 +10,13 @@ pub type CaseKey = (Name, Position)
 
 pub type Outcome = answered(Verdict) | unfinished(Setback)
 
+pub fn Outcome.name(self) -> Str {
+  match self {
+    :answered(verdict) => verdict.name
+    :unfinished(setback) => setback.name
+  }
+}
+
 pub data Report { outcome: Outcome, note: Note, received: Moment }
 
 pub type Attempt {

@@ -15,9 +15,8 @@ pub fn run(edit state: State, command: Command, now: Moment, new_id: fn() -> Att
       id = new_id()
       attempt = state.start_attempt(id, worker, family, now) else return "OK none"
       name = attempt.case.0
-      step = attempt.step
       point = state.family(name).grid.describe(state.case(attempt.case).point)
-      "OK {id} {name} {step.strategy} {step.seconds} {step.megabytes} {point}"
+      "OK {id} {name} {attempt.step.describe()} {point}"
     }
     :report(id, outcome, note) => {
       state.report(id, Report { outcome, note, received: now })

@@ -17,8 +17,15 @@ pub data Allowance { first: Amount, most: Amount } where first <= most
 
 pub data Plan { strategies: List<Name>, seconds: Allowance, megabytes: Allowance }
 
+// Writes a plan in the form that a request gives it.
+pub fn Plan.describe(self) -> Text {
+  "{@strategies.join(",")} {@seconds.first}..{@seconds.most}s {@megabytes.first}..{@megabytes.most}MB"
+}
+
 // What one attempt is given.
 pub data Step { strategy: Name, seconds: Amount, megabytes: Amount }
+
+pub fn Step.describe(self) -> Text { "{@strategy} {@seconds} {@megabytes}" }
 
 // The ways in which an attempt can end with no answer.
 pub type Setback = out_of_time | out_of_memory | crashed

@@ -71,3 +71,17 @@ pub fn Grid.point_at(self, position: Position) -> Point {
 pub fn Grid.describe(self, point: Point) -> Text {
   List.filled_by(point.size, i => "{@parameters[i].name}={point[i]}").join(" ")
 }
+
+// Returns none unless `given` has one value of each parameter, in any order.
+pub fn Grid.position_of(self, given: [Parameter]) -> Position? {
+  if given.size != @parameters.size { return none }
+
+  var position = 0
+  for parameter in @parameters {
+    [value] =
+      (try given.first_where(other => other.name == parameter.name)).values[..] else return none
+    position = position * parameter.values.size + try parameter.values.find(value)
+  }
+
+  position
+}

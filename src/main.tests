@@ -45,3 +45,11 @@ test "workers that call at once get different cases" {
     expect replies.map(reply => reply.cut_last(' ').1 else "").sorted() == ["n=1", "n=2", "none"]
   })
 }
+
+test "a long listing arrives whole, and ends with its count" {
+  with_server(() => {
+    expect send("team", "QUEUE f monotone a 1s 1MB n=1..1000") == "OK 1000"
+    rows = List.filled_by(1000, i => "case waiting unknown 0 n={i + 1}\n")
+    expect send("team", "CASES f") == "{rows.join("")}OK 1000"
+  })
+}

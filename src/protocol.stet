@@ -9,15 +9,28 @@ import ./state { Family }
 
 const max_strategies = 16
 
+pub type Request = query(Query) | command(Command)
+
+pub type Query = families | cases(family: Name) | case(family: Name, point: List<Parameter>)
+
 pub type Command =
   | queue(name: Name, family: Family)
   | next(worker: Name, family: Name?)
   | report(id: AttemptId, outcome: Outcome, note: Note)
 
-pub fn parse(line: [u8]) -> Command {
+pub fn parse(line: [u8]) -> Request {
   text = line.utf8() else fail Rejection.unknown
   words = text.words().list()
   match words[..] {
+    ["FAMILIES"] => :query(:families)
+    ["CASES", family] => :query(:cases(parse_name(family)))
+    ["CASE", family, _, ..] => :query(:case(parse_name(family), parse_parameters(words[2..])))
+    else => :command(parse_command(words))
+  }
+}
+
+fn parse_command(words: [Str]) -> Command {
+  match words {
     ["QUEUE", name, rule, strategies, seconds, megabytes, _, ..] => {
       family = Family {
         rule: Rule.from_name(rule) else fail Rejection.rule,
@@ -35,7 +48,9 @@ pub fn parse(line: [u8]) -> Command {
   }
 }
 
-fn is_command(word: Str) -> Bool { word is "QUEUE" | "NEXT" | "REPORT" }
+fn is_command(word: Str) -> Bool {
+  word is "QUEUE" | "NEXT" | "REPORT" | "FAMILIES" | "CASES" | "CASE"
+}
 
 fn parse_name(word: Str) -> Name { Name.of(word) else fail Rejection.bad_name }
 
@@ -83,7 +98,9 @@ fn parse_allowance(word: Str, unit: Str) -> Allowance? {
 
 // ## Parameters
 
-fn parse_grid(words: [Str]) -> Grid {
+fn parse_grid(words: [Str]) -> Grid { Grid.new(parse_parameters(words)) }
+
+fn parse_parameters(words: [Str]) -> List<Parameter> {
   var parameters = List<Parameter>(), room = grid.max_cases
   for word in words {
     parameter = parse_parameter(word, room)
@@ -91,7 +108,7 @@ fn parse_grid(words: [Str]) -> Grid {
     parameters.push(parameter)
   }
 
-  Grid.new(parameters)
+  parameters
 }
 
 // Reads a word such as "p=2,3,5..7". A short word can stand for any number of values, so they're

@@ -1,7 +1,8 @@
 // A server with no network and no disk, for tests of its commands.
 import server/saved_state
 import ./commands
-import ./protocol
+import ./protocol { Command, Query }
+import ./queries
 import ./state { State }
 
 // Its attempts' ids count from 1.
@@ -20,17 +21,38 @@ pub fn session_after(lines: [Str]) -> Session {
   session
 }
 
-// Handles a request as talk.stet does. A rejected request's draft is discarded.
+// Handles a request as talk.stet does, but leaves the explanation out of a rejection.
 pub fn Session.send(edit self, line: Str) -> Text {
-  var draft = copy @state, tx = saved_state.fake_tx("", @now)
-  reply = commands.run(edit draft, protocol.parse(line), @now, () => "{@attempts + 1}") catch e {
-    return "ERR {e.name}"
-  }
+  @respond(line) catch e { "ERR {e.name}" }
+}
 
+fn Session.respond(edit self, line: Str) -> Text {
+  match protocol.parse(line) {
+    :query(query) => @list(query)
+    :command(command) => @change(command)
+  }
+}
+
+fn Session.list(self, query: Query) -> Text {
+  var rows = ""
+  queries.run(@state, query, row => rows.add("{row}\n"))
+  "{rows}OK"
+}
+
+// A rejected command's draft is discarded.
+fn Session.change(edit self, command: Command) -> Text {
+  var draft = copy @state, tx = saved_state.fake_tx("", @now)
+  reply = commands.run(edit draft, command, @now, () => "{@attempts + 1}")
   saved_state.run_rules(@state, draft, edit tx)
   expect tx.broken_rule is none
   @state = draft
   reply
+}
+
+pub fn Session.rows(edit self, query: Str) -> List<Text> {
+  var rows = @send(query).lines().map(line => "{line}")
+  expect rows.pop() == "OK"
+  rows
 }
 
 pub fn Session.try_next(edit self, request: Str = "NEXT w") -> Job? {

@@ -2,7 +2,7 @@
 import server/saved_state
 import server/store
 import ./attempts { Attempt, CaseKey, Report }
-import ./cases { Case }
+import ./cases { Case, Status }
 import ./escalation { Plan }
 import ./grid { Grid }
 import ./inference { Result, Rule, Verdict }
@@ -14,23 +14,36 @@ const max_total_cases = 1_000_000
 
 pub data Family { rule: Rule, plan: Plan, grid: Grid }
 
-// The queue is a view of the cases that are waiting, so it can't disagree with them. Those with the
-// fewest tries go first, so that the easy cases finish before the hard ones get large budgets.
-data CaseIndexes { queue: store.Index<Int>, family_queue: store.Index<(Name, Int)> }
+data CaseIndexes {
+  // The queue is a view of the cases that are waiting, so it can't disagree with them. Those with
+  // the fewest tries go first, so that the easy cases finish before the hard ones get large
+  // budgets.
+  queue: store.Index<Int>,
+  family_queue: store.Index<(Name, Int)>,
+  status: store.Index<(Name, Text)>,
+}
 
 CaseIndexes is store.Indexes<CaseKey, Case> {
   fn add_keys(edit self, key: CaseKey, case: Case) {
-    if case.status() is :waiting {
+    status = case.status()
+    @status.add((key.0, status.name))
+    if status is :waiting {
       @queue.add(case.tries)
       @family_queue.add((key.0, case.tries))
     }
   }
 }
 
+data AttemptIndexes { case: store.Index<CaseKey> }
+
+AttemptIndexes is store.Indexes<AttemptId, Attempt> {
+  fn add_keys(edit self, _id: AttemptId, attempt: Attempt) { @case.add(attempt.case) }
+}
+
 pub type State {
   families: store.Table<Name, Family> = store.Table(),
   cases: store.Table<CaseKey, Case, store.InMemory, CaseIndexes> = store.Table(),
-  attempts: store.Table<AttemptId, Attempt> = store.Table(),
+  attempts: store.Table<AttemptId, Attempt, store.InMemory, AttemptIndexes> = store.Table(),
 }
 
 pub State is store.Tables
@@ -95,6 +108,8 @@ fn State.stored_result(self, id: AttemptId, family: Name, verdict: Verdict) -> R
 
 pub fn State.family(self, name: Name) -> Family { @families.get(name) else fail Rejection.missing }
 
+pub fn State.all_families(self) -> store.Iter<Name, Family> { @families.all() }
+
 pub fn State.add_family(edit self, name: Name, family: Family) {
   if @families.has(name) { fail Rejection.exists }
   size = family.grid.size()
@@ -112,6 +127,14 @@ pub fn State.add_family(edit self, name: Name, family: Family) {
 
 pub fn State.case(self, key: CaseKey) -> Case {
   @cases.get(key) else panic("a case is never removed")
+}
+
+pub fn State.cases_of(self, family: Name) -> store.Iter<CaseKey, Case> {
+  @cases.all().under(family)
+}
+
+pub fn State.count_cases(self, family: Name, status: Status) -> Int {
+  @cases.count_by(it => it.status, (family, status.name))
 }
 
 fn State.update_case(edit self, key: CaseKey, make_edit: fn(edit Case)) {
@@ -164,6 +187,11 @@ fn State.spread(edit self, source: CaseKey, known: Result) {
 
 pub fn State.attempt(self, id: AttemptId) -> Attempt {
   @attempts.get(id) else fail Rejection.missing
+}
+
+// The oldest comes first.
+pub fn State.attempts_at(self, key: CaseKey) -> List<(AttemptId, Attempt)> {
+  @attempts.all_with_key(it => it.case, key).to_list()
 }
 
 // Gives a worker the next case, from one family or from any. Returns none if no case is waiting.

@@ -5,11 +5,13 @@ import net
 import server/listener
 import server/rules
 import ./commands
-import ./protocol
+import ./protocol { Query }
+import ./queries
 import ./rejection { Rejection }
 import ./state { database }
 
 const max_line_size = 8_192
+const batch_size = 16_384  // A listing is sent in pieces of about this many bytes.
 
 pub const options: listener.Options = listener.Options {
   idle_timeout: 10m,
@@ -21,11 +23,12 @@ pub fn handle_connection(edit connection: listener.Connection) {
   loop {
     connection.mark_idle()  // A shutdown doesn't wait for a connection that is between requests.
     line = connection.read_line(max_line_size)
-    reply = respond(line) catch e {
+    reply = respond(edit connection, line) catch e {
       match e {
         // The client may be speaking another protocol, so its later lines mustn't run as commands.
         Rejection(:unknown) => return connection.send("{refusal(:unknown)}\n")
         Rejection(reason) => refusal(reason)
+        listener.EndReason(reason) => fail reason
         error.Error(failure) => {
           Log.line("can't save a change: {failure}")
           "ERR down the request may not have been saved, so send it again later"
@@ -37,12 +40,31 @@ pub fn handle_connection(edit connection: listener.Connection) {
   }
 }
 
-fn respond(line: [u8]) -> Text {
-  command = protocol.parse(line)
-  database.change(rules.no_caller(), (state, tx) => {
-    now = tx.now
-    commands.run(edit state, command, now, () => tx.new_id())
+// Returns the reply's last line.
+fn respond(edit connection: listener.Connection, line: [u8]) -> Text {
+  match protocol.parse(line) {
+    :query(query) => "OK {send_rows(edit connection, query)}"
+    :command(command) => database.change(rules.no_caller(), (state, tx) => {
+      now = tx.now
+      commands.run(edit state, command, now, () => tx.new_id())
+    })
+  }
+}
+
+// Returns the number of rows. They all come from one moment, though other clients carry on.
+fn send_rows(edit connection: listener.Connection, query: Query) -> Int {
+  var batch = "", count = 0
+  queries.run(database.state(), query, row => {
+    batch.add("{row}\n")
+    count += 1
+    if batch.size >= batch_size {
+      connection.send(batch)
+      batch.clear()
+    }
   })
+
+  connection.send(batch)
+  count
 }
 
 fn refusal(reason: Rejection) -> Text { "ERR {reason.name} {reason.explanation}" }
