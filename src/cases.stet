@@ -65,6 +65,15 @@ pub fn Case.has_evidence(self, verdict: Verdict) -> Bool {
   @evidence(verdict).witness() is not none
 }
 
+// Whether this case has a result that another result, here or elsewhere, contradicts.
+pub fn Case.is_contradicted(self) -> Bool {
+  claim result == Verdict.all.any(
+    verdict => @evidence(verdict).computed is not none and @has_evidence(verdict.opposite())
+  )
+
+  @status() is :computed and @has_evidence(:success) and @has_evidence(:failure)
+}
+
 // Whether this is the same case as `earlier`, with all of its evidence.
 pub fn Case.continues(self, earlier: Case) -> Bool {
   @point == earlier.point

@@ -85,3 +85,16 @@ pub fn Grid.position_of(self, given: [Parameter]) -> Position? {
 
   position
 }
+
+// The cases that are one value away in one parameter.
+pub fn Grid.neighbors(self, position: Position) -> List<Position> {
+  var found = List<Position>(), stride = 1
+  for parameter in reverse @parameters {
+    index = position / stride % parameter.values.size
+    if index > 0 { found.push(position - stride) }
+    if index < parameter.values.size - 1 { found.push(position + stride) }
+    stride *= parameter.values.size
+  }
+
+  found
+}

@@ -11,7 +11,12 @@ const max_strategies = 16
 
 pub type Request = query(Query) | command(Command)
 
-pub type Query = families | cases(family: Name) | case(family: Name, point: List<Parameter>)
+pub type Query =
+  | families
+  | cases(family: Name)
+  | case(family: Name, point: List<Parameter>)
+  | boundary(family: Name)
+  | conflicts(family: Name)
 
 pub type Command =
   | queue(name: Name, family: Family)
@@ -25,6 +30,8 @@ pub fn parse(line: [u8]) -> Request {
     ["FAMILIES"] => :query(:families)
     ["CASES", family] => :query(:cases(parse_name(family)))
     ["CASE", family, _, ..] => :query(:case(parse_name(family), parse_parameters(words[2..])))
+    ["BOUNDARY", family] => :query(:boundary(parse_name(family)))
+    ["CONFLICTS", family] => :query(:conflicts(parse_name(family)))
     else => :command(parse_command(words))
   }
 }
@@ -49,7 +56,7 @@ fn parse_command(words: [Str]) -> Command {
 }
 
 fn is_command(word: Str) -> Bool {
-  word is "QUEUE" | "NEXT" | "REPORT" | "FAMILIES" | "CASES" | "CASE"
+  word is "QUEUE" | "NEXT" | "REPORT" | "FAMILIES" | "CASES" | "CASE" | "BOUNDARY" | "CONFLICTS"
 }
 
 fn parse_name(word: Str) -> Name { Name.of(word) else fail Rejection.bad_name }

@@ -1,6 +1,6 @@
 // The commands that only read. Each passes its rows to `emit` as it goes, since a listing may be
 // too long to hold in memory.
-import ./attempts { Attempt }
+import ./attempts { Attempt, CaseKey }
 import ./cases { Case, Status }
 import ./grid { Grid, Parameter }
 import ./inference { Verdict }
@@ -18,13 +18,20 @@ pub fn run<E: Copy>(state: State, query: Query, emit: fn(Str) fails E) {
       for row in state.cases_of(name) { emit(case_row(grid, row.value())) }
     }
     :case(name, point) => for row in history(state, name, point) { emit(row) }
+    :boundary(name) => boundary(state, name, emit)
+    :conflicts(name) => {
+      grid = state.family(name).grid
+      for key in state.contradicted_cases(name) {
+        for row in conflict_rows(state, grid, key) { emit(row) }
+      }
+    }
   }
 }
 
 fn family_row(state: State, name: Name, family: Family) -> Text {
   var row = "family {name} {family.rule.name} {family.plan.describe()}"
   for status in Status.all { row.add(" {status.name}={state.count_cases(name, status)}") }
-  row
+  "{row} contradicted={state.contradicted_cases(name).size}"
 }
 
 fn case_row(grid: Grid, case: Case) -> Text {
@@ -70,4 +77,50 @@ fn history(state: State, name: Name, point: [Parameter]) -> List<Text> {
 fn attempt_row(id: AttemptId, attempt: Attempt) -> Text {
   stage = if attempt.is_running() { "running" } else { "reported" }
   "attempt {id} {stage} {attempt.worker} {attempt.step.describe()} {attempt.started}"
+}
+
+// ## The boundary
+
+// Under the monotone rule, the boundary is the largest successes and the smallest failures, from
+// which all that's known follows. With no rule, it's the results next to a case that isn't known to
+// have the same verdict.
+fn boundary<E: Copy>(state: State, name: Name, emit: fn(Str) fails E) {
+  family = state.family(name)
+  for verdict in Verdict.all {
+    has_verdict = state.cases_of(name).map(row => row.value().has_evidence(verdict))
+    for row in state.cases_of(name) {
+      case = row.value()
+      evidence = case.evidence(verdict)
+      id = evidence.computed else continue
+      is_on_boundary = match family.rule {
+        :monotone => evidence.implied is none
+        :independent => family.grid.neighbors(row.key().1).any(other => not has_verdict[other])
+      }
+
+      if is_on_boundary {
+        flag = if case.is_contradicted() { "contradicted" } else { "consistent" }
+        emit("boundary {flag} {citation(state, family.grid, verdict, id)}")
+      }
+    }
+  }
+}
+
+// ## Contradictions
+
+// Lists each result of a contradicted case, beside one result that contradicts it.
+fn conflict_rows(state: State, grid: Grid, key: CaseKey) -> List<Text> {
+  case = state.case(key)
+  var rows = List<Text>()
+  for (id, attempt) in state.attempts_at(key) {
+    for verdict in Verdict.all {
+      if not attempt.has_reported(:answered(verdict)) { continue }
+      opposite = verdict.opposite()
+      rival = case.evidence(opposite).witness() else panic("the case has evidence of both verdicts")
+      rows.push(
+        "conflict {citation(state, grid, verdict, id)} against {citation(state, grid, opposite, rival)}"
+      )
+    }
+  }
+
+  rows
 }

@@ -1,4 +1,4 @@
-import ./session { session_after }
+import ./session { Session, session_after }
 
 test "a skipped case names the result that settles it, and an exhausted one has no verdict" {
   var server = session_after(["QUEUE f monotone a 1s 1..2MB n=1..4"])
@@ -13,8 +13,9 @@ test "a skipped case names the result that settles it, and an exhausted one has 
     "case running unknown 1 n=4",
   ]
   expect server.rows("CASE f n=1")[1] == "implied_by success {jobs["n=2"].id} n=2"
-  expect server.rows("FAMILIES")
-    == ["family f monotone a 1..1s 1..2MB computed=1 skipped=1 waiting=0 running=1 exhausted=1"]
+  expect server.rows("FAMILIES") == [
+    "family f monotone a 1..1s 1..2MB computed=1 skipped=1 waiting=0 running=1 exhausted=1 contradicted=0",
+  ]
 }
 
 test "a case's history has every attempt and report" {
@@ -38,4 +39,67 @@ test "a case is found by one value of each parameter" {
   point = each("n=1", "n=1 p=3", "n=1 n=1", "n=1..2 p=2", "n=1 p=2 q=2")
   expect server.send("CASE f {point}") == "ERR missing"
   expect server.send("CASES g") == "ERR missing"
+}
+
+// Gives every case of a new family to a worker, and then reports these answers.
+fn answered(rule: Str, parameters: Str, answers: [(Str, Str)]) -> Session {
+  var server = session_after(["QUEUE f {rule} a 1s 1MB {parameters}"])
+  jobs = server.take_all()
+  for (point, outcome) in answers { server.report(jobs[point], outcome) }
+  server
+}
+
+// Lists a query's rows without their attempts' ids.
+fn Session.brief(edit self, query: Str) -> List<Text> {
+  @rows(query).map(row => row.words().filter(word => word.to_int() is none).join(" "))
+}
+
+test "the boundary is the largest successes and the smallest failures" {
+  var server = answered("monotone", "n=1..3 d=1..3", [
+    ("n=1 d=1", "success"),
+    ("n=1 d=3", "success"),
+    ("n=2 d=1", "success"),
+    ("n=3 d=2", "failure"),
+    ("n=3 d=3", "failure"),
+    ("n=2 d=2", "out_of_time"),
+  ])
+  expect server.brief("BOUNDARY f") == [
+    "boundary consistent success n=1 d=3",
+    "boundary consistent success n=2 d=1",
+    "boundary consistent failure n=3 d=2",
+  ]
+  expect server.rows("CONFLICTS f").is_empty()
+}
+
+test "with no rule, the boundary is wherever the verdict changes or isn't known" {
+  var server = answered("independent", "n=0..5", [
+    ("n=0", "success"),
+    ("n=1", "success"),
+    ("n=2", "failure"),
+    ("n=3", "failure"),
+    ("n=4", "failure"),
+  ])
+  expect server.brief("BOUNDARY f") == [
+    "boundary consistent success n=1",
+    "boundary consistent failure n=2",
+    "boundary consistent failure n=4",
+  ]
+}
+
+test "results that contradict each other by the rule are both kept and flagged" {
+  var server = answered("monotone", "n=1..3", [("n=3", "success"), ("n=1", "failure")])
+  expect server.brief("CONFLICTS f")
+    == ["conflict failure n=1 against success n=3", "conflict success n=3 against failure n=1"]
+  expect server.brief("BOUNDARY f")
+    == ["boundary contradicted success n=3", "boundary contradicted failure n=1"]
+  expect server.brief("CASES f")
+    == ["case computed conflict n=1", "case running conflict n=2", "case computed conflict n=3"]
+  expect server.rows("FAMILIES")[0].ends_with(" contradicted=2")
+}
+
+test "two answers for one case are both kept and flagged, under either rule" {
+  rule = each("monotone", "independent")
+  var server = answered(rule, "n=1", [("n=1", "success"), ("n=1", "failure")])
+  expect server.brief("CONFLICTS f")
+    == ["conflict success n=1 against failure n=1", "conflict failure n=1 against success n=1"]
 }

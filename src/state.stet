@@ -21,12 +21,14 @@ data CaseIndexes {
   queue: store.Index<Int>,
   family_queue: store.Index<(Name, Int)>,
   status: store.Index<(Name, Text)>,
+  contradicted: store.Index<Name>,
 }
 
 CaseIndexes is store.Indexes<CaseKey, Case> {
   fn add_keys(edit self, key: CaseKey, case: Case) {
     status = case.status()
     @status.add((key.0, status.name))
+    if case.is_contradicted() { @contradicted.add(key.0) }
     if status is :waiting {
       @queue.add(case.tries)
       @family_queue.add((key.0, case.tries))
@@ -135,6 +137,10 @@ pub fn State.cases_of(self, family: Name) -> store.Iter<CaseKey, Case> {
 
 pub fn State.count_cases(self, family: Name, status: Status) -> Int {
   @cases.count_by(it => it.status, (family, status.name))
+}
+
+pub fn State.contradicted_cases(self, family: Name) -> List<CaseKey> {
+  @cases.all_with_key(it => it.contradicted, family).keys()
 }
 
 fn State.update_case(edit self, key: CaseKey, make_edit: fn(edit Case)) {
