@@ -5,6 +5,10 @@ import ./grid { Position }
 import ./inference { Verdict }
 import ./names { Name, Note }
 
+// How long a worker may be silent before its case goes back in the queue. A lease belongs to an
+// attempt and not to a connection, since no connection can be expected to last a month.
+pub const lease_period = 5m
+
 // A family's name, and the case's position in it.
 pub type CaseKey = (Name, Position)
 
@@ -24,16 +28,44 @@ pub type Attempt {
   pub readonly worker: Name,
   pub readonly step: Step,
   pub readonly started: Moment,
+  pub readonly lease_ends: Moment?,
   pub readonly reports: List<Report> = [],
 }
 
 pub Attempt is store.Row, Equal
 
 pub fn Attempt.new(case: CaseKey, worker: Name, step: Step, now: Moment) -> Attempt {
-  Attempt { case, worker, step, started: now }
+  Attempt { case, worker, step, started: now, lease_ends: now + lease_period }
 }
 
-pub fn Attempt.is_running(self) -> Bool { @reports.is_empty() }
+// ## Leases
+
+// What a worker is told when it says that it's still at work.
+pub type Advice =
+  | carry_on
+  | reported  // This attempt has already reported.
+  | settled   // The case no longer needs an answer.
+  | overdue   // The time budget ran out a lease period ago, so the computation may have hung.
+
+pub fn Attempt.is_running(self) -> Bool { @lease_ends is not none }
+
+pub fn Attempt.end_lease(edit self) { @lease_ends = none }
+
+// A lease that has ended can be renewed too, so that a network outage doesn't waste weeks of work.
+pub fn Attempt.renew_lease(edit self, is_settled: Bool, now: Moment) -> Advice {
+  if not @reports.is_empty() { return :reported }
+  if is_settled {
+    @end_lease()
+    return :settled
+  }
+
+  // The lease is left to run out, which gives the worker time to report.
+  if now - @started > Duration.from_seconds(@step.seconds) + lease_period { return :overdue }
+  @lease_ends = now + lease_period
+  :carry_on
+}
+
+// ## Reports
 
 pub fn Attempt.has_reported(self, outcome: Outcome) -> Bool {
   @reports.any(report => report.outcome == outcome)
@@ -47,6 +79,7 @@ pub fn Attempt.add_report(edit self, report: Report) -> Bool {
 
   if @has_reported(report.outcome) { return false }
   @reports.push(report)
+  @end_lease()
   true
 }
 

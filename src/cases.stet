@@ -55,6 +55,8 @@ pub fn Case.status(self) -> Status {
   if @is_exhausted { :exhausted } else { :waiting }
 }
 
+pub fn Case.is_settled(self) -> Bool { @status() is :computed | :skipped }
+
 // ## Results
 
 pub fn Case.evidence(self, verdict: Verdict) -> Evidence {
@@ -103,16 +105,17 @@ pub fn Case.learn(edit self, rule: Rule, known: Result) -> Bool {
 
 // ## Attempts
 
-// Returns what the worker should try.
+// Counts a new attempt, and returns what it should try.
 pub fn Case.start(edit self, plan: Plan) -> Step {
   require @status() is :waiting
 
   step = @progress.next_step(plan) else panic("a waiting case has a step left")
   @progress.count_try(step.strategy)
   @tries += 1
-  @workers += 1
   step
 }
+
+pub fn Case.add_worker(edit self) { @workers += 1 }
 
 pub fn Case.remove_worker(edit self) { @workers -= 1 }
 

@@ -18,6 +18,10 @@ pub fn run(edit state: State, command: Command, now: Moment, new_id: fn() -> Att
       point = state.family(name).grid.describe(state.case(attempt.case).point)
       "OK {id} {name} {attempt.step.describe()} {point}"
     }
+    :alive(id) => match state.renew_lease(id, now) {
+      :carry_on => "OK continue"
+      reason => "OK stop {reason.name}"
+    }
     :report(id, outcome, note) => {
       state.report(id, Report { outcome, note, received: now })
       "OK"

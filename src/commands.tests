@@ -91,3 +91,57 @@ test "a result says nothing about another family" {
   server.report(server.next(), "success")
   expect server.next().task == "ff a 1 1 n=1"
 }
+
+test "a worker that stays in touch keeps its case, until it's well past its budget" {
+  var server = session_after(["QUEUE f monotone a 3600s 1MB n=1"])
+  job = server.next()
+  for _ in 0..13 {
+    server.wait(5m)
+    expect server.try_next() is none
+    expect server.send("ALIVE {job.id}") == "OK continue"
+  }
+
+  server.wait(1m)
+  expect server.send("ALIVE {job.id}") == "OK stop overdue"
+  server.wait(5m)
+  expect server.try_next() is not none
+}
+
+test "a silent worker's case comes back with the same budget, and its late answer is kept" {
+  var server = session_after(["QUEUE f monotone a 9..99s 1..9MB n=1"])
+  first = server.next()
+  server.wait(6m)
+  expect server.rows("CASES f") == ["case waiting unknown 1 n=1"]
+  second = server.next()
+  expect second.task == first.task
+
+  server.report(first, "success")
+  expect server.send("ALIVE {first.id}") == "OK stop reported"
+  expect server.send("ALIVE {second.id}") == "OK stop settled"
+  server.report(second, "failure")
+  expect server.rows("CONFLICTS f").size == 2
+}
+
+test "a worker that comes back after an outage takes its case out of the queue again" {
+  var server = session_after(["QUEUE f monotone a 99999s 1MB n=1"])
+  job = server.next()
+  server.wait(1h)
+  expect server.send("ALIVE {job.id}") == "OK continue"
+  expect server.try_next() is none
+}
+
+test "a worker is told to stop once another's result settles its case" {
+  var server = session_after(["QUEUE f monotone a 99s 1MB n=1..3"])
+  jobs = server.take_all()
+  server.report(jobs["n=2"], "success")
+  expect server.send("ALIVE {jobs["n=1"].id}") == "OK stop settled"
+  expect server.send("ALIVE {jobs["n=3"].id}") == "OK continue"
+}
+
+test "a clock that's set back doesn't strand a case" {
+  var server = session_after(["QUEUE f monotone a 1s 1MB n=1"])
+  server.wait(9_000h)
+  _ = server.next()
+  server.wait(-9_000h)
+  expect server.try_next() is not none
+}

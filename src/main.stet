@@ -7,6 +7,7 @@ import system
 import tasks
 import server/listener
 import server/saved_state
+import ./leases
 import ./state { database }
 import ./talk
 
@@ -23,6 +24,7 @@ fn serve(address: net.Address) {
     port => Console.line("listening on {address.line_with_port(port)}"),
     connection => talk.handle_connection(edit connection),
     talk.send_goodbye,
+    background: leases.watch,
   )
   if not has_listened { tasks.quit(1) }
 }

@@ -1,6 +1,6 @@
 // These tests run the real main on a simulated network, disk and clock.
 import tasks
-import server/scenarios { power_loss, start, write_bytes }
+import server/scenarios { kill, power_loss, start, wait, write_bytes }
 
 with scenarios
 
@@ -51,5 +51,36 @@ test "a long listing arrives whole, and ends with its count" {
     expect send("team", "QUEUE f monotone a 1s 1MB n=1..1000") == "OK 1000"
     rows = List.filled_by(1000, i => "case waiting unknown 0 n={i + 1}\n")
     expect send("team", "CASES f") == "{rows.join("")}OK 1000"
+  })
+}
+
+// Asks for a case, and returns the attempt's id.
+fn take_job(worker: Str) -> Text {
+  ["OK", id, _, ..] =
+    send(worker, "NEXT {worker}").words().list()[..] else panic("no case is waiting")
+  id
+}
+
+test "a case comes back when its worker has been silent for five minutes" {
+  with_server(() => {
+    expect send("team", "QUEUE f monotone a 9999s 1MB n=1") == "OK 1"
+    _ = take_job("first")
+    wait(290s)
+    expect send("second", "NEXT second") == "OK none"
+    wait(20s)
+    expect send("second", "NEXT second").ends_with(" f a 9999 1 n=1")
+  })
+}
+
+test "workers keep their cases while the server is down" {
+  with_server(() => {
+    expect send("team", "QUEUE f monotone a 9999s 1MB n=1") == "OK 1"
+    id = take_job("first")
+    kill()
+    wait(1h)
+    start([])
+    wait(1m)
+    expect send("second", "NEXT second") == "OK none"
+    expect send("first again", "ALIVE {id}") == "OK continue"
   })
 }

@@ -21,6 +21,7 @@ pub type Query =
 pub type Command =
   | queue(name: Name, family: Family)
   | next(worker: Name, family: Name?)
+  | alive(id: AttemptId)
   | report(id: AttemptId, outcome: Outcome, note: Note)
 
 pub fn parse(line: [u8]) -> Request {
@@ -49,6 +50,7 @@ fn parse_command(words: [Str]) -> Command {
     }
     ["NEXT", worker] => :next(parse_name(worker), none)
     ["NEXT", worker, family] => :next(parse_name(worker), parse_name(family))
+    ["ALIVE", id] => :alive(id)
     ["REPORT", id, outcome, ..] => :report(id, parse_outcome(outcome), parse_note(words[3..]))
     [word, ..] if is_command(word) => fail Rejection.arguments
     else => fail Rejection.unknown
@@ -56,7 +58,8 @@ fn parse_command(words: [Str]) -> Command {
 }
 
 fn is_command(word: Str) -> Bool {
-  word is "QUEUE" | "NEXT" | "REPORT" | "FAMILIES" | "CASES" | "CASE" | "BOUNDARY" | "CONFLICTS"
+  word is "QUEUE" | "NEXT" | "ALIVE" | "REPORT" | "FAMILIES" | "CASES" | "CASE" | "BOUNDARY"
+    | "CONFLICTS"
 }
 
 fn parse_name(word: Str) -> Name { Name.of(word) else fail Rejection.bad_name }

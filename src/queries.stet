@@ -75,7 +75,7 @@ fn history(state: State, name: Name, point: [Parameter]) -> List<Text> {
 }
 
 fn attempt_row(id: AttemptId, attempt: Attempt) -> Text {
-  stage = if attempt.is_running() { "running" } else { "reported" }
+  stage = if attempt.is_running() { "running" } else { "ended" }
   "attempt {id} {stage} {attempt.worker} {attempt.step.describe()} {attempt.started}"
 }
 

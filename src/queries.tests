@@ -26,9 +26,9 @@ test "a case's history has every attempt and report" {
 
   expect server.rows("CASE f p=2 n=5") == [
     "case computed failure 2 n=5 p=2",
-    "attempt 1 reported w a 1 64 1970-01-01T00:00:00.000Z",
+    "attempt 1 ended w a 1 64 1970-01-01T00:00:00.000Z",
     "report 1 out_of_time 1970-01-01T00:00:00.000Z",
-    "attempt 2 reported w b 1 64 1970-01-01T00:01:00.000Z",
+    "attempt 2 ended w b 1 64 1970-01-01T00:01:00.000Z",
     "report 2 failure 1970-01-01T00:01:00.000Z see x.log",
   ]
 }

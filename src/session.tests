@@ -88,3 +88,9 @@ pub fn Session.take_all(edit self) -> Map<Text, Job> {
 }
 
 pub fn Job.point(self) -> Text { @task.words().list()[4..].join(" ") }
+
+// Lets time pass, and does what leases.watch would do at the end of it.
+pub fn Session.wait(edit self, time: Duration) {
+  @now += time
+  @state.end_lapsed_leases(@now)
+}

@@ -1,7 +1,7 @@
 // The stored data, and the rules that every change to it has to follow.
 import server/saved_state
 import server/store
-import ./attempts { Attempt, CaseKey, Report }
+import ./attempts { Advice, Attempt, CaseKey, Report, lease_period }
 import ./cases { Case, Status }
 import ./escalation { Plan }
 import ./grid { Grid }
@@ -11,6 +11,7 @@ import ./rejection { Rejection }
 
 const max_families = 10_000
 const max_total_cases = 1_000_000
+const max_lapses_per_change = 5_000
 
 pub data Family { rule: Rule, plan: Plan, grid: Grid }
 
@@ -36,10 +37,13 @@ CaseIndexes is store.Indexes<CaseKey, Case> {
   }
 }
 
-data AttemptIndexes { case: store.Index<CaseKey> }
+data AttemptIndexes { case: store.Index<CaseKey>, lease_ends: store.Index<Moment> }
 
 AttemptIndexes is store.Indexes<AttemptId, Attempt> {
-  fn add_keys(edit self, _id: AttemptId, attempt: Attempt) { @case.add(attempt.case) }
+  fn add_keys(edit self, _id: AttemptId, attempt: Attempt) {
+    @case.add(attempt.case)
+    if attempt.lease_ends is some(end) { @lease_ends.add(end) }
+  }
 }
 
 pub type State {
@@ -83,6 +87,16 @@ pub State is saved_state.Stored {
     })
 
     tx.guard_rule("a case's verdict follows from a stored result", evidence_is_real)
+
+    workers_match = after.attempts.totals_match(
+      before.attempts,
+      key: attempt => attempt.case,
+      amount: attempt => if attempt.is_running() { 1 } else { 0 },
+      totals: after.cases,
+      totals_before: before.cases,
+      total: case => case.workers,
+    )
+    tx.guard_rule("a case counts the attempts that hold a lease on it", workers_match)
   }
 }
 
@@ -200,6 +214,18 @@ pub fn State.attempts_at(self, key: CaseKey) -> List<(AttemptId, Attempt)> {
   @attempts.all_with_key(it => it.case, key).to_list()
 }
 
+// Saves an attempt, and keeps its case's count of workers in step.
+fn State.put_attempt(edit self, id: AttemptId, attempt: Attempt) {
+  was_running = @attempts.read(id, stored => stored.is_running()) == true
+  match (was_running, attempt.is_running()) {
+    (false, true) => @update_case(attempt.case, case => case.add_worker())
+    (true, false) => @update_case(attempt.case, case => case.remove_worker())
+    else => {}
+  }
+
+  @attempts.put(id, attempt)
+}
+
 // Gives a worker the next case, from one family or from any. Returns none if no case is waiting.
 pub fn State.start_attempt(
   edit self,
@@ -212,7 +238,7 @@ pub fn State.start_attempt(
   var case = @case(key)
   attempt = Attempt(key, worker, case.start(@family(key.0).plan), now)
   @cases.put(key, case)
-  @attempts.insert(id, attempt)
+  @put_attempt(id, attempt)
   attempt
 }
 
@@ -235,10 +261,8 @@ pub fn State.report(edit self, id: AttemptId, report: Report) {
   }
 
   var attempt = @attempt(id)
-  was_running = attempt.is_running()
   if not attempt.add_report(report) { return }
-  @attempts.put(id, attempt)
-  if was_running { @update_case(attempt.case, case => case.remove_worker()) }
+  @put_attempt(id, attempt)
 
   match report.outcome {
     :answered(verdict) => {
@@ -249,5 +273,29 @@ pub fn State.report(edit self, id: AttemptId, report: Report) {
       plan = @family(attempt.case.0).plan
       @update_case(attempt.case, case => case.record_setback(plan, attempt.step, setback))
     }
+  }
+}
+
+// ## Leases
+
+pub fn State.renew_lease(edit self, id: AttemptId, now: Moment) -> Advice {
+  var attempt = @attempt(id)
+  advice = attempt.renew_lease(@case(attempt.case).is_settled(), now)
+  @put_attempt(id, attempt)
+  advice
+}
+
+// Includes any lease that ends impossibly late, which means that the clock has been set back.
+pub fn State.lapsed_leases(self, now: Moment) -> List<AttemptId> {
+  @attempts.all_by(it => it.lease_ends).before(now).keys()
+    + @attempts.all_by(it => it.lease_ends).after(now + lease_period * 2).keys()
+}
+
+// Silence says nothing about a budget, so these cases go back in the queue without a setback.
+pub fn State.end_lapsed_leases(edit self, now: Moment) {
+  for id in @lapsed_leases(now).first_items(max_lapses_per_change) {
+    var attempt = @attempt(id)
+    attempt.end_lease()
+    @put_attempt(id, attempt)
   }
 }
