@@ -123,3 +123,9 @@ pub fn Case.record_setback(edit self, plan: Plan, step: Step, setback: Setback) 
   @progress.record(step, setback)
   @is_exhausted = @progress.next_step(plan) is none
 }
+
+// A new plan is also how the team says that a crash has been mended.
+pub fn Case.follow(edit self, plan: Plan) {
+  @progress.forgive_crashes()
+  @is_exhausted = @progress.next_step(plan) is none
+}

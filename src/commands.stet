@@ -11,6 +11,10 @@ pub fn run(edit state: State, command: Command, now: Moment, new_id: fn() -> Att
       state.add_family(name, family)
       "OK {family.grid.size()}"
     }
+    :plan(family, plan) => {
+      state.set_plan(family, plan)
+      "OK"
+    }
     :next(worker, family) => {
       id = new_id()
       attempt = state.start_attempt(id, worker, family, now) else return "OK none"

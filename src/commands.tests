@@ -11,6 +11,8 @@ test "a rejected request is told why" {
     ("QUEUE f monotone a 1s 1MB n=1", "exists"),
     ("QUEUE g monotone a 1s 1MB", "arguments"),
     ("QUEUE g rising a 1s 1MB n=1", "rule"),
+    ("PLAN g a 1s 1MB", "missing"),
+    ("ALIVE 1", "missing"),
     ("REPORT 1", "arguments"),
     ("REPORT 1 crashed", "missing"),
     ("REPORT 1 timeout", "outcome"),
@@ -144,4 +146,26 @@ test "a clock that's set back doesn't strand a case" {
   _ = server.next()
   server.wait(-9_000h)
   expect server.try_next() is not none
+}
+
+test "a larger plan revives an exhausted case from where it stopped" {
+  var server = session_after(["QUEUE f monotone a 1..2s 1MB n=1"])
+  expect server.drain(_ => "out_of_time") == ["f a 1 1 n=1", "f a 2 1 n=1"]
+  expect server.send("PLAN f a,b 1..4s 1MB") == "OK"
+  expect server.drain(_ => "out_of_time")
+    == ["f b 1 1 n=1", "f b 2 1 n=1", "f a 4 1 n=1", "f b 4 1 n=1"]
+}
+
+test "a smaller plan can exhaust a waiting case" {
+  var server = session_after(["QUEUE f monotone a 2..9s 1MB n=1"])
+  server.report(server.next(), "out_of_time")
+  expect server.send("PLAN f a 1..2s 1MB") == "OK"
+  expect server.rows("CASES f") == ["case exhausted unknown 1 n=1"]
+}
+
+test "giving a plan again forgives crashes" {
+  var server = session_after(["QUEUE f monotone a 1s 1MB n=1"])
+  expect server.drain(_ => "crashed").size == 3
+  expect server.send("PLAN f a 1s 1MB") == "OK"
+  expect server.drain(_ => "crashed").size == 3
 }

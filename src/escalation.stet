@@ -109,3 +109,7 @@ pub fn Progress.record(edit self, step: Step, setback: Setback) {
     :crashed => track.crashes += 1
   }
 }
+
+pub fn Progress.forgive_crashes(edit self) {
+  for _, edit track in @tracks { track.crashes = 0 }
+}

@@ -20,6 +20,7 @@ pub type Query =
 
 pub type Command =
   | queue(name: Name, family: Family)
+  | plan(family: Name, plan: Plan)
   | next(worker: Name, family: Name?)
   | alive(id: AttemptId)
   | report(id: AttemptId, outcome: Outcome, note: Note)
@@ -48,6 +49,8 @@ fn parse_command(words: [Str]) -> Command {
 
       :queue(parse_name(name), family)
     }
+    ["PLAN", family, strategies, seconds, megabytes] =>
+      :plan(parse_name(family), parse_plan(strategies, seconds, megabytes))
     ["NEXT", worker] => :next(parse_name(worker), none)
     ["NEXT", worker, family] => :next(parse_name(worker), parse_name(family))
     ["ALIVE", id] => :alive(id)
@@ -58,8 +61,8 @@ fn parse_command(words: [Str]) -> Command {
 }
 
 fn is_command(word: Str) -> Bool {
-  word is "QUEUE" | "NEXT" | "ALIVE" | "REPORT" | "FAMILIES" | "CASES" | "CASE" | "BOUNDARY"
-    | "CONFLICTS"
+  word is "QUEUE" | "PLAN" | "NEXT" | "ALIVE" | "REPORT" | "FAMILIES" | "CASES" | "CASE"
+    | "BOUNDARY" | "CONFLICTS"
 }
 
 fn parse_name(word: Str) -> Name { Name.of(word) else fail Rejection.bad_name }

@@ -139,6 +139,12 @@ pub fn State.add_family(edit self, name: Name, family: Family) {
   }
 }
 
+// Each case carries on from the budgets that it has already run out of.
+pub fn State.set_plan(edit self, name: Name, plan: Plan) {
+  if not @families.update(name, family => { family.plan = plan }) { fail Rejection.missing }
+  for key in @cases_of(name).keys() { @update_case(key, case => case.follow(plan)) }
+}
+
 // ## Cases
 
 pub fn State.case(self, key: CaseKey) -> Case {
@@ -158,9 +164,10 @@ pub fn State.contradicted_cases(self, family: Name) -> List<CaseKey> {
 }
 
 fn State.update_case(edit self, key: CaseKey, make_edit: fn(edit Case)) {
-  var case = @case(key)
+  stored = @case(key)
+  var case = copy stored
   make_edit(edit case)
-  @cases.put(key, case)
+  if case != stored { @cases.put(key, case) }
 }
 
 fn State.first_in_queue(self, family: Name?) -> CaseKey? {
