@@ -27,6 +27,7 @@ fn Evidence.includes(self, earlier: Evidence) -> Bool {
 
 pub type Case {
   pub readonly point: Point,
+  pub readonly depth: Int,  // See Grid.depth_at.
   pub readonly success: Evidence = Evidence {},
   pub readonly failure: Evidence = Evidence {},
   pub readonly progress: Progress = Progress.new(),
@@ -37,7 +38,7 @@ pub type Case {
 
 pub Case is store.Row, Equal
 
-pub fn Case.new(point: Point) -> Case { Case { point } }
+pub fn Case.new(point: Point, depth: Int = 0) -> Case { Case { point, depth } }
 
 pub fn Case.status(self) -> Status {
   claim (result is :computed) == (@success.computed is not none or @failure.computed is not none)

@@ -169,3 +169,28 @@ test "giving a plan again forgives crashes" {
   expect server.send("PLAN f a 1s 1MB") == "OK"
   expect server.drain(_ => "crashed").size == 3
 }
+
+fn value_in(task: Str, parameter: Str) -> Int {
+  task.words().filter_map(word => word.strip_prefix("{parameter}=")?.to_int())[0]
+}
+
+test "a boundary in one parameter is found by binary search" {
+  last_success = each(0, 1, 377, 1_000)
+  var server = session_after(["QUEUE f monotone a 1s 1MB n=1..1000"])
+  tasks =
+    server.drain(task => if value_in(task, "n") <= last_success { "success" } else { "failure" })
+  expect tasks.size <= 10
+  expect server.rows("CASES f").count(row => row.contains(" success ")) == last_success
+  expect server.rows("CASES f").count(row => row.contains(" failure ")) == 1_000 - last_success
+}
+
+test "a boundary in two parameters is found from a small part of the cases" {
+  var server = session_after(["QUEUE f monotone a 1s 1MB n=1..40 d=1..40"])
+  tasks = server.drain(task => if value_in(task, "n") * value_in(task, "d") <= 200 {
+    "success"
+  } else {
+    "failure"
+  })
+
+  expect tasks.size <= 160
+}

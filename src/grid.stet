@@ -67,6 +67,27 @@ pub fn Grid.point_at(self, position: Position) -> Point {
   List.filled_by(indexes.size, i => @parameters[i].values[indexes[i]])
 }
 
+// How many times the grid has to be halved, in every parameter, before this case is in the middle
+// of a part. A result at a low depth tends to settle many other cases.
+pub fn Grid.depth_at(self, position: Position) -> Int {
+  var depth = 0
+  for i, index in @indexes_at(position) {
+    depth = max(depth, bisection_depth(index, @parameters[i].values.size))
+  }
+
+  depth
+}
+
+fn bisection_depth(index: Int, size: Int) -> Int {
+  var low = 0, high = size, depth = 0
+  loop {
+    middle = (low + high) / 2
+    if index == middle { return depth }
+    if index < middle { high = middle } else { low = middle + 1 }
+    depth += 1
+  }
+}
+
 // Writes a point as "n=3 p=7".
 pub fn Grid.describe(self, point: Point) -> Text {
   List.filled_by(point.size, i => "{@parameters[i].name}={point[i]}").join(" ")

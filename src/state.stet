@@ -16,11 +16,11 @@ const max_lapses_per_change = 5_000
 pub data Family { rule: Rule, plan: Plan, grid: Grid }
 
 data CaseIndexes {
-  // The queue is a view of the cases that are waiting, so it can't disagree with them. Those with
-  // the fewest tries go first, so that the easy cases finish before the hard ones get large
-  // budgets.
-  queue: store.Index<Int>,
-  family_queue: store.Index<(Name, Int)>,
+  // The queue is a view of the cases that are waiting, so it can't disagree with them. It's ordered
+  // by tries, so that the easy cases finish before the hard ones get large budgets, and then by
+  // depth, which makes each round a binary search.
+  queue: store.Index<(Int, Int)>,
+  family_queue: store.Index<(Name, Int, Int)>,
   status: store.Index<(Name, Text)>,
   contradicted: store.Index<Name>,
 }
@@ -31,8 +31,8 @@ CaseIndexes is store.Indexes<CaseKey, Case> {
     @status.add((key.0, status.name))
     if case.is_contradicted() { @contradicted.add(key.0) }
     if status is :waiting {
-      @queue.add(case.tries)
-      @family_queue.add((key.0, case.tries))
+      @queue.add((case.tries, case.depth))
+      @family_queue.add((key.0, case.tries, case.depth))
     }
   }
 }
@@ -135,7 +135,8 @@ pub fn State.add_family(edit self, name: Name, family: Family) {
 
   @families.insert(name, family)
   for position in 0..size {
-    @cases.insert((name, position), Case(family.grid.point_at(position)))
+    case = Case(family.grid.point_at(position), family.grid.depth_at(position))
+    @cases.insert((name, position), case)
   }
 }
 
