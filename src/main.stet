@@ -1,12 +1,14 @@
-// algebra-queue --listen HOST:PORT [--data DIR]
+// [TOKENS=NAME:TOKEN,…] algebra-queue --listen HOST:PORT [--data DIR]
 //
 // A queue that hands algebra computations to workers. README.md describes its protocol.
 import cli
 import net
 import system
 import tasks
+import server/config { Tokens }
 import server/listener
 import server/saved_state
+import ./access
 import ./leases
 import ./state { database }
 import ./talk
@@ -16,13 +18,13 @@ data Options is cli.Cli {
   data: cli.File?,      // the folder that holds the queue and its results (data by default)
 }
 
-fn serve(address: net.Address) {
+fn serve(address: net.Address, tokens: Tokens?) {
   has_listened = listener.serve(
     address.host,
     address.port,
     talk.options,
     port => Console.line("listening on {address.line_with_port(port)}"),
-    connection => talk.handle_connection(edit connection),
+    connection => talk.handle_connection(edit connection, tokens),
     talk.send_goodbye,
     background: leases.watch,
   )
@@ -34,8 +36,9 @@ fn serve(address: net.Address) {
 fn main() {
   system.private_file_modes()  // so that this machine's other users can't read what it saves
   options = cli.read<Options>("algebra-queue")
+  tokens = access.tokens_for(options.listen.host)
   data: Path = options.data?.path() else "data"
   with saved_state.Store = database.open_in(data, saved_state.Options {}) {
-    database.upkeep().run(() => serve(options.listen))
+    database.upkeep().run(() => serve(options.listen, tokens))
   }
 }

@@ -84,3 +84,15 @@ test "workers keep their cases while the server is down" {
     expect send("first again", "ALIVE {id}") == "OK continue"
   })
 }
+
+test "with tokens, nothing is run until a client has given one" {
+  scenarios.run(main, settings: ["--listen", "0.0.0.0:8090", "TOKENS=lab:0123456789abcdef"], () => {
+    first_line = each("FAMILIES", "AUTH", "AUTH lab", "AUTH 0123456789abcdeg")
+    reply = write_bytes("stranger", "{first_line}\nQUEUE f monotone a 1s 1MB n=1\n", 10s)
+    expect reply.bytes() == "ERR denied the first line has to be AUTH and a valid token\n"
+    expect reply.is_closed()
+
+    expect send("team", "AUTH 0123456789abcdef") == "OK"
+    expect send("team", "FAMILIES") == "OK 0"
+  })
+}

@@ -12,5 +12,6 @@ pub table Rejection | explanation: Str {
   outcome           | "an outcome is success, failure, out_of_time, out_of_memory or crashed"
   note              | "a note can't have control characters"
   rule              | "the rule is monotone or independent"
+  denied            | "the first line has to be AUTH and a valid token"
   full              | "the server has no room for this"
 }

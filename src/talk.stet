@@ -2,8 +2,10 @@
 // only what's on disk.
 import error
 import net
+import server/config { Tokens }
 import server/listener
 import server/rules
+import ./access
 import ./commands
 import ./protocol { Query }
 import ./queries
@@ -19,7 +21,17 @@ pub const options: listener.Options = listener.Options {
   shutdown_timeout: 4s,
 }
 
-pub fn handle_connection(edit connection: listener.Connection) {
+pub fn handle_connection(edit connection: listener.Connection, tokens: Tokens?) {
+  if tokens is some(valid) {
+    connection.mark_idle()
+    first_line = connection.read_line(max_line_size)
+    if not access.admits(valid, connection.socket, first_line) {
+      return connection.send("{refusal(:denied)}\n")
+    }
+
+    connection.send("OK\n")
+  }
+
   loop {
     connection.mark_idle()  // A shutdown doesn't wait for a connection that is between requests.
     line = connection.read_line(max_line_size)
