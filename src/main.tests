@@ -1,6 +1,6 @@
 // These tests run the real main on a simulated network, disk and clock.
 import tasks
-import server/scenarios { kill, power_loss, start, wait, write_bytes }
+import server/scenarios { kill, power_loss, set_disk_fault, start, wait, write_bytes }
 
 with scenarios
 
@@ -94,5 +94,50 @@ test "with tokens, nothing is run until a client has given one" {
 
     expect send("team", "AUTH 0123456789abcdef") == "OK"
     expect send("team", "FAMILIES") == "OK 0"
+  })
+}
+
+// This runs many times, each with a different fault inside `simulate`: a crash, a power loss, a
+// full disk or a failed sync, at each write and sync in turn.
+test "whatever fails, a result and its skips are saved together, and a confirmed one is kept" {
+  with_server(() => {
+    expect send("team", "QUEUE f monotone a 9s 1MB n=1..2") == "OK 2"
+    id = take_job("worker")
+    reply = simulate(() => send("worker", "REPORT {id} success"))
+
+    saved = "case skipped success 0 n=1\ncase computed success 1 n=2\nOK 2"
+    dropped = "case waiting unknown 0 n=1\ncase running unknown 1 n=2\nOK 2"
+    listing = send("reader", "CASES f")
+    expect listing == saved or (listing == dropped and reply != "OK")
+
+    expect send("worker again", "REPORT {id} success") == "OK"
+    power_loss()
+    start([])
+    expect send("reader again", "CASES f") == saved
+  })
+}
+
+test "a report that can't be saved isn't confirmed or shown" {
+  with_server(() => {
+    expect send("team", "QUEUE f monotone a 9s 1MB n=1") == "OK 1"
+    id = take_job("worker")
+    set_disk_fault(:error)
+    expect send("worker", "REPORT {id} success").starts_with("ERR down ")
+    expect send("team", "BOUNDARY f") == "OK 0"
+  })
+}
+
+test "contradictory results that arrive at once are both kept and flagged" {
+  with_server(() => {
+    expect send("team", "QUEUE f monotone a 9s 1MB n=1..2") == "OK 2"
+    (larger, smaller) = (take_job("w0"), take_job("w1"))
+    reports = ["REPORT {larger} success", "REPORT {smaller} failure"]
+    expect simulate(only: [], () => tasks.map_index(2, i => send("w{i}", reports[i])))
+      == ["OK", "OK"]
+    expect send("team", "CONFLICTS f").lines() == [
+      "conflict failure {smaller} n=1 against success {larger} n=2",
+      "conflict success {larger} n=2 against failure {smaller} n=1",
+      "OK 2",
+    ]
   })
 }
