@@ -18,6 +18,10 @@ data Options is cli.Cli {
   data: cli.File?,      // the folder that holds the queue and its results (data by default)
 }
 
+// One result may rewrite every case in its family, and must never be refused for that. The limit on
+// a family's size bounds it instead.
+const store_options = saved_state.Options { max_change_bytes: system.no_limit }
+
 fn serve(address: net.Address, tokens: Tokens?) {
   has_listened = listener.serve(
     address.host,
@@ -38,7 +42,7 @@ fn main() {
   options = cli.read<Options>("algebra-queue")
   tokens = access.tokens_for(options.listen.host)
   data: Path = options.data?.path() else "data"
-  with saved_state.Store = database.open_in(data, saved_state.Options {}) {
+  with saved_state.Store = database.open_in(data, store_options) {
     database.upkeep().run(() => serve(options.listen, tokens))
   }
 }

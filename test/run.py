@@ -1,0 +1,104 @@
+#!/usr/bin/env python3
+"""Runs the built server with real sockets: a team of workers, a kill, and the largest families."""
+import os
+import socket
+import subprocess
+import time
+from concurrent.futures import ThreadPoolExecutor
+from contextlib import contextmanager
+
+PORT = int(os.environ["PORT"])
+
+
+@contextmanager
+def running_server():
+    command = [os.environ["PROGRAM"], "--listen", f"127.0.0.1:{PORT}"]
+    with subprocess.Popen(command, stdout=subprocess.PIPE) as server:
+        try:
+            assert server.stdout.readline().startswith(b"listening on")
+            yield server
+        finally:
+            server.kill()
+
+
+class Client:
+    def __init__(self):
+        self.stream = socket.create_connection(("127.0.0.1", PORT), timeout=120).makefile("rw")
+
+    def ask(self, request):
+        """Returns the rows of the reply, and the words after its OK."""
+        started = time.monotonic()
+        self.stream.write(request + "\n")
+        self.stream.flush()
+        rows = []
+        while not (line := self.stream.readline()).startswith("OK"):
+            assert line and not line.startswith("ERR"), (request, line)
+            rows.append(line.split())
+        if (elapsed := time.monotonic() - started) > 0.2:
+            print(f"{request[:30]}: {elapsed:.1f} s")
+        return rows, line.split()[1:]
+
+
+def values_of(words):
+    return [int(word.split("=")[1]) for word in words]
+
+
+def is_success(n, d):
+    return n * d <= 500
+
+
+def work(name):
+    """Only one strategy can finish a case, and larger cases need larger budgets."""
+    client = Client()
+    while (job := client.ask(f"NEXT {name}")[1]) != ["none"]:
+        attempt, _, strategy, seconds, megabytes, *point = job
+        n, d = values_of(point)
+        if int(megabytes) < 8 * d:
+            outcome = "out_of_memory"
+        elif strategy != "ab"[n % 2] or int(seconds) < n:
+            outcome = "out_of_time"
+        else:
+            outcome = "success" if is_success(n, d) else "failure"
+        client.ask(f"REPORT {attempt} {outcome}")
+
+
+def check_every_case_is_right():
+    rows, _ = Client().ask("CASES team")
+    assert len(rows) == 1600
+    for _, status, verdict, _, *point in rows:
+        assert status in ("computed", "skipped")
+        assert verdict == ("success" if is_success(*values_of(point)) else "failure")
+
+
+def check_largest_family(name, parameters, size):
+    """Two results near opposite corners touch most cases, and contradict each other."""
+    client = Client()
+    assert client.ask(f"QUEUE {name} monotone a 1s 1MB {parameters}")[1] == [str(size)]
+    jobs = [client.ask(f"NEXT w {name}")[1] for _ in range(200)]
+    jobs.sort(key=lambda job: values_of(job[5:]))
+    client.ask(f"REPORT {jobs[-1][0]} success")
+    client.ask(f"REPORT {jobs[0][0]} failure")
+    client.ask(f"PLAN {name} a,b 1..1000000000s 1..1000000000MB")
+    assert len(client.ask(f"CASES {name}")[0]) == size
+    assert len(client.ask(f"BOUNDARY {name}")[0]) == 2
+    assert len(client.ask(f"CONFLICTS {name}")[0]) == 2
+
+
+with running_server():
+    Client().ask("QUEUE team monotone a,b 1..64s 64..512MB n=1..40 d=1..40")
+    with ThreadPoolExecutor(32) as pool:
+        list(pool.map(work, [f"worker-{i}" for i in range(32)]))
+    check_every_case_is_right()
+
+with running_server() as server:  # The first one was killed.
+    check_every_case_is_right()
+    check_largest_family("long", "n=1..100000", 100_000)
+
+    # The longest name, the most parameters and the largest values make the largest rows.
+    top = 2**63 - 1
+    sizes = [10] * 5 + [1] * 11
+    wide = " ".join(f"{i:x>64}={top - size + 1}..{top}" for i, size in enumerate(sizes))
+    check_largest_family("w" * 64, wide, 100_000)
+
+    server.terminate()
+    assert server.wait(30) == 0
