@@ -113,6 +113,7 @@ pub fn Case.start(edit self, plan: Plan) -> Step {
   step = @progress.next_step(plan) else panic("a waiting case has a step left")
   @progress.count_try(step.strategy)
   @tries += 1
+  @add_worker()
   step
 }
 

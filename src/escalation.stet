@@ -76,6 +76,13 @@ pub fn Progress.next_step(self, plan: Plan) -> Step? {
       and step.megabytes > @track(step.strategy).megabytes
   }
 
+  // Each budget is double the one that ran out, as far as the plan allows.
+  claim if result is some(step) {
+    step.seconds == (2 * @track(step.strategy).seconds).clamp(plan.seconds.first, plan.seconds.most)
+      and step.megabytes
+        == (2 * @track(step.strategy).megabytes).clamp(plan.megabytes.first, plan.megabytes.most)
+  }
+
   usable = plan.strategies.filter(name => plan.has_room_for(@track(name)))
   strategy = try usable.min_by(name => @track(name).tries)
   track = @track(strategy)

@@ -66,13 +66,15 @@ pub State is saved_state.Stored {
       later is some(attempt) and attempt.continues(stored)
     })
 
-    tx.guard_rule("a report is never changed or removed", reports_are_kept)
+    kept_reports_are_kept = tx.keeps_rule("a report is never changed or removed", reports_are_kept)
+    proved require kept_reports_are_kept
 
     rules_are_fixed = after.families.all_changes(
       before.families,
       (_, earlier, later) => earlier is none or later?.rule == earlier?.rule,
     )
-    tx.guard_rule("a family's rule never changes", rules_are_fixed)
+    kept_rules_are_fixed = tx.keeps_rule("a family's rule never changes", rules_are_fixed)
+    proved require kept_rules_are_fixed
 
     cases_are_kept = after.cases.all_changes(before.cases, (_, earlier, later) => {
       stored = earlier else return true
@@ -222,7 +224,7 @@ pub fn State.attempts_at(self, key: CaseKey) -> List<(AttemptId, Attempt)> {
   @attempts.all_with_key(it => it.case, key).to_list()
 }
 
-// Saves an attempt, and keeps its case's count of workers in step.
+// Saves an edited attempt, and keeps its case's count of workers in step.
 fn State.put_attempt(edit self, id: AttemptId, attempt: Attempt) {
   was_running = @attempts.read(id, stored => stored.is_running()) == true
   match (was_running, attempt.is_running()) {
@@ -246,7 +248,7 @@ pub fn State.start_attempt(
   var case = @case(key)
   attempt = Attempt(key, worker, case.start(@family(key.0).plan), now)
   @cases.put(key, case)
-  @put_attempt(id, attempt)
+  @attempts.insert(id, attempt)
   attempt
 }
 
@@ -256,6 +258,23 @@ pub fn State.report(edit self, id: AttemptId, report: Report) {
     every key: CaseKey {
       @cases.row(key)?.success == (old @cases).row(key)?.success
         and @cases.row(key)?.failure == (old @cases).row(key)?.failure
+    }
+  }
+
+  // Under the monotone rule, a new answer reaches every case that it implies, including any that
+  // already has the opposite result.
+  claim if succeeds
+      and report.outcome is :answered(verdict)
+      and (old @attempts).row(id) is some(attempt)
+      and not attempt.has_reported(report.outcome)
+      and (old @families).row(attempt.case.0)?.rule == :monotone
+      and (old @cases).row(attempt.case) is some(source) {
+    every position: Int {
+      has_heard(@cases.row((attempt.case.0, position)), :monotone, Result {
+        attempt: id,
+        point: source.point,
+        verdict,
+      })
     }
   }
 
