@@ -1,6 +1,6 @@
 // These tests run the real main on a simulated network, disk and clock.
 import tasks
-import server/scenarios { kill, power_loss, set_disk_fault, start, wait, write_bytes }
+import server/scenarios { close, kill, power_loss, set_disk_fault, start, wait, write_bytes }
 
 with scenarios
 
@@ -139,5 +139,23 @@ test "contradictory results that arrive at once are both kept and flagged" {
       "conflict success {larger} n=2 against failure {smaller} n=1",
       "OK 2",
     ]
+  })
+}
+
+test "a result is kept even if its note isn't UTF-8" {
+  with_server(() => {
+    expect send("team", "QUEUE f monotone a 9s 1MB n=1") == "OK 1"
+    line = concat(["REPORT {take_job("worker")} success M", [u8(0xf6)], "bius\n"])
+    expect write_bytes("worker", line, 10s).bytes() == "OK\n"
+    expect send("team", "CASE f n=1").ends_with(" M\u{fffd}bius\nOK 3")
+  })
+}
+
+test "a line that's cut off by a disconnection isn't run" {
+  with_server(() => {
+    _ = write_bytes("team", "QUEUE f monotone a 9s 1MB n=1..1", 1s)
+    close("team")
+    wait(1s)
+    expect send("team", "FAMILIES") == "OK 0"
   })
 }

@@ -26,7 +26,7 @@ pub type Command =
   | report(id: AttemptId, outcome: Outcome, note: Note)
 
 pub fn parse(line: [u8]) -> Request {
-  text = line.utf8() else fail Rejection.unknown
+  text = line.utf8_lossy()  // A stray byte in a note shouldn't cost a result.
   words = text.words().list()
   match words[..] {
     ["FAMILIES"] => :query(:families)
