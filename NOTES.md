@@ -19,3 +19,22 @@
 5. An unfinished case comes back with another strategy or a larger budget, until it has used all
    that its family allows. No budget is larger than the family allows.
 6. No worker is given a case that's settled, or that another worker is known to be running.
+
+## Other rules that a user would notice
+- The case with the fewest tries goes first, across all families. Ties go from the middle of a
+  family outward by halving, so that early results settle many cases.
+- Among a case's strategies, the one with the fewest tries goes next, and ties go by the plan's order.
+- Silence counts as a try, but not as a crash or a budget that ran out. So a case that kills its
+  workers is retried without end, behind the others.
+- A silent worker that comes back may carry on. If its case was handed out meanwhile, both run it
+  until one answers.
+- After a restart, no lease lapses for five minutes, so that workers can call in first.
+- A lease that ends over ten minutes from now lapses at once, since the clock must have been set back.
+- Repeating a report changes nothing, and the first note stands. A different outcome for the same
+  attempt is kept as well.
+- A note's words are joined by single spaces, and bytes that aren't UTF-8 become U+FFFD. A report
+  whose note has control characters is rejected.
+- A PLAN doesn't affect the attempts that are already running.
+- Nothing is ever deleted, and a family's cases can't be changed.
+- The server closes a connection after a line that isn't a command or is too long, after a refused
+  token, and after ten minutes of silence. With no TOKENS, AUTH isn't a command.

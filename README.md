@@ -1,3 +1,126 @@
 # Escalating algebra job queue
 
-A TCP server that hands algebra computations to workers. SPEC.md says what it's for.
+A TCP server for computations that may take a second or a month. You queue a family of cases, and
+workers call in for them. An unfinished case comes back with another strategy or a doubled budget, a
+case that other results have settled is skipped, and the server reports the boundary between the
+successes and the failures. Everything is on disk before it's confirmed.
+
+    stet build
+    tmp/main --listen 127.0.0.1:7000 --data data
+
+To serve other machines, set `TOKENS=name:token,…` in its environment, with 16 or more random bytes
+in each token. It won't listen beyond this machine without them. Each connection then has to begin
+with `AUTH token`. Any token allows every command, and nothing is encrypted, so use a network that
+you trust or a tunnel.
+
+## An example
+Connect with any line-based client, such as `nc`. The server's lines are indented here, and `ID1`
+and the like stand for the ids that it makes up.
+
+    QUEUE ranks monotone groebner,resultant 1..2592000s 512..65536MB n=1..7
+        OK 7
+    NEXT alice
+        OK ID1 ranks groebner 1 512 n=4
+    REPORT ID1 success certificate in ranks/4.txt
+        OK
+    NEXT alice
+        OK ID2 ranks groebner 1 512 n=6
+    REPORT ID2 failure
+        OK
+    NEXT alice
+        OK ID3 ranks groebner 1 512 n=5
+    REPORT ID3 out_of_time
+        OK
+    NEXT alice
+        OK ID4 ranks resultant 1 512 n=5
+    REPORT ID4 out_of_memory
+        OK
+    NEXT alice
+        OK ID5 ranks groebner 2 512 n=5
+    ALIVE ID5
+        OK continue
+    BOUNDARY ranks
+        boundary consistent success ID1 n=4
+        boundary consistent failure ID2 n=6
+        OK 2
+
+## The protocol
+A request is one line of words. Its reply ends with a line that begins with `OK`, or with
+`ERR code explanation`. A listing has its rows first, and ends with `OK` and their number. A
+rejected request changes nothing. After `ERR down`, or no reply, send the request again later:
+that's safe for every command, though a QUEUE that did get through then gets `ERR exists`.
+
+### Queuing
+`QUEUE family rule strategies seconds megabytes parameter…` queues every combination of the
+parameters' values, and replies with the number of cases.
+- The **rule** is `monotone` or `independent`. `monotone` declares that success at a point implies
+  success wherever no parameter is larger, and so that failure implies failure wherever none is
+  smaller.
+- The **strategies** are names that your workers understand. They take turns on each case.
+- The **budgets** give the first amount and the largest, as in `1..3600s 512..8192MB`. When a
+  strategy runs out of one on a case, its next attempt gets twice as much. It's dropped for that
+  case when it runs out of the largest, or has crashed three times.
+- A **parameter** has rising whole numbers, as in `n=1..40` or `p=2,3,5..7`.
+
+`PLAN family strategies seconds megabytes` replaces those three, and forgives crashes. Cases carry
+on from the budgets that they've already tried, so use it to revive the exhausted ones.
+
+### Working
+| Request | Reply |
+|-|-|
+| `NEXT worker [family]` | `OK id family strategy seconds megabytes point`, or `OK none` if no case is waiting now |
+| `ALIVE id` | `OK continue`, or `OK stop` and the reason: `settled`, `overdue` or `reported` |
+| `REPORT id outcome [note]` | `OK`. The outcome is `success`, `failure`, `out_of_time`, `out_of_memory` or `crashed` |
+
+A worker enforces its own budgets, and the seconds are by the wall clock. It should send ALIVE about
+once a minute, on any connection. After five minutes of silence, its case goes back in the queue.
+`settled` means that the answer is no longer needed. `overdue` means that it's five minutes past its
+budget, and should report `out_of_time`. A report is accepted however late it is.
+
+### Reading
+| Request | Rows |
+|-|-|
+| `FAMILIES` | `family name rule plan`, and how many cases have each status or are contradicted |
+| `CASES family` | `case status verdict tries point` |
+| `CASE family point` | That row, then any `implied_by result`, and then each `attempt id running/ended worker strategy seconds megabytes time` with each `report id outcome time note` |
+| `BOUNDARY family` | `boundary consistent/contradicted result` |
+| `CONFLICTS family` | `conflict result against result`, for each result that's contradicted |
+
+A point is written `n=4 p=3`, and a result is `success id point` or `failure id point`. A status is
+`computed`, `skipped`, `waiting`, `running` or `exhausted`, which means that the plan has nothing
+left to try. A verdict is `success`, `failure`, `unknown` or `conflict`.
+
+A monotone family's boundary is its largest successes and smallest failures. An independent one's is
+the results next to a case that isn't known to have the same verdict.
+
+### Limits
+A family has up to 100,000 cases, 16 parameters and 16 strategies, and the server holds up to 10,000
+families and a million cases. A name has up to 64 bytes, and a line 8,192. A million cases take
+about 400 MB before their attempts, which are kept in memory too. Recording a result in a monotone
+family takes about 5 ms with 5,000 cases. With 100,000 it takes about 40 ms, or a second or two if
+it settles most of them, and other writes wait meanwhile.
+
+## What's proved, and what isn't
+**Proved:**
+- Recording that an attempt ran out of budget or crashed changes no case's verdict.
+- Recording a report on a known attempt keeps it, even if it's late or contradicts another. No
+  change alters or removes a stored report, or alters a family's rule.
+- If the declared rule is true and a result is right, whatever is inferred from that result is right.
+- A case counts as skipped exactly when it has no result, and holds evidence from other cases for
+  just one verdict. It counts as contradicted exactly when it has a result, and evidence for the
+  opposite one.
+- In a monotone family, a new result becomes evidence for every case that it implies. If one result
+  contradicts another, the second contradicts the first.
+- The budget that's chosen for an attempt is within the plan, and is larger than any that's recorded
+  as too small for that strategy and case: double, as far as the plan allows. None is chosen only
+  when every strategy is spent.
+
+The proofs about stored rows take the store's word for how its tables behave.
+
+**Checked on every change,** which isn't saved if the check fails: each case's evidence is a stored
+result in its family that implies it, no case or evidence is lost, and a case is handed out only if
+it's unsettled and nobody holds a lease on it.
+
+**Only tested:** parsing, the listings (including BOUNDARY and CONFLICTS), the order of the queue,
+that unfinished cases return to it, leases, tokens, and that confirmed writes survive crashes and
+power failures. The tests include a plain model of the queue, and workers that act at the same time.
