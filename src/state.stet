@@ -246,6 +246,8 @@ pub fn State.start_attempt(
 ) -> Attempt? {
   key = try @first_in_queue(family)
   var case = @case(key)
+
+  // allow(slow-guard): checking that the case is waiting only loops over the two verdicts.
   attempt = Attempt(key, worker, case.start(@family(key.0).plan), now)
   @cases.put(key, case)
   @attempts.insert(id, attempt)
