@@ -32,6 +32,8 @@
 - A lease that ends over ten minutes from now lapses at once, since the clock must have been set back.
 - Repeating a report changes nothing, and the first note stands. A different outcome for the same
   attempt is kept as well.
+- Where several results would do, a listing names the first that arrived. After "against",
+  CONFLICTS prefers a result at the same case to one that only implies the opposite.
 - A note's words are joined by single spaces, and bytes that aren't UTF-8 become U+FFFD. A report
   whose note has control characters is rejected.
 - A PLAN doesn't affect the attempts that are already running.

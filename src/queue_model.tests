@@ -1,11 +1,26 @@
 // Compares the server's replies with a plain model, which remembers only what workers were told and
-// what they said. It's written from SPEC.md and README.md, and calls none of the server's code.
+// what they said. It's written from SPEC.md, README.md and NOTES.md, and calls none of the server's
+// code.
 import sim
-import ./session { Session, session_after }
+import ./session { Session }
 
-const cells = List.filled_by(9, i => (i / 3, i % 3))
-const strategies = ["a", "b"]
-const outcomes = ["success", "failure", "out_of_time", "out_of_memory", "crashed"]
+const verdicts = ["success", "failure"]
+const setbacks = ["out_of_time", "out_of_memory", "crashed"]
+const statuses = ["computed", "skipped", "waiting", "running", "exhausted"]
+
+// Each budget is the first amount and the largest.
+type Plan { strategies: List<Text>, seconds: (Int, Int), megabytes: (Int, Int) }
+
+// In the first two, doubling differs from adding and overshoots the limit. The last is soon spent.
+const plans: List<Plan> = [
+  Plan { strategies: ["a", "b"], seconds: (3, 13), megabytes: (5, 11) },
+  Plan { strategies: ["c", "b", "a"], seconds: (205, 850), megabytes: (3, 14) },
+  Plan { strategies: ["b"], seconds: (1, 3), megabytes: (1, 2) },
+]
+
+fn Plan.words(self) -> Text {
+  "{@strategies.join(",")} {@seconds.0}..{@seconds.1}s {@megabytes.0}..{@megabytes.1}MB"
+}
 
 type Cell = (Int, Int)
 
@@ -13,36 +28,55 @@ fn point_of(cell: Cell) -> Text { "x={cell.0} y={cell.1}" }
 
 type Given {
   id: Text,
-  cell: Cell,
   strategy: Text,
   seconds: Int,
   megabytes: Int,
   started: Moment,
   last_heard: Moment?,  // This is none once it no longer holds its case.
-  outcomes: Set<Text> = Set(),
+  outcomes: List<Text> = [],
+  is_forgiven: Bool = false,  // A PLAN has followed its crash.
 }
 
-type Model { is_monotone: Bool, jobs: List<Given> = [] }
+type Case { cell: Cell, jobs: List<Given> = [] }
+
+type Answer { id: Text, cell: Cell, is_success: Bool }
+
+fn Answer.words(self) -> Text {
+  "{if @is_success { "success" } else { "failure" }} {@id} {point_of(@cell)}"
+}
+
+type Family {
+  name: Text,
+  is_monotone: Bool,
+  plan: Plan,
+  cases: List<Case>,
+  answers: List<Answer> = [],  // in the order that they arrived
+}
+
+fn Family.rule(self) -> Str {
+  if @is_monotone { "monotone" } else { "independent" }
+}
 
 // ## What the results say
 
-fn Model.has_result(self, cell: Cell, verdict: Str) -> Bool {
-  @jobs.any(job => job.cell == cell and job.outcomes.has(verdict))
+fn Family.result_at(self, cell: Cell, is_success: Bool) -> read Answer? {
+  @answers.first_where(answer => answer.is_success == is_success and answer.cell == cell)
 }
 
-fn Model.is_implied(self, cell: Cell, verdict: Str) -> Bool {
-  @is_monotone and cells.any(other => {
-    (small, large) = if verdict == "success" { (cell, other) } else { (other, cell) }
-    other != cell and small.0 <= large.0 and small.1 <= large.1 and @has_result(other, verdict)
+fn Family.implied_by(self, cell: Cell, is_success: Bool) -> read Answer? {
+  if not @is_monotone { return none }
+  @answers.first_where(answer => {
+    (small, large) = if is_success { (cell, answer.cell) } else { (answer.cell, cell) }
+    answer.is_success == is_success and small != large and small.0 <= large.0 and small.1 <= large.1
   })
 }
 
-fn Model.knows(self, cell: Cell, verdict: Str) -> Bool {
-  @has_result(cell, verdict) or @is_implied(cell, verdict)
+fn Family.reason(self, cell: Cell, is_success: Bool) -> read Answer? {
+  @result_at(cell, is_success) else @implied_by(cell, is_success)
 }
 
-fn Model.verdict(self, cell: Cell) -> Str {
-  match (@knows(cell, "success"), @knows(cell, "failure")) {
+fn Family.verdict(self, cell: Cell) -> Str {
+  match (@reason(cell, true) is not none, @reason(cell, false) is not none) {
     (true, true) => "conflict"
     (true, false) => "success"
     (false, true) => "failure"
@@ -50,150 +84,274 @@ fn Model.verdict(self, cell: Cell) -> Str {
   }
 }
 
-fn Model.is_on_boundary(self, cell: Cell, verdict: Str) -> Bool {
-  if not @has_result(cell, verdict) { return false }
-  if @is_monotone { return not @is_implied(cell, verdict) }
-  cells.any(
-    other => (other.0 - cell.0).abs() + (other.1 - cell.1).abs() == 1 and not @knows(other, verdict)
-  )
+fn Family.is_on_boundary(self, answer: Answer) -> Bool {
+  if @is_monotone { return @implied_by(answer.cell, answer.is_success) is none }
+  @cases.any(other => {
+    distance = (other.cell.0 - answer.cell.0).abs() + (other.cell.1 - answer.cell.1).abs()
+    distance == 1 and @reason(other.cell, answer.is_success) is none
+  })
 }
 
 // ## What still needs a worker
 
-// The plan is 1..3s and 1..2MB. Returns none if the strategy is spent.
-fn Model.next_budget(self, cell: Cell, strategy: Str) -> (Int, Int)? {
-  var seconds = 1, megabytes = 1, crashes = 0
+// Returns none if the strategy is spent.
+fn Case.next_budget(self, plan: Plan, strategy: Str) -> (Int, Int)? {
+  var seconds = plan.seconds.0, megabytes = plan.megabytes.0, crashes = 0
   for job in @jobs {
-    if job.cell != cell or job.strategy != strategy { continue }
-    if job.outcomes.has("crashed") { crashes += 1 }
-    if job.outcomes.has("out_of_time") { seconds = max(seconds, job.seconds + 1) }
-    if job.outcomes.has("out_of_memory") { megabytes = max(megabytes, job.megabytes + 1) }
+    if job.strategy != strategy { continue }
+    if job.outcomes.has("crashed") and not job.is_forgiven { crashes += 1 }
+    if job.outcomes.has("out_of_time") {
+      if job.seconds >= plan.seconds.1 { return none }
+      seconds = max(seconds, job.seconds * 2)
+    }
+
+    if job.outcomes.has("out_of_memory") {
+      if job.megabytes >= plan.megabytes.1 { return none }
+      megabytes = max(megabytes, job.megabytes * 2)
+    }
   }
 
-  if seconds <= 3 and megabytes <= 2 and crashes < 3 { (seconds, megabytes) } else { none }
+  if crashes >= 3 { return none }
+  (min(seconds, plan.seconds.1), min(megabytes, plan.megabytes.1))
 }
 
-fn Model.tries(self, cell: Cell) -> Int { @jobs.count(job => job.cell == cell) }
+// Returns the strategy whose turn it is, and its budgets.
+fn Case.next_turn(self, plan: Plan) -> (Text, Int, Int)? {
+  var turn: (Text, Int, Int)? = none, fewest = Int.max_value()
+  for strategy in plan.strategies {
+    tries = @jobs.count(job => job.strategy == strategy)
+    if tries >= fewest { continue }
+    (seconds, megabytes) = @next_budget(plan, strategy) else continue
+    turn = (strategy, seconds, megabytes)
+    fewest = tries
+  }
 
-fn Model.status(self, cell: Cell) -> Str {
-  if @has_result(cell, "success") or @has_result(cell, "failure") { return "computed" }
-  if @verdict(cell) is "success" | "failure" { return "skipped" }
-  if @jobs.any(job => job.cell == cell and job.last_heard is not none) { return "running" }
-  if strategies.all(name => @next_budget(cell, name) is none) { "exhausted" } else { "waiting" }
+  turn
+}
+
+fn Family.status(self, case: Case) -> Str {
+  if @answers.any(answer => answer.cell == case.cell) { return "computed" }
+  if @verdict(case.cell) is "success" | "failure" { return "skipped" }
+  if case.jobs.any(job => job.last_heard is not none) { return "running" }
+  is_spent = @plan.strategies.all(name => case.next_budget(@plan, name) is none)
+  if is_spent { "exhausted" } else { "waiting" }
+}
+
+// ## Listings
+
+fn Family.family_row(self) -> Text {
+  found = @cases.map(case => "{@status(case)}")
+  counts = statuses.map(status => "{status}={found.count(other => other == status)}").join(" ")
+  contradicted =
+    @cases.count(case => @verdict(case.cell) == "conflict" and @status(case) == "computed")
+  "family {@name} {@rule()} {@plan.words()} {counts} contradicted={contradicted}"
+}
+
+fn Family.case_row(self, case: Case) -> Text {
+  "case {@status(case)} {@verdict(case.cell)} {case.jobs.size} {point_of(case.cell)}"
+}
+
+fn Family.boundary_rows(self) -> List<Text> {
+  var rows = List<Text>()
+  for is_success in [true, false] {
+    for case in @cases {
+      answer = @result_at(case.cell, is_success) else continue
+      flag = if @verdict(case.cell) == "conflict" { "contradicted" } else { "consistent" }
+      if @is_on_boundary(answer) { rows.push("boundary {flag} {answer.words()}") }
+    }
+  }
+
+  rows
+}
+
+fn Family.conflict_rows(self) -> List<Text> {
+  @answers.filter_map(answer => {
+    rival = try @reason(answer.cell, not answer.is_success)
+    "conflict {answer.words()} against {rival.words()}"
+  })
+}
+
+fn Family.compare_cases(self, edit server: Session) {
+  expect server.rows("CASES {@name}") == @cases.map(case => @case_row(case))
+}
+
+fn Family.compare_results(self, edit server: Session) {
+  expect server.rows("BOUNDARY {@name}") == @boundary_rows()
+  expect server.rows("CONFLICTS {@name}").sorted() == @conflict_rows().sorted()
 }
 
 // ## Steps
 
-fn Model.ask(edit self, edit server: Session) {
-  waiting = cells.filter(cell => @status(cell) == "waiting")
-  job = server.try_next() else {
+// Where the model keeps a job.
+type Place { family: Int, case: Int, job: Int }
+
+type Model { families: List<Family> = [], places: List<Place> = [] }
+
+fn Model.compare(self, edit server: Session) {
+  expect server.rows("FAMILIES") == @families.map(family => family.family_row())
+  for family in @families {
+    family.compare_cases(edit server)
+    family.compare_results(edit server)
+  }
+}
+
+fn Model.queue(edit self, edit server: Session, name: Str, width: Int, height: Int) {
+  family = Family {
+    name,
+    is_monotone: Sim.below(2) == 0,
+    plan: sim.one_of(plans),
+    cases: List.filled_by(width * height, i => Case { cell: (i / height, i % height) }),
+  }
+
+  parameters = "x=0..{width - 1} y=0..{height - 1}"
+  expect server.send("QUEUE {name} {family.rule()} {family.plan.words()} {parameters}")
+    == "OK {family.cases.size}"
+  @families.push(family)
+}
+
+fn Model.replan(edit self, edit server: Session, index: Int, plan: Plan) {
+  edit family = @families[index]
+  expect server.send("PLAN {family.name} {plan.words()}") == "OK"
+  family.plan = plan
+  for edit case in family.cases {
+    for edit job in case.jobs { job.is_forgiven = job.outcomes.has("crashed") }
+  }
+}
+
+// Returns the place that each waiting case's next job would have.
+fn Model.waiting(self, only: Int?) -> List<Place> {
+  var places = List<Place>()
+  for i, family in @families {
+    if only is not none and only != i { continue }
+    for j, case in family.cases {
+      if family.status(case) == "waiting" {
+        places.push(Place { family: i, case: j, job: case.jobs.size })
+      }
+    }
+  }
+
+  places
+}
+
+fn Model.ask(edit self, edit server: Session, only: Int?) {
+  waiting = @waiting(only)
+  now = server.now
+  request = if only is some(index) { "NEXT w {@families[index].name}" } else { "NEXT w" }
+  job = server.try_next(request) else {
     expect waiting.is_empty()
     return
   }
 
-  cell = waiting.first_where(cell => point_of(cell) == job.point()) else panic("it wasn't waiting")
-  expect waiting.all(other => @tries(other) >= @tries(cell))
-  strategy = job.task.words().list()[1]
-  (seconds, megabytes) = @next_budget(cell, strategy) else panic("the strategy was spent")
-  expect job.task == "f {strategy} {seconds} {megabytes} {point_of(cell)}"
-  @jobs.push(Given {
-    id: job.id,
-    cell,
-    strategy,
-    seconds,
-    megabytes,
-    started: server.now,
-    last_heard: server.now,
-  })
+  (name, point) = (job.task.cut(' ').0, job.point())
+  place = waiting.first_where(place => {
+    family = @families[place.family]
+    family.name == name and point_of(family.cases[place.case].cell) == point
+  }) else panic("it wasn't waiting")
+
+  expect waiting.all(other => other.job >= place.job)
+
+  edit family = @families[place.family]
+  edit case = family.cases[place.case]
+  (strategy, seconds, megabytes) = case.next_turn(family.plan) else panic("the plan was spent")
+  expect job.task == "{name} {strategy} {seconds} {megabytes} {point}"
+  case.jobs.push(Given { id: job.id, strategy, seconds, megabytes, started: now, last_heard: now })
+  @places.push(place)
 }
 
-fn Model.report(edit self, edit server: Session, index: Int, outcome: Str) {
-  edit job = @jobs[index]
+fn Model.report(edit self, edit server: Session, place: Place, outcome: Str) {
+  edit family = @families[place.family]
+  edit case = family.cases[place.case]
+  edit job = case.jobs[place.job]
   expect server.send("REPORT {job.id} {outcome}") == "OK"
-  job.outcomes.add(outcome)
+  if job.outcomes.has(outcome) { return }
+  job.outcomes.push(outcome)
   job.last_heard = none
+  if verdicts.has(outcome) {
+    family.answers.push(Answer { id: job.id, cell: case.cell, is_success: outcome == "success" })
+    family.compare_results(edit server)
+  }
 }
 
-fn Model.call_in(edit self, edit server: Session, index: Int) {
-  is_settled = @status(@jobs[index].cell) is "computed" | "skipped"
-  edit job = @jobs[index]
+fn Model.call_in(edit self, edit server: Session, place: Place) {
+  edit family = @families[place.family]
+  is_settled = family.status(family.cases[place.case]) is "computed" | "skipped"
+  edit job = family.cases[place.case].jobs[place.job]
+  now = server.now
   reply = server.send("ALIVE {job.id}")
   if not job.outcomes.is_empty() {
     expect reply == "OK stop reported"
   } else if is_settled {
     expect reply == "OK stop settled"
     job.last_heard = none
-  } else if server.now - job.started > 1s * job.seconds + 5m {
+  } else if now - job.started > 1s * job.seconds + 5m {
     expect reply == "OK stop overdue"
   } else {
     expect reply == "OK continue"
-    job.last_heard = server.now
+    job.last_heard = now
   }
 }
 
 fn Model.wait(edit self, edit server: Session) {
   server.wait(151s)
-  for edit job in @jobs {
+  for place in @places {
+    edit job = @families[place.family].cases[place.case].jobs[place.job]
     if job.last_heard is some(time) and server.now - time > 5m { job.last_heard = none }
   }
 }
 
-fn Model.compare(self, edit server: Session) {
-  expect server.rows("CASES f")
-    == cells.map(cell => "case {@status(cell)} {@verdict(cell)} {@tries(cell)} {point_of(cell)}")
-
-  var boundary = List<Text>(), conflicts = List<Text>()
-  for verdict in ["success", "failure"] {
-    for cell in cells {
-      results = @jobs.filter(job => job.cell == cell and job.outcomes.has(verdict))
-      is_contradicted = @verdict(cell) == "conflict"
-      if is_contradicted {
-        for job in results {
-          conflicts.push("conflict {verdict} {job.id} {point_of(cell)}")
-        }
-      }
-
-      flag = if is_contradicted { "contradicted" } else { "consistent" }
-      if @is_on_boundary(cell, verdict) { boundary.push("{flag} {verdict} {point_of(cell)}") }
-    }
-  }
-
-  expect server.rows("CONFLICTS f").map(row => "{row.cut_text(" against ").0}").sorted()
-    == conflicts.sorted()
-  listed = server.rows("BOUNDARY f").map(row => {
-    ["boundary", flag, verdict, _, x, y] = row.words().list()[..] else panic("a malformed row")
-    "{flag} {verdict} {x} {y}"
-  })
-
-  expect listed == boundary
+// Usually picks one of the latest jobs, which are likely to be running.
+fn Model.some_job(self) -> Place {
+  recent = if Sim.below(4) == 0 { @places.size } else { min(@places.size, 3) }
+  @places[@places.size - 1 - Sim.below(recent)]
 }
 
-test "the server agrees with the model, whatever workers do" {
-  set_time_limit(120s)
-  simulate(() => {
-    rule = ["monotone", "independent"][Sim.below(2)]
-    var server = session_after(["QUEUE f {rule} a,b 1..3s 1..2MB x=0..2 y=0..2"])
-    var model = Model { is_monotone: rule == "monotone" }
+// One report in `answer_odds` is a success or a failure.
+fn play(edit server: Session, steps: Int, answer_odds: Int) {
+  // One name begins with the other, so that a walk that runs past a family's rows is caught.
+  var model = Model {}
+  model.queue(edit server, "f", 3, 3)
+  model.queue(edit server, "ff", 1, 2)
 
-    // Answers are rare in some runs, so that cases last long enough to use up their budgets.
-    answer_odds = [2, 8, 40][Sim.below(3)]
-    for _ in 0..120 {
-      action = Sim.below(10)
-      if action < 4 or model.jobs.is_empty() {
-        model.ask(edit server)
-        continue
-      }
-
-      recent = if Sim.below(4) == 0 { model.jobs.size } else { min(model.jobs.size, 3) }
-      index = model.jobs.size - 1 - Sim.below(recent)
-      outcome = outcomes[if Sim.below(answer_odds) == 0 { Sim.below(2) } else { 2 + Sim.below(3) }]
-      match action {
-        4 => model.wait(edit server)
-        5 => model.call_in(edit server, index)
-        else => model.report(edit server, index, outcome)
-      }
-
-      model.compare(edit server)
+  for _ in 0..steps {
+    action = Sim.below(25)
+    if action < 10 or model.places.is_empty() {
+      model.ask(edit server, if action < 5 { none } else { min(Sim.below(4), 1) })
+      continue
     }
-  })
+
+    place = model.some_job()
+    outcome = if Sim.below(answer_odds) == 0 { sim.one_of(verdicts) } else { sim.one_of(setbacks) }
+    match action {
+      10 => model.replan(edit server, place.family, sim.one_of(plans))
+      11 | 12 => model.wait(edit server)
+      13 | 14 => model.call_in(edit server, place)
+      else => model.report(edit server, place, outcome)
+    }
+
+    // A simulation's runs share a limit on their work, so most steps only get one listing.
+    model.families[place.family].compare_cases(edit server)
+    if Sim.below(8) == 0 { model.compare(edit server) }
+  }
+
+  model.compare(edit server)
+}
+
+fn play_in_memory(answer_odds: Int) {
+  var server = Session {}
+  simulate(() => play(edit server, 120, answer_odds))
+}
+
+test "the server agrees with the model, where results often contradict each other" {
+  set_time_limit(120s)
+  play_in_memory(answer_odds: 2)
+}
+
+test "the server agrees with the model, where results and setbacks are mixed" {
+  set_time_limit(120s)
+  play_in_memory(answer_odds: 8)
+}
+
+test "the server agrees with the model, where cases last until their budgets are spent" {
+  set_time_limit(120s)
+  play_in_memory(answer_odds: 40)
 }
