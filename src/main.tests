@@ -1,6 +1,8 @@
 // These tests run the real main on a simulated network, disk and clock.
+import sim
 import tasks
 import server/scenarios { close, kill, power_loss, set_disk_fault, start, wait, write_bytes }
+import ./queue_model { Server }
 
 with scenarios
 
@@ -157,5 +159,43 @@ test "a line that's cut off by a disconnection isn't run" {
     close("team")
     wait(1s)
     expect send("team", "FAMILIES") == "OK 0"
+  })
+}
+
+// Each start of the program needs a new connection.
+type Program { starts: Int = 1 }
+
+Program is Server {
+  fn command(edit self, line: Str) -> Text { send("start {@starts}", line) }
+
+  fn listing(edit self, line: Str) -> List<Text> {
+    var rows = send("start {@starts}", line).lines().map(row => "{row}")
+    last = rows.pop()
+    expect last == "OK {rows.size}"
+    rows
+  }
+
+  fn time(self) -> Moment { Clock.now() }
+
+  fn pass(edit self, time: Duration) { wait(time) }
+
+  fn restart(edit self) -> Bool {
+    if Sim.below(2) == 0 { kill() } else { power_loss() }
+    start([])
+    @starts += 1
+    true
+  }
+}
+
+type Odds = Int where 2 <= it <= 20
+
+// The model makes its own crashes, between requests, so that it knows what each reply has to be.
+test "the whole program agrees with the model, through kills and power failures" (
+  answer_odds: Odds,
+) {
+  set_time_limit(120s)
+  with_server(() => {
+    var program = Program {}
+    queue_model.play(edit program, 60, answer_odds)
   })
 }

@@ -4,6 +4,36 @@
 import sim
 import ./session { Session }
 
+// What the model plays against. main.tests has one that's the whole program.
+pub trait Server {
+  // Returns the reply to a command.
+  command(edit self, line: Str) -> Text
+
+  // Returns the rows of a query.
+  listing(edit self, line: Str) -> List<Text>
+  time(self) -> Moment
+  pass(edit self, time: Duration)
+
+  // Returns false if it has no disk to start again from.
+  restart(edit self) -> Bool
+}
+
+Session is Server {
+  fn command(edit self, line: Str) -> Text {
+    if not line.starts_with("NEXT ") { return @send(line) }
+    job = @try_next(line) else return "OK none"
+    "OK {job.id} {job.task}"
+  }
+
+  fn listing(edit self, line: Str) -> List<Text> { @rows(line) }
+
+  fn time(self) -> Moment { @now }
+
+  fn pass(edit self, time: Duration) { expect @wait(time) succeeds }
+
+  fn restart(edit self) -> Bool { false }
+}
+
 const verdicts = ["success", "failure"]
 const setbacks = ["out_of_time", "out_of_memory", "crashed"]
 const statuses = ["computed", "skipped", "waiting", "running", "exhausted"]
@@ -171,13 +201,13 @@ fn Family.conflict_rows(self) -> List<Text> {
   })
 }
 
-fn Family.compare_cases(self, edit server: Session) {
-  expect server.rows("CASES {@name}") == @cases.map(case => @case_row(case))
+fn Family.compare_cases(self, edit server: any Server) {
+  expect server.listing("CASES {@name}") == @cases.map(case => @case_row(case))
 }
 
-fn Family.compare_results(self, edit server: Session) {
-  expect server.rows("BOUNDARY {@name}") == @boundary_rows()
-  expect server.rows("CONFLICTS {@name}").sorted() == @conflict_rows().sorted()
+fn Family.compare_results(self, edit server: any Server) {
+  expect server.listing("BOUNDARY {@name}") == @boundary_rows()
+  expect server.listing("CONFLICTS {@name}").sorted() == @conflict_rows().sorted()
 }
 
 // ## Steps
@@ -185,17 +215,17 @@ fn Family.compare_results(self, edit server: Session) {
 // Where the model keeps a job.
 type Place { family: Int, case: Int, job: Int }
 
-type Model { families: List<Family> = [], places: List<Place> = [] }
+type Model { restarted: Moment? = none, families: List<Family> = [], places: List<Place> = [] }
 
-fn Model.compare(self, edit server: Session) {
-  expect server.rows("FAMILIES") == @families.map(family => family.family_row())
+fn Model.compare(self, edit server: any Server) {
+  expect server.listing("FAMILIES") == @families.map(family => family.family_row())
   for family in @families {
     family.compare_cases(edit server)
     family.compare_results(edit server)
   }
 }
 
-fn Model.queue(edit self, edit server: Session, name: Str, width: Int, height: Int) {
+fn Model.queue(edit self, edit server: any Server, name: Str, width: Int, height: Int) {
   family = Family {
     name,
     is_monotone: Sim.below(2) == 0,
@@ -204,14 +234,14 @@ fn Model.queue(edit self, edit server: Session, name: Str, width: Int, height: I
   }
 
   parameters = "x=0..{width - 1} y=0..{height - 1}"
-  expect server.send("QUEUE {name} {family.rule()} {family.plan.words()} {parameters}")
+  expect server.command("QUEUE {name} {family.rule()} {family.plan.words()} {parameters}")
     == "OK {family.cases.size}"
   @families.push(family)
 }
 
-fn Model.replan(edit self, edit server: Session, index: Int, plan: Plan) {
+fn Model.replan(edit self, edit server: any Server, index: Int, plan: Plan) {
   edit family = @families[index]
-  expect server.send("PLAN {family.name} {plan.words()}") == "OK"
+  expect server.command("PLAN {family.name} {plan.words()}") == "OK"
   family.plan = plan
   for edit case in family.cases {
     for edit job in case.jobs { job.is_forgiven = job.outcomes.has("crashed") }
@@ -233,16 +263,17 @@ fn Model.waiting(self, only: Int?) -> List<Place> {
   places
 }
 
-fn Model.ask(edit self, edit server: Session, only: Int?) {
+fn Model.ask(edit self, edit server: any Server, only: Int?) {
   waiting = @waiting(only)
-  now = server.now
+  now = server.time()
   request = if only is some(index) { "NEXT w {@families[index].name}" } else { "NEXT w" }
-  job = server.try_next(request) else {
-    expect waiting.is_empty()
+  reply = server.command(request)
+  ["OK", id, name, _, _, _, x, y] = reply.words().list()[..] else {
+    expect reply == "OK none" and waiting.is_empty()
     return
   }
 
-  (name, point) = (job.task.cut(' ').0, job.point())
+  point = "{x} {y}"
   place = waiting.first_where(place => {
     family = @families[place.family]
     family.name == name and point_of(family.cases[place.case].cell) == point
@@ -253,16 +284,16 @@ fn Model.ask(edit self, edit server: Session, only: Int?) {
   edit family = @families[place.family]
   edit case = family.cases[place.case]
   (strategy, seconds, megabytes) = case.next_turn(family.plan) else panic("the plan was spent")
-  expect job.task == "{name} {strategy} {seconds} {megabytes} {point}"
-  case.jobs.push(Given { id: job.id, strategy, seconds, megabytes, started: now, last_heard: now })
+  expect reply == "OK {id} {name} {strategy} {seconds} {megabytes} {point}"
+  case.jobs.push(Given { id, strategy, seconds, megabytes, started: now, last_heard: now })
   @places.push(place)
 }
 
-fn Model.report(edit self, edit server: Session, place: Place, outcome: Str) {
+fn Model.report(edit self, edit server: any Server, place: Place, outcome: Str) {
   edit family = @families[place.family]
   edit case = family.cases[place.case]
   edit job = case.jobs[place.job]
-  expect server.send("REPORT {job.id} {outcome}") == "OK"
+  expect server.command("REPORT {job.id} {outcome}") == "OK"
   if job.outcomes.has(outcome) { return }
   job.outcomes.push(outcome)
   job.last_heard = none
@@ -272,12 +303,12 @@ fn Model.report(edit self, edit server: Session, place: Place, outcome: Str) {
   }
 }
 
-fn Model.call_in(edit self, edit server: Session, place: Place) {
+fn Model.call_in(edit self, edit server: any Server, place: Place) {
   edit family = @families[place.family]
   is_settled = family.status(family.cases[place.case]) is "computed" | "skipped"
   edit job = family.cases[place.case].jobs[place.job]
-  now = server.now
-  reply = server.send("ALIVE {job.id}")
+  now = server.time()
+  reply = server.command("ALIVE {job.id}")
   if not job.outcomes.is_empty() {
     expect reply == "OK stop reported"
   } else if is_settled {
@@ -291,11 +322,14 @@ fn Model.call_in(edit self, edit server: Session, place: Place) {
   }
 }
 
-fn Model.wait(edit self, edit server: Session) {
-  server.wait(151s)
+// One wait is well short of a lease and two are well past it, so it doesn't matter just when the
+// server looks for the leases that have lapsed.
+fn Model.wait(edit self, edit server: any Server) {
+  server.pass(160s)
+  if @restarted is some(time) and server.time() - time < 5m { return }
   for place in @places {
     edit job = @families[place.family].cases[place.case].jobs[place.job]
-    if job.last_heard is some(time) and server.now - time > 5m { job.last_heard = none }
+    if job.last_heard is some(time) and server.time() - time > 5m { job.last_heard = none }
   }
 }
 
@@ -306,14 +340,14 @@ fn Model.some_job(self) -> Place {
 }
 
 // One report in `answer_odds` is a success or a failure.
-fn play(edit server: Session, steps: Int, answer_odds: Int) {
+pub fn play(edit server: any Server, steps: Int, answer_odds: Int) {
   // One name begins with the other, so that a walk that runs past a family's rows is caught.
   var model = Model {}
   model.queue(edit server, "f", 3, 3)
   model.queue(edit server, "ff", 1, 2)
 
   for _ in 0..steps {
-    action = Sim.below(25)
+    action = Sim.below(26)
     if action < 10 or model.places.is_empty() {
       model.ask(edit server, if action < 5 { none } else { min(Sim.below(4), 1) })
       continue
@@ -325,12 +359,13 @@ fn play(edit server: Session, steps: Int, answer_odds: Int) {
       10 => model.replan(edit server, place.family, sim.one_of(plans))
       11 | 12 => model.wait(edit server)
       13 | 14 => model.call_in(edit server, place)
+      15 => if server.restart() { model.restarted = server.time() }
       else => model.report(edit server, place, outcome)
     }
 
     // A simulation's runs share a limit on their work, so most steps only get one listing.
     model.families[place.family].compare_cases(edit server)
-    if Sim.below(8) == 0 { model.compare(edit server) }
+    if action == 15 or Sim.below(8) == 0 { model.compare(edit server) }
   }
 
   model.compare(edit server)
