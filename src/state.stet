@@ -1,4 +1,6 @@
 // The stored data, and the rules that every change to it has to follow.
+part validity
+
 import server/saved_state
 import server/store
 import ./attempts { Advice, Attempt, CaseKey, Report, lease_period }
@@ -81,7 +83,8 @@ pub State is saved_state.Stored {
       later is some(case) and case.continues(stored)
     })
 
-    tx.guard_rule("a case keeps its point and its evidence", cases_are_kept)
+    kept_cases_are_kept = tx.keeps_rule("a case keeps its point and its evidence", cases_are_kept)
+    proved require kept_cases_are_kept
 
     evidence_is_real = after.cases.all_changes(before.cases, (key, _, later) => {
       case = later else return true
@@ -129,6 +132,8 @@ pub fn State.family(self, name: Name) -> Family { @families.get(name) else fail 
 pub fn State.all_families(self) -> store.Iter<Name, Family> { @families.all() }
 
 pub fn State.add_family(edit self, name: Name, family: Family) {
+  claim @keeps_cases(old self)
+
   if @families.has(name) { fail Rejection.exists }
   size = family.grid.size()
   if @families.size() >= max_families or @cases.size() + size > max_total_cases {
@@ -144,6 +149,8 @@ pub fn State.add_family(edit self, name: Name, family: Family) {
 
 // Each case carries on from the budgets that it has already run out of.
 pub fn State.set_plan(edit self, name: Name, plan: Plan) {
+  claim @keeps_cases(old self)
+
   if not @families.update(name, family => { family.plan = plan }) { fail Rejection.missing }
   for key in @cases_of(name).keys() { @update_case(key, case => case.follow(plan)) }
 }
@@ -187,6 +194,8 @@ spec fn has_heard(case: Case?, rule: Rule, known: Result) -> Bool {
 
 // Tells every case that the result at `source` says something about.
 fn State.spread(edit self, source: CaseKey, known: Result) {
+  claim @keeps_cases(old self)
+
   // No case that the result settles or contradicts is missed.
   claim if succeeds and @families.row(source.0)?.rule == :monotone {
     every position: Int {
@@ -226,6 +235,8 @@ pub fn State.attempts_at(self, key: CaseKey) -> List<(AttemptId, Attempt)> {
 
 // Saves an edited attempt, and keeps its case's count of workers in step.
 fn State.put_attempt(edit self, id: AttemptId, attempt: Attempt) {
+  claim @keeps_cases(old self)
+
   was_running = @attempts.read(id, stored => stored.is_running()) == true
   match (was_running, attempt.is_running()) {
     (false, true) => @update_case(attempt.case, case => case.add_worker())
@@ -244,6 +255,8 @@ pub fn State.start_attempt(
   family: Name?,
   now: Moment,
 ) -> Attempt? {
+  claim @keeps_cases(old self)
+
   key = try @first_in_queue(family)
   var case = @case(key)
 
@@ -255,6 +268,8 @@ pub fn State.start_attempt(
 }
 
 pub fn State.report(edit self, id: AttemptId, report: Report) {
+  claim @keeps_cases(old self)
+
   // An attempt that ends with no answer adds nothing to what's known about any case.
   claim if report.outcome is :unfinished(_) {
     every key: CaseKey {
@@ -308,6 +323,8 @@ pub fn State.report(edit self, id: AttemptId, report: Report) {
 // ## Leases
 
 pub fn State.renew_lease(edit self, id: AttemptId, now: Moment) -> Advice {
+  claim @keeps_cases(old self)
+
   var attempt = @attempt(id)
   advice = attempt.renew_lease(@case(attempt.case).is_settled(), now)
   @put_attempt(id, attempt)
@@ -322,6 +339,8 @@ pub fn State.lapsed_leases(self, now: Moment) -> List<AttemptId> {
 
 // Silence says nothing about a budget, so these cases go back in the queue without a setback.
 pub fn State.end_lapsed_leases(edit self, now: Moment) {
+  claim @keeps_cases(old self)
+
   for id in @lapsed_leases(now).first_items(max_lapses_per_change) {
     var attempt = @attempt(id)
     attempt.end_lease()
