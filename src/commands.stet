@@ -6,6 +6,10 @@ import ./state { State }
 
 // Returns the reply.
 pub fn run(edit state: State, command: Command, now: Moment, new_id: fn() -> AttemptId) -> Text {
+  // Only a report of a success or a failure changes what's known about any case.
+  claim command is :report(_, :answered(_), _) or state.knows_same_as(old state)
+  claim state.keeps_cases(old state)
+
   match command {
     :queue(name, family) => {
       state.add_family(name, family)

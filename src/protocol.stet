@@ -68,6 +68,10 @@ fn is_command(word: Str) -> Bool {
 fn parse_name(word: Str) -> Name { Name.of(word) else fail Rejection.bad_name }
 
 fn parse_outcome(word: Str) -> Outcome {
+  // Only these two words are read as answers.
+  claim (succeeds and result == :answered(:success)) == (word == "success")
+  claim (succeeds and result == :answered(:failure)) == (word == "failure")
+
   if Verdict.from_name(word) is some(verdict) { return :answered(verdict) }
   :unfinished(Setback.from_name(word) else fail Rejection.outcome)
 }

@@ -4,7 +4,7 @@ part validity
 import server/saved_state
 import server/store
 import ./attempts { Advice, Attempt, CaseKey, Report, lease_period }
-import ./cases { Case, Status }
+import ./cases { Case, Evidence, Status }
 import ./escalation { Plan }
 import ./grid { Grid }
 import ./inference { Result, Rule, Verdict }
@@ -132,6 +132,7 @@ pub fn State.family(self, name: Name) -> Family { @families.get(name) else fail 
 pub fn State.all_families(self) -> store.Iter<Name, Family> { @families.all() }
 
 pub fn State.add_family(edit self, name: Name, family: Family) {
+  claim @knows_same_as(old self)
   claim @keeps_cases(old self)
 
   if @families.has(name) { fail Rejection.exists }
@@ -149,6 +150,7 @@ pub fn State.add_family(edit self, name: Name, family: Family) {
 
 // Each case carries on from the budgets that it has already run out of.
 pub fn State.set_plan(edit self, name: Name, plan: Plan) {
+  claim @knows_same_as(old self)
   claim @keeps_cases(old self)
 
   if not @families.update(name, family => { family.plan = plan }) { fail Rejection.missing }
@@ -235,6 +237,7 @@ pub fn State.attempts_at(self, key: CaseKey) -> List<(AttemptId, Attempt)> {
 
 // Saves an edited attempt, and keeps its case's count of workers in step.
 fn State.put_attempt(edit self, id: AttemptId, attempt: Attempt) {
+  claim @knows_same_as(old self)
   claim @keeps_cases(old self)
 
   was_running = @attempts.read(id, stored => stored.is_running()) == true
@@ -255,6 +258,7 @@ pub fn State.start_attempt(
   family: Name?,
   now: Moment,
 ) -> Attempt? {
+  claim @knows_same_as(old self)
   claim @keeps_cases(old self)
 
   key = try @first_in_queue(family)
@@ -271,12 +275,7 @@ pub fn State.report(edit self, id: AttemptId, report: Report) {
   claim @keeps_cases(old self)
 
   // An attempt that ends with no answer adds nothing to what's known about any case.
-  claim if report.outcome is :unfinished(_) {
-    every key: CaseKey {
-      @cases.row(key)?.success == (old @cases).row(key)?.success
-        and @cases.row(key)?.failure == (old @cases).row(key)?.failure
-    }
-  }
+  claim if report.outcome is :unfinished(_) { @knows_same_as(old self) }
 
   // Under the monotone rule, a new answer reaches every case that it implies, including any that
   // already has the opposite result.
@@ -323,6 +322,7 @@ pub fn State.report(edit self, id: AttemptId, report: Report) {
 // ## Leases
 
 pub fn State.renew_lease(edit self, id: AttemptId, now: Moment) -> Advice {
+  claim @knows_same_as(old self)
   claim @keeps_cases(old self)
 
   var attempt = @attempt(id)
@@ -339,6 +339,7 @@ pub fn State.lapsed_leases(self, now: Moment) -> List<AttemptId> {
 
 // Silence says nothing about a budget, so these cases go back in the queue without a setback.
 pub fn State.end_lapsed_leases(edit self, now: Moment) {
+  claim @knows_same_as(old self)
   claim @keeps_cases(old self)
 
   for id in @lapsed_leases(now).first_items(max_lapses_per_change) {

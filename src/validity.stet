@@ -9,3 +9,15 @@ pub spec fn State.keeps_cases(self, earlier: State) -> Bool {
     }
   }
 }
+
+// Every case has just the evidence that it had in the earlier state, and a new case has none.
+pub spec fn State.knows_same_as(self, earlier: State) -> Bool {
+  every key: CaseKey {
+    evidence_in(@cases.row(key)) == evidence_in(earlier.cases.row(key))
+  }
+}
+
+spec fn evidence_in(row: Case?) -> (Evidence, Evidence) {
+  case = row else return (Evidence {}, Evidence {})
+  (case.success, case.failure)
+}
