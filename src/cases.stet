@@ -84,6 +84,23 @@ pub fn Case.continues(self, earlier: Case) -> Bool {
     and @failure.includes(earlier.failure)
 }
 
+// The case once it has been told of a result. That fills at most one gap in its evidence.
+pub spec fn Case.told(self, rule: Rule, known: Result) -> Case {
+  if not rule.implies(known, @point) { return self }
+  held = @evidence(known.verdict)
+  evidence = if known.point == @point {
+    Evidence { ..held, computed: held.computed else known.attempt }
+  } else {
+    Evidence { ..held, implied: held.implied else known.attempt }
+  }
+
+  if known.verdict is :success {
+    Case { ..self, success: evidence }
+  } else {
+    Case { ..self, failure: evidence }
+  }
+}
+
 // Takes note of a result in this case's family, and returns whether that changed anything.
 pub fn Case.learn(edit self, rule: Rule, known: Result) -> Bool {
   // The case gains a verdict exactly when the result implies it.
@@ -93,6 +110,7 @@ pub fn Case.learn(edit self, rule: Rule, known: Result) -> Bool {
   // Evidence for the opposite verdict is kept.
   claim @evidence(known.verdict.opposite()) == (old self).evidence(known.verdict.opposite())
 
+  claim identical(self, (old self).told(rule, known))
   claim result or identical(self, old self)
 
   if not rule.implies(known, @point) { return false }

@@ -9,6 +9,7 @@ pub fn run(edit state: State, command: Command, now: Moment, new_id: fn() -> Att
   // Only a report of a success or a failure changes what's known about any case.
   claim command is :report(_, :answered(_), _) or state.knows_same_as(old state)
   claim state.keeps_cases(old state)
+  claim if succeeds and (old state).is_valid() { state.is_valid() }
 
   match command {
     :queue(name, family) => {

@@ -16,7 +16,7 @@ pub type Rule =
 // A verdict that a worker reported, and where.
 pub data Result { attempt: AttemptId, point: Point, verdict: Verdict }
 
-spec fn is_below(lower: Point, upper: Point) -> Bool {
+pub spec fn is_below(lower: Point, upper: Point) -> Bool {
   lower.size == upper.size and every i in 0..lower.size { lower[i] <= upper[i] }
 }
 

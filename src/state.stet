@@ -7,7 +7,7 @@ import ./attempts { Advice, Attempt, CaseKey, Report, lease_period }
 import ./cases { Case, Evidence, Status }
 import ./escalation { Plan }
 import ./grid { Grid }
-import ./inference { Result, Rule, Verdict }
+import ./inference { Result, Rule, Verdict, is_below }
 import ./names { AttemptId, Name }
 import ./rejection { Rejection }
 
@@ -102,6 +102,11 @@ pub State is saved_state.Stored {
       total: case => case.workers,
     )
     tx.guard_rule("a case counts the attempts that hold a lease on it", workers_match)
+
+    if not tx.skips_proof {
+      proved require if before.is_valid() { after.is_valid() }
+      proved require if before.is_valid() { evidence_is_real }
+    }
   }
 }
 
@@ -132,6 +137,7 @@ pub fn State.family(self, name: Name) -> Family { @families.get(name) else fail 
 pub fn State.all_families(self) -> store.Iter<Name, Family> { @families.all() }
 
 pub fn State.add_family(edit self, name: Name, family: Family) {
+  claim if succeeds and (old self).is_valid() { @is_valid() }
   claim @knows_same_as(old self)
   claim @keeps_cases(old self)
 
@@ -150,6 +156,7 @@ pub fn State.add_family(edit self, name: Name, family: Family) {
 
 // Each case carries on from the budgets that it has already run out of.
 pub fn State.set_plan(edit self, name: Name, plan: Plan) {
+  claim if succeeds and (old self).is_valid() { @is_valid() }
   claim @knows_same_as(old self)
   claim @keeps_cases(old self)
 
@@ -196,6 +203,8 @@ spec fn has_heard(case: Case?, rule: Rule, known: Result) -> Bool {
 
 // Tells every case that the result at `source` says something about.
 fn State.spread(edit self, source: CaseKey, known: Result) {
+  claim fails == not (old @families).has(source.0)
+  claim if succeeds { @has_spread(old self, source, known) }
   claim @keeps_cases(old self)
 
   // No case that the result settles or contradicts is missed.
@@ -214,9 +223,15 @@ fn State.spread(edit self, source: CaseKey, known: Result) {
   }
 
   for done, key in keys {
-    invariant every i in 0..done { has_heard(@cases.row(keys[i]), rule, known) }
     invariant every other: CaseKey {
-      (@cases.row(other) is none) == ((old @cases).row(other) is none)
+      identical(
+        @cases.row(other),
+        if keys[..done].has(other) {
+          told((old @cases).row(other), rule, known)
+        } else {
+          (old @cases).row(other)
+        },
+      )
     }
 
     var case = @case(key)
@@ -237,6 +252,9 @@ pub fn State.attempts_at(self, key: CaseKey) -> List<(AttemptId, Attempt)> {
 
 // Saves an edited attempt, and keeps its case's count of workers in step.
 fn State.put_attempt(edit self, id: AttemptId, attempt: Attempt) {
+  claim identical(@attempts.row(id), some(attempt)) and @attempts.differs_only_at(old @attempts, id)
+  claim @cases.differs_only_at(old @cases, attempt.case)
+  claim (@cases.row(attempt.case) is none) == ((old @cases).row(attempt.case) is none)
   claim @knows_same_as(old self)
   claim @keeps_cases(old self)
 
@@ -258,6 +276,7 @@ pub fn State.start_attempt(
   family: Name?,
   now: Moment,
 ) -> Attempt? {
+  claim if succeeds and (old self).is_valid() { @is_valid() }
   claim @knows_same_as(old self)
   claim @keeps_cases(old self)
 
@@ -272,6 +291,7 @@ pub fn State.start_attempt(
 }
 
 pub fn State.report(edit self, id: AttemptId, report: Report) {
+  claim if succeeds and (old self).is_valid() { @is_valid() }
   claim @keeps_cases(old self)
 
   // An attempt that ends with no answer adds nothing to what's known about any case.
@@ -322,6 +342,7 @@ pub fn State.report(edit self, id: AttemptId, report: Report) {
 // ## Leases
 
 pub fn State.renew_lease(edit self, id: AttemptId, now: Moment) -> Advice {
+  claim if succeeds and (old self).is_valid() { @is_valid() }
   claim @knows_same_as(old self)
   claim @keeps_cases(old self)
 
@@ -339,6 +360,7 @@ pub fn State.lapsed_leases(self, now: Moment) -> List<AttemptId> {
 
 // Silence says nothing about a budget, so these cases go back in the queue without a setback.
 pub fn State.end_lapsed_leases(edit self, now: Moment) {
+  claim if succeeds and (old self).is_valid() { @is_valid() }
   claim @knows_same_as(old self)
   claim @keeps_cases(old self)
 
