@@ -112,6 +112,8 @@ pub State is saved_state.Stored {
 
 // Whether stored results bear out the case's evidence for a verdict.
 fn State.supports(self, key: CaseKey, case: Case, verdict: Verdict) -> Bool {
+  claim if @bears_out(key.0, case.point, verdict, case.evidence(verdict)) { result }
+
   evidence = case.evidence(verdict)
   if evidence.computed is some(id) {
     if @stored_result(id, key.0, verdict)?.point != case.point { return false }

@@ -39,7 +39,7 @@ spec fn told(row: Case?, rule: Rule, known: Result) -> Case? { (try row).told(ru
 // ## What's true of every saved state
 
 // A new server starts out valid, and `State.rules` has every change prove that it stays so.
-pub spec fn State.is_valid(self) -> Bool { @is_linked() and @is_sound() }
+pub spec fn State.is_valid(self) -> Bool { @is_linked() and @is_sound() and @is_complete() }
 
 pub proof fn new_state_is_valid() { claim State.new().is_valid() }
 
@@ -99,6 +99,27 @@ spec fn State.is_sound(self) -> Bool {
   }
 }
 
+// Each stored result has reached its own case, and every case that the rule carries it to.
+spec fn State.is_complete(self) -> Bool {
+  every id: AttemptId {
+    every key: CaseKey {
+      every verdict: Verdict { @has_reached(id, verdict, key) }
+    }
+  }
+}
+
+spec fn State.has_reached(self, id: AttemptId, verdict: Verdict, key: CaseKey) -> Bool {
+  source = @answer_point(id, key.0, verdict) else return true
+  case = @cases.row(key) else return true
+  evidence = case.evidence(verdict)
+  is_here = @attempts.row(id)?.case == key
+    or (@families.row(key.0)?.rule == :monotone and source == case.point)
+  (if is_here { evidence.computed is not none })
+    and if @carries(key.0, verdict, source, case.point) { evidence.implied is not none }
+}
+
+// ## What follows from that
+
 // Whether this attempt's stored result is in the case's family, and implies the verdict for it.
 pub spec fn State.shows(self, id: AttemptId, verdict: Verdict, key: CaseKey) -> Bool {
   family = @families.row(key.0) else return false
@@ -118,4 +139,47 @@ pub proof fn skip_is_justified(state: State, key: CaseKey) {
         if case.evidence(verdict).witness() is some(id) { state.shows(id, verdict, key) }
       }
   }
+}
+
+// Whether this attempt was at this case, and reported this verdict.
+pub spec fn State.has_answered(self, id: AttemptId, verdict: Verdict, key: CaseKey) -> Bool {
+  @attempts.row(id) is some(attempt)
+    and attempt.case == key
+    and attempt.has_reported(:answered(verdict))
+}
+
+pub spec fn State.is_flagged(self, key: CaseKey) -> Bool {
+  @cases.row(key) is some(case) and case.is_contradicted()
+}
+
+// If one stored result implies the opposite of another, both of their cases are flagged.
+pub proof fn contradiction_is_flagged(
+  state: State,
+  verdict: Verdict,
+  id: AttemptId,
+  key: CaseKey,
+  rival: AttemptId,
+  rival_key: CaseKey,
+) {
+  require state.is_valid()
+  require state.has_answered(id, verdict, key)
+  require state.has_answered(rival, verdict.opposite(), rival_key)
+  require key == rival_key
+    or (state.families.row(key.0)?.rule == :monotone
+      and state.shows(rival, verdict.opposite(), key))
+
+  claim state.is_flagged(key) and state.is_flagged(rival_key)
+
+  prove state.has_reached(id, verdict, key) and state.has_reached(id, verdict, rival_key)
+  prove state.has_reached(rival, verdict.opposite(), key)
+    and state.has_reached(rival, verdict.opposite(), rival_key)
+}
+
+// A case is flagged only if stored results imply both verdicts for it.
+pub proof fn flag_is_justified(state: State, key: CaseKey, verdict: Verdict) {
+  require state.is_valid(), state.is_flagged(key)
+
+  claim state.cases.row(key) is some(case)
+    and case.evidence(verdict).witness() is some(id)
+    and state.shows(id, verdict, key)
 }
