@@ -124,6 +124,14 @@ pub fn Case.learn(edit self, rule: Rule, known: Result) -> Bool {
 
 // ## Attempts
 
+// Whether it's marked as exhausted exactly when this plan has no step left for it.
+pub spec fn Case.agrees_with(self, plan: Plan) -> Bool { @is_exhausted == @progress.is_spent(plan) }
+
+// Whether the two are the same, apart from how many workers they have.
+pub spec fn Case.differs_only_in_workers(self, other: Case) -> Bool {
+  identical(self, Case { ..other, workers: @workers })
+}
+
 // Counts a new attempt, and returns what it should try.
 pub fn Case.start(edit self, plan: Plan) -> Step {
   require @status() is :waiting
@@ -144,8 +152,18 @@ pub fn Case.record_setback(edit self, plan: Plan, step: Step, setback: Setback) 
   @is_exhausted = @progress.next_step(plan) is none
 }
 
+// Whether this is `earlier` under a new plan, which changes only its crashes and whether it's
+// spent.
+pub spec fn Case.has_followed(self, earlier: Case, plan: Plan) -> Bool {
+  identical(self, Case { ..earlier, progress: @progress, is_exhausted: @is_exhausted })
+    and @progress.forgives(earlier.progress)
+    and @agrees_with(plan)
+}
+
 // A new plan is also how the team says that a crash has been mended.
 pub fn Case.follow(edit self, plan: Plan) {
+  claim @has_followed(old self, plan)
+
   @progress.forgive_crashes()
   @is_exhausted = @progress.next_step(plan) is none
 }

@@ -57,11 +57,20 @@ fn Plan.has_room_for(self, track: Track) -> Bool {
     and track.crashes < max_crashes
 }
 
+// Each strategy has run out of the most that the plan allows, or has crashed three times.
+pub spec fn Progress.is_spent(self, plan: Plan) -> Bool {
+  every name in plan.strategies {
+    @track(name).seconds >= plan.seconds.most
+      or @track(name).megabytes >= plan.megabytes.most
+      or @track(name).crashes >= 3
+  }
+}
+
 // Returns none if the case has used all that the plan allows. Among the strategies that have had
 // the fewest tries, the first in the plan goes next.
 pub fn Progress.next_step(self, plan: Plan) -> Step? {
   // A case is given up only when every strategy is spent.
-  claim (result is none) == plan.strategies.all(name => not plan.has_room_for(@track(name)))
+  claim (result is none) == @is_spent(plan)
 
   // No attempt gets more than the plan allows.
   claim if result is some(step) {
@@ -95,11 +104,43 @@ pub fn Progress.next_step(self, plan: Plan) -> Step? {
 
 // ## Recording
 
+// Whether the budget that ran out in this step is known to be too small.
+pub spec fn Progress.remembers(self, step: Step, setback: Setback) -> Bool {
+  match setback {
+    :out_of_time => @track(step.strategy).seconds >= step.seconds
+    :out_of_memory => @track(step.strategy).megabytes >= step.megabytes
+    :crashed => true
+  }
+}
+
+// Whether this differs from `earlier` by just this setback.
+pub spec fn Progress.adds(self, earlier: Progress, step: Step, setback: Setback) -> Bool {
+  (was, now) = (earlier.track(step.strategy), @track(step.strategy))
+  now.tries == was.tries
+    and now.seconds
+      == (if setback is :out_of_time { max(was.seconds, step.seconds) } else { was.seconds })
+    and now.megabytes
+      == (if setback is :out_of_memory {
+        max(was.megabytes, step.megabytes)
+      } else {
+        was.megabytes
+      })
+    and now.crashes == (if setback is :crashed { was.crashes + 1 } else { was.crashes })
+    and every other: Name {
+      other == step.strategy or @track(other) == earlier.track(other)
+    }
+}
+
 pub fn Progress.count_try(edit self, strategy: Name) {
+  claim every name: Name {
+    @track(name) == Track { ..(old self).track(name), tries: @track(name).tries }
+  }
+
   @tracks.get_or_insert(strategy, Track {}).tries += 1
 }
 
 pub fn Progress.record(edit self, step: Step, setback: Setback) {
+  claim @adds(old self, step, setback)
   claim if setback is :out_of_time { @track(step.strategy).seconds >= step.seconds }
   claim if setback is :out_of_memory { @track(step.strategy).megabytes >= step.megabytes }
 
@@ -117,6 +158,13 @@ pub fn Progress.record(edit self, step: Step, setback: Setback) {
   }
 }
 
+// Whether this is `earlier` with its crashes forgotten, and nothing else.
+pub spec fn Progress.forgives(self, earlier: Progress) -> Bool {
+  every name: Name { @track(name) == Track { ..earlier.track(name), crashes: 0 } }
+}
+
 pub fn Progress.forgive_crashes(edit self) {
+  claim @forgives(old self)
+
   for _, edit track in @tracks { track.crashes = 0 }
 }

@@ -97,6 +97,8 @@ fn parse_plan(strategies: Str, seconds: Str, megabytes: Str) -> Plan {
 }
 
 fn parse_strategies(word: Str) -> List<Name> {
+  claim if succeeds { not result.is_empty() }
+
   var strategies = List<Name>()
   for part in word.split(',') {
     name = parse_name(part)

@@ -5,7 +5,7 @@ import server/saved_state
 import server/store
 import ./attempts { Advice, Attempt, CaseKey, Report, lease_period }
 import ./cases { Case, Evidence, Status }
-import ./escalation { Plan }
+import ./escalation { Plan, Setback }
 import ./grid { Grid }
 import ./inference { Result, Rule, Verdict, is_below }
 import ./names { AttemptId, Name }
@@ -139,6 +139,9 @@ pub fn State.family(self, name: Name) -> Family { @families.get(name) else fail 
 pub fn State.all_families(self) -> store.Iter<Name, Family> { @families.all() }
 
 pub fn State.add_family(edit self, name: Name, family: Family) {
+  // With no strategy, a new case would be at the head of the queue with nothing to try.
+  require not family.plan.strategies.is_empty()
+
   claim if succeeds and (old self).is_valid() { @is_valid() }
   claim @knows_same_as(old self)
   claim @keeps_cases(old self)
@@ -162,8 +165,31 @@ pub fn State.set_plan(edit self, name: Name, plan: Plan) {
   claim @knows_same_as(old self)
   claim @keeps_cases(old self)
 
+  // The plan is stored, and reaches each of the family's cases and no others.
+  claim succeeds == (old @families).has(name)
+  claim if succeeds {
+    @families.row(name)?.plan == plan and every key: CaseKey {
+      if key.0 == name {
+        has_followed(@cases.row(key), (old @cases).row(key), plan)
+      } else {
+        identical(@cases.row(key), (old @cases).row(key))
+      }
+    }
+  }
+
   if not @families.update(name, family => { family.plan = plan }) { fail Rejection.missing }
-  for key in @cases_of(name).keys() { @update_case(key, case => case.follow(plan)) }
+  keys = @cases_of(name).keys()
+  for done, key in keys {
+    invariant every other: CaseKey {
+      if keys[..done].has(other) {
+        has_followed(@cases.row(other), (old @cases).row(other), plan)
+      } else {
+        identical(@cases.row(other), (old @cases).row(other))
+      }
+    }
+
+    @update_case(key, case => case.follow(plan))
+  }
 }
 
 // ## Cases
@@ -256,7 +282,12 @@ pub fn State.attempts_at(self, key: CaseKey) -> List<(AttemptId, Attempt)> {
 fn State.put_attempt(edit self, id: AttemptId, attempt: Attempt) {
   claim identical(@attempts.row(id), some(attempt)) and @attempts.differs_only_at(old @attempts, id)
   claim @cases.differs_only_at(old @cases, attempt.case)
-  claim (@cases.row(attempt.case) is none) == ((old @cases).row(attempt.case) is none)
+  claim if (old @cases).row(attempt.case) is some(earlier) {
+    @cases.row(attempt.case) is some(case) and case.differs_only_in_workers(earlier)
+  } else {
+    @cases.row(attempt.case) is none
+  }
+
   claim @knows_same_as(old self)
   claim @keeps_cases(old self)
 
@@ -298,6 +329,22 @@ pub fn State.report(edit self, id: AttemptId, report: Report) {
 
   // An attempt that ends with no answer adds nothing to what's known about any case.
   claim if report.outcome is :unfinished(_) { @knows_same_as(old self) }
+
+  // A new setback is recorded on its own case, and changes no other.
+  claim if succeeds
+      and report.outcome is :unfinished(setback)
+      and (old @attempts).row(id) is some(attempt)
+      and not attempt.has_reported(report.outcome)
+      and (old @cases).row(attempt.case) is some(earlier) {
+    @cases.row(attempt.case) is some(case)
+      and case.progress.adds(earlier.progress, attempt.step, setback)
+      and @cases.differs_only_at(old @cases, attempt.case)
+  }
+
+  // A repeat changes nothing, so a crash is only counted once.
+  claim if (old @attempts).row(id) is some(attempt) and attempt.has_reported(report.outcome) {
+    identical(self, old self)
+  }
 
   // Under the monotone rule, a new answer reaches every case that it implies, including any that
   // already has the opposite result.

@@ -36,10 +36,17 @@ spec fn State.has_spread(self, earlier: State, source: CaseKey, known: Result) -
 
 spec fn told(row: Case?, rule: Rule, known: Result) -> Case? { (try row).told(rule, known) }
 
+spec fn has_followed(row: Case?, earlier: Case?, plan: Plan) -> Bool {
+  stored = earlier else return row is none
+  row is some(case) and case.has_followed(stored, plan)
+}
+
 // ## What's true of every saved state
 
 // A new server starts out valid, and `State.rules` has every change prove that it stays so.
-pub spec fn State.is_valid(self) -> Bool { @is_linked() and @is_sound() and @is_complete() }
+pub spec fn State.is_valid(self) -> Bool {
+  @is_linked() and @is_sound() and @is_complete() and @follows_plans() and @remembers_setbacks()
+}
 
 pub proof fn new_state_is_valid() { claim State.new().is_valid() }
 
@@ -116,6 +123,28 @@ spec fn State.has_reached(self, id: AttemptId, verdict: Verdict, key: CaseKey) -
     or (@families.row(key.0)?.rule == :monotone and source == case.point)
   (if is_here { evidence.computed is not none })
     and if @carries(key.0, verdict, source, case.point) { evidence.implied is not none }
+}
+
+// A case is marked as exhausted exactly when its family's current plan has no step left for it.
+spec fn State.follows_plans(self) -> Bool {
+  every key: CaseKey {
+    if @cases.row(key) is some(case) and @families.row(key.0) is some(family) {
+      case.agrees_with(family.plan)
+    }
+  }
+}
+
+// Each budget that was reported to have run out is known to its case.
+spec fn State.remembers_setbacks(self) -> Bool {
+  every id: AttemptId {
+    if @attempts.row(id) is some(attempt) and @cases.row(attempt.case) is some(case) {
+      every setback: Setback {
+        if attempt.has_reported(:unfinished(setback)) {
+          case.progress.remembers(attempt.step, setback)
+        }
+      }
+    }
+  }
 }
 
 // ## What follows from that
