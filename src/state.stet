@@ -218,6 +218,17 @@ fn State.update_case(edit self, key: CaseKey, make_edit: fn(edit Case)) {
 }
 
 fn State.first_in_queue(self, family: Name?) -> CaseKey? {
+  claim fails == (family is some(name) and not @families.has(name))
+  claim if succeeds and result is some(key) {
+    @is_waiting(key) and (family is none or family == key.0)
+  }
+
+  claim if succeeds and result is none {
+    every key: CaseKey {
+      if family is none or family == key.0 { not @is_waiting(key) }
+    }
+  }
+
   name = family else return @cases.all_by(it => it.queue).limit(1).keys().first()
   if not @families.has(name) { fail Rejection.missing }
   @cases.all_by(it => it.family_queue).under(name).limit(1).keys().first()
@@ -280,6 +291,10 @@ pub fn State.attempts_at(self, key: CaseKey) -> List<(AttemptId, Attempt)> {
 
 // Saves an edited attempt, and keeps its case's count of workers in step.
 fn State.put_attempt(edit self, id: AttemptId, attempt: Attempt) {
+  claim if (old self).counts_workers() and (old @attempts).row(id)?.case == attempt.case {
+    @counts_workers()
+  }
+
   claim identical(@attempts.row(id), some(attempt)) and @attempts.differs_only_at(old @attempts, id)
   claim @cases.differs_only_at(old @cases, attempt.case)
   claim if (old @cases).row(attempt.case) is some(earlier) {
@@ -313,7 +328,35 @@ pub fn State.start_attempt(
   claim @knows_same_as(old self)
   claim @keeps_cases(old self)
 
+  // The case was waiting, and gets the next step of its family's current plan.
+  claim if succeeds and result is some(attempt) {
+    (family is none or family == attempt.case.0)
+      and identical(@attempts.row(id), some(attempt))
+      and attempt.is_running()
+      and (old @cases).row(attempt.case) is some(case)
+      and case.status() is :waiting
+      and (old @families).row(attempt.case.0) is some(stored)
+      and case.progress.next_step(stored.plan) == attempt.step
+  }
+
+  // Nobody else holds the case, and no budget that has already run out on it is tried again.
+  claim if succeeds and result is some(attempt) and (old self).is_valid() {
+    (old self).is_unleased(attempt.case) and (old self).is_escalation(attempt)
+  }
+
+  // A worker is only turned away if it names an unknown family, or no case is waiting for it.
+  claim if fails and (old self).is_valid() {
+    family is some(name) and not (old @families).has(name)
+  }
+
+  claim if succeeds and result is none {
+    every key: CaseKey {
+      if family is none or family == key.0 { not (old self).is_waiting(key) }
+    }
+  }
+
   key = try @first_in_queue(family)
+  proof no_leases_means_unleased(self, key)
   var case = @case(key)
 
   // allow(slow-guard): checking that the case is waiting only loops over the two verdicts.

@@ -61,3 +61,13 @@ test "a family's rule can't be changed" {
     rule: :independent,
   }))
 }
+
+test "a case's count of workers has to follow its leases" {
+  expect not is_allowed(state => state.update_case(("g", 0), case => case.add_worker()))
+  is_counted = each(true, false)
+  expect is_counted == is_allowed(state => {
+    ended = state.attempt("2")
+    state.attempts.insert("3", Attempt(ended.case, ended.worker, ended.step, ended.started))
+    if is_counted { state.update_case(ended.case, case => case.add_worker()) }
+  })
+}

@@ -45,7 +45,12 @@ spec fn has_followed(row: Case?, earlier: Case?, plan: Plan) -> Bool {
 
 // A new server starts out valid, and `State.rules` has every change prove that it stays so.
 pub spec fn State.is_valid(self) -> Bool {
-  @is_linked() and @is_sound() and @is_complete() and @follows_plans() and @remembers_setbacks()
+  @is_linked()
+    and @is_sound()
+    and @is_complete()
+    and @follows_plans()
+    and @remembers_setbacks()
+    and @counts_workers()
 }
 
 pub proof fn new_state_is_valid() { claim State.new().is_valid() }
@@ -147,6 +152,19 @@ spec fn State.remembers_setbacks(self) -> Bool {
   }
 }
 
+// A case's count of workers is the number of attempts that hold a lease on it.
+spec fn State.counts_workers(self) -> Bool {
+  every key: CaseKey { (@cases.row(key)?.workers else 0) == @leases_on(key) }
+}
+
+spec fn State.leases_on(self, key: CaseKey) -> Int {
+  @attempts.sum(attempt => lease_count(attempt, key))
+}
+
+spec fn lease_count(attempt: Attempt, key: CaseKey) -> Int {
+  if attempt.case == key and attempt.is_running() { 1 } else { 0 }
+}
+
 // ## What follows from that
 
 // Whether this attempt's stored result is in the case's family, and implies the verdict for it.
@@ -211,4 +229,62 @@ pub proof fn flag_is_justified(state: State, key: CaseKey, verdict: Verdict) {
   claim state.cases.row(key) is some(case)
     and case.evidence(verdict).witness() is some(id)
     and state.shows(id, verdict, key)
+}
+
+pub spec fn State.is_unleased(self, key: CaseKey) -> Bool {
+  every id: AttemptId {
+    if @attempts.row(id) is some(attempt) { attempt.case != key or not attempt.is_running() }
+  }
+}
+
+proof fn no_leases_means_unleased(state: State, key: CaseKey) {
+  claim (state.leases_on(key) == 0) == state.is_unleased(key)
+
+  rows = state.attempts.contents().entry_list()
+  prove state.leases_on(key) == rows.sum(row => lease_count(row.value, key))
+  if rows.first_where(row => lease_count(row.value, key) != 0) is some(holder) {
+    prove state.attempts.contents().get(holder.key) is some(found)
+      and identical(found, holder.value)
+    prove identical(state.attempts.row(holder.key), some(holder.value))
+  }
+}
+
+pub spec fn State.is_waiting(self, key: CaseKey) -> Bool {
+  @cases.row(key) is some(case) and case.status() is :waiting
+}
+
+// An unsettled case that nobody holds is waiting, unless its plan is spent. Only then is it
+// exhausted.
+pub proof fn unfinished_case_comes_back(state: State, key: CaseKey) {
+  require state.is_valid()
+
+  claim if state.cases.row(key) is some(case) and not case.is_settled() {
+    state.families.row(key.0) is some(family)
+      and case.status()
+        == if not state.is_unleased(key) {
+          Status.running
+        } else if case.progress.is_spent(family.plan) {
+          Status.exhausted
+        } else {
+          Status.waiting
+        }
+  }
+
+  no_leases_means_unleased(state, key)
+}
+
+// Whether the attempt gets more than any that ran out with the same strategy on the same case.
+pub spec fn State.is_escalation(self, next: Attempt) -> Bool {
+  every id: AttemptId {
+    if @attempts.row(id) is some(earlier)
+        and earlier.case == next.case
+        and earlier.step.strategy == next.step.strategy {
+      (if earlier.has_reported(:unfinished(:out_of_time)) {
+        next.step.seconds > earlier.step.seconds
+      })
+        and if earlier.has_reported(:unfinished(:out_of_memory)) {
+          next.step.megabytes > earlier.step.megabytes
+        }
+    }
+  }
 }
