@@ -85,5 +85,7 @@ pub fn Attempt.add_report(edit self, report: Report) -> Bool {
 
 // Whether this is the same attempt as `earlier`, with all of its reports.
 pub fn Attempt.continues(self, earlier: Attempt) -> Bool {
-  @case == earlier.case and @reports.first_items(earlier.reports.size) == earlier.reports
+  @case == earlier.case
+    and @step == earlier.step
+    and @reports.first_items(earlier.reports.size) == earlier.reports
 }

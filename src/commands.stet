@@ -8,6 +8,12 @@ import ./state { State }
 pub fn run(edit state: State, command: Command, now: Moment, new_id: fn() -> AttemptId) -> Text {
   // Only a report of a success or a failure changes what's known about any case.
   claim command is :report(_, :answered(_), _) or state.knows_same_as(old state)
+
+  // What's stored is the outcome that the worker sent.
+  claim if succeeds and command is :report(id, outcome, _) {
+    state.adds_report(old state, id, outcome)
+  }
+
   claim state.keeps_cases(old state)
   claim if succeeds and (old state).is_valid() { state.is_valid() }
 

@@ -3,7 +3,7 @@ part validity
 
 import server/saved_state
 import server/store
-import ./attempts { Advice, Attempt, CaseKey, Report, lease_period }
+import ./attempts { Advice, Attempt, CaseKey, Outcome, Report, lease_period }
 import ./cases { Case, Evidence, Status }
 import ./escalation { Plan, Setback }
 import ./grid { Grid }
@@ -303,7 +303,6 @@ fn State.put_attempt(edit self, id: AttemptId, attempt: Attempt) {
     @cases.row(attempt.case) is none
   }
 
-  claim @knows_same_as(old self)
   claim @keeps_cases(old self)
 
   was_running = @attempts.read(id, stored => stored.is_running()) == true
@@ -407,9 +406,7 @@ pub fn State.report(edit self, id: AttemptId, report: Report) {
   }
 
   // A report on a known attempt is stored, even if it's late or contradicts another.
-  claim if succeeds {
-    @attempts.row(id) is some(stored) and stored.has_reported(report.outcome)
-  }
+  claim if succeeds { @adds_report(old self, id, report.outcome) }
 
   claim if fails {
     not (old @attempts.row(id) is some(stored) and (old @families).has(stored.case.0))

@@ -49,6 +49,17 @@ test "a report can't be erased" {
   })
 }
 
+test "a report can't be moved to another budget" {
+  seconds = each(1, 2)
+  expect (seconds == 1) == is_allowed(state => {
+    stored = state.attempt("2")
+    step = escalation.Step { ..stored.step, seconds }
+    var attempt = Attempt(stored.case, stored.worker, step, stored.started)
+    expect attempt.add_report(stored.reports[0])
+    state.attempts.put("2", attempt)
+  })
+}
+
 test "a case can't be removed, moved or made to forget" {
   expect not is_allowed(state => state.cases.remove(("g", 0)))
   expect not is_allowed(state => state.cases.put(("g", 0), Case([3])))

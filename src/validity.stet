@@ -10,10 +10,31 @@ pub spec fn State.keeps_cases(self, earlier: State) -> Bool {
   }
 }
 
-// Every case has just the evidence that it had in the earlier state, and a new case has none.
+// Every case has just the evidence that it had in the earlier state, and every attempt just the
+// answers. A new one has none.
 pub spec fn State.knows_same_as(self, earlier: State) -> Bool {
-  every key: CaseKey {
+  has_same_evidence = every key: CaseKey {
     evidence_in(@cases.row(key)) == evidence_in(earlier.cases.row(key))
+  }
+
+  has_same_evidence and every id: AttemptId {
+    every verdict: Verdict {
+      @has_report(id, :answered(verdict)) == earlier.has_report(id, :answered(verdict))
+    }
+  }
+}
+
+pub spec fn State.has_report(self, id: AttemptId, outcome: Outcome) -> Bool {
+  @attempts.row(id) is some(attempt) and attempt.has_reported(outcome)
+}
+
+// This outcome is stored for this attempt, and no other has been added anywhere.
+pub spec fn State.adds_report(self, earlier: State, id: AttemptId, outcome: Outcome) -> Bool {
+  every other: AttemptId {
+    every said: Outcome {
+      @has_report(other, said)
+        == (earlier.has_report(other, said) or (other == id and said == outcome))
+    }
   }
 }
 
