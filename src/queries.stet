@@ -2,12 +2,12 @@
 // too long to hold in memory.
 import ./attempts { Attempt, CaseKey }
 import ./cases { Case, Status }
-import ./grid { Grid, Parameter }
+import ./grid { Grid, Parameter, Position }
 import ./inference { Verdict }
 import ./names { AttemptId, Name }
 import ./protocol { Query }
 import ./rejection { Rejection }
-import ./state { Family, State }
+import ./state { Family, State, evidence_shows_extremes, witness_is_real }
 
 // A query is only ever rejected before its first row.
 pub fn run<E: Copy>(state: State, query: Query, emit: fn(Str) fails E) {
@@ -22,7 +22,7 @@ pub fn run<E: Copy>(state: State, query: Query, emit: fn(Str) fails E) {
     :conflicts(name) => {
       grid = state.family(name).grid
       for key in state.contradicted_cases(name) {
-        for row in conflict_rows(state, grid, key) { emit(row) }
+        for conflict in conflicts_at(state, key) { emit(conflict_row(state, grid, conflict)) }
       }
     }
   }
@@ -81,46 +81,127 @@ fn attempt_row(id: AttemptId, attempt: Attempt) -> Text {
 
 // ## The boundary
 
-// Under the monotone rule, the boundary is the largest successes and the smallest failures, from
-// which all that's known follows. With no rule, it's the results next to a case that isn't known to
-// have the same verdict.
 fn boundary<E: Copy>(state: State, name: Name, emit: fn(Str) fails E) {
   family = state.family(name)
   for verdict in Verdict.all {
-    has_verdict = state.cases_of(name).map(row => row.value().has_evidence(verdict))
-    for row in state.cases_of(name) {
-      case = row.value()
-      evidence = case.evidence(verdict)
-      id = evidence.computed else continue
-      is_on_boundary = match family.rule {
-        :monotone => evidence.implied is none
-        :independent => family.grid.neighbors(row.key().1).any(other => not has_verdict[other])
-      }
+    positions = match family.rule {
+      :monotone => extremes(state, name, verdict)
+      :independent => edges(state, name, family.grid, verdict)
+    }
 
-      if is_on_boundary {
-        flag = if case.is_contradicted() { "contradicted" } else { "consistent" }
-        emit("boundary {flag} {citation(state, family.grid, verdict, id)}")
-      }
+    for position in positions {
+      case = state.case((name, position))
+      id = case.evidence(verdict).computed else panic("a case on the boundary has a result")
+      flag = if case.is_contradicted() { "contradicted" } else { "consistent" }
+      emit("boundary {flag} {citation(state, family.grid, verdict, id)}")
     }
   }
 }
 
-// ## Contradictions
-
-// Lists each result of a contradicted case, beside one result that contradicts it.
-fn conflict_rows(state: State, grid: Grid, key: CaseKey) -> List<Text> {
-  case = state.case(key)
-  var rows = List<Text>()
-  for (id, attempt) in state.attempts_at(key) {
-    for verdict in Verdict.all {
-      if not attempt.has_reported(:answered(verdict)) { continue }
-      opposite = verdict.opposite()
-      rival = case.evidence(opposite).witness() else panic("the case has evidence of both verdicts")
-      rows.push(
-        "conflict {citation(state, grid, verdict, id)} against {citation(state, grid, opposite, rival)}"
-      )
+// The largest successes or the smallest failures, from which all that's known follows.
+fn extremes(state: State, name: Name, verdict: Verdict) -> List<Position> {
+  claim if state.is_valid() and state.is_monotone(name) {
+    every position: Position {
+      result.has(position) == state.is_extreme(verdict, (name, position))
     }
   }
 
-  rows
+  prove every position: Position {
+    if state.is_valid() and state.is_monotone(name) {
+      state.is_extreme(verdict, (name, position)) == state.stands_alone(verdict, (name, position))
+    }
+  } by {
+    evidence_shows_extremes(state, verdict, (name, position))
+  }
+
+  var positions = List<Position>()
+  for row in state.cases_of(name) {
+    invariant every position: Position {
+      positions.has(position)
+        == (state.stands_alone(verdict, (name, position))
+          and not _rest.rows_left().has((name, position)))
+    }
+
+    evidence = row.value().evidence(verdict)
+    if evidence.computed is not none and evidence.implied is none { positions.push(row.key().1) }
+  }
+
+  positions
+}
+
+// The results next to a case that isn't known to have the same verdict.
+fn edges(state: State, name: Name, grid: Grid, verdict: Verdict) -> List<Position> {
+  has_verdict = state.cases_of(name).map(row => row.value().has_evidence(verdict))
+  var positions = List<Position>()
+  for row in state.cases_of(name) {
+    if row.value().evidence(verdict).computed is none { continue }
+    position = row.key().1
+    if grid.neighbors(position).any(other => not has_verdict[other]) { positions.push(position) }
+  }
+
+  positions
+}
+
+// ## Contradictions
+
+// An attempt that reported this verdict, and one whose result contradicts it.
+data Conflict { verdict: Verdict, attempt: AttemptId, rival: AttemptId }
+
+// Lists each result of a contradicted case, beside one result that contradicts it.
+fn conflicts_at(state: State, key: CaseKey) -> List<Conflict> {
+  // None of the case's results is left out.
+  claim every id: AttemptId {
+    every verdict: Verdict {
+      if state.has_answered(id, verdict, key) {
+        result.any(conflict => conflict.attempt == id and conflict.verdict == verdict)
+      }
+    }
+  }
+
+  // Both sides are stored results, and the rival implies the opposite verdict for this case.
+  claim if state.is_valid() {
+    every conflict in result {
+      state.has_answered(conflict.attempt, conflict.verdict, key)
+        and state.shows(conflict.rival, conflict.verdict.opposite(), key)
+    }
+  }
+
+  case = state.case(key)
+  proof witness_is_real(state, key, :success)
+  proof witness_is_real(state, key, :failure)
+  answers_at(state, key).map(((attempt, verdict)) => {
+    rival = case.evidence(verdict.opposite()).witness()
+      else panic("the case has evidence of both verdicts")
+    Conflict { verdict, attempt, rival }
+  })
+}
+
+// The oldest attempt comes first.
+fn answers_at(state: State, key: CaseKey) -> List<(AttemptId, Verdict)> {
+  claim every id: AttemptId {
+    every verdict: Verdict {
+      result.has((id, verdict)) == state.has_answered(id, verdict, key)
+    }
+  }
+
+  attempts = state.attempts_at(key)
+  var answers = List<(AttemptId, Verdict)>()
+  for done, (id, attempt) in attempts {
+    invariant every answer in answers { state.has_answered(answer.0, answer.1, key) }
+    invariant every i in 0..done {
+      every verdict: Verdict {
+        if state.has_answered(attempts[i].0, verdict, key) { answers.has((attempts[i].0, verdict)) }
+      }
+    }
+
+    if attempt.has_reported(:answered(:success)) { answers.push((id, :success)) }
+    if attempt.has_reported(:answered(:failure)) { answers.push((id, :failure)) }
+  }
+
+  answers
+}
+
+fn conflict_row(state: State, grid: Grid, conflict: Conflict) -> Text {
+  rival = citation(state, grid, conflict.verdict.opposite(), conflict.rival)
+  "conflict {citation(state, grid, conflict.verdict, conflict.attempt)} against {rival}"
 }

@@ -207,6 +207,8 @@ pub fn State.count_cases(self, family: Name, status: Status) -> Int {
 }
 
 pub fn State.contradicted_cases(self, family: Name) -> List<CaseKey> {
+  claim every key: CaseKey { result.has(key) == (key.0 == family and @is_flagged(key)) }
+
   @cases.all_with_key(it => it.contradicted, family).keys()
 }
 
@@ -286,6 +288,14 @@ pub fn State.attempt(self, id: AttemptId) -> Attempt {
 
 // The oldest comes first.
 pub fn State.attempts_at(self, key: CaseKey) -> List<(AttemptId, Attempt)> {
+  claim every (id, attempt) in result {
+    attempt.case == key and identical(@attempts.row(id), some(attempt))
+  }
+
+  claim every id: AttemptId {
+    if @attempts.row(id)?.case == key { result.any(row => row.0 == id) }
+  }
+
   @attempts.all_with_key(it => it.case, key).to_list()
 }
 

@@ -93,6 +93,10 @@ spec fn State.answer_point(self, id: AttemptId, family: Name, verdict: Verdict) 
   @cases.row(attempt.case)?.point
 }
 
+pub spec fn State.is_monotone(self, family: Name) -> Bool {
+  @families.row(family)?.rule == :monotone
+}
+
 // Whether a verdict at one point carries over to another, by the family's declared rule.
 spec fn State.carries(
   self,
@@ -101,7 +105,7 @@ spec fn State.carries(
   source: grid.Point,
   target: grid.Point,
 ) -> Bool {
-  @families.row(family)?.rule == :monotone
+  @is_monotone(family)
     and source != target
     and if verdict is :success { is_below(target, source) } else { is_below(source, target) }
 }
@@ -145,8 +149,7 @@ spec fn State.has_reached(self, id: AttemptId, verdict: Verdict, key: CaseKey) -
   source = @answer_point(id, key.0, verdict) else return true
   case = @cases.row(key) else return true
   evidence = case.evidence(verdict)
-  is_here = @attempts.row(id)?.case == key
-    or (@families.row(key.0)?.rule == :monotone and source == case.point)
+  is_here = @attempts.row(id)?.case == key or (@is_monotone(key.0) and source == case.point)
   (if is_here { evidence.computed is not none })
     and if @carries(key.0, verdict, source, case.point) { evidence.implied is not none }
 }
@@ -196,12 +199,23 @@ pub spec fn State.shows(self, id: AttemptId, verdict: Verdict, key: CaseKey) -> 
   family.rule.implies(Result { attempt: id, point, verdict }, case.point)
 }
 
+// Whatever attempt a case names as its reason for a verdict, that attempt's result implies it.
+pub proof fn witness_is_real(state: State, key: CaseKey, verdict: Verdict) {
+  claim if state.is_valid() and state.witness(verdict, key) is some(id) {
+    state.shows(id, verdict, key)
+  }
+}
+
+pub spec fn State.witness(self, verdict: Verdict, key: CaseKey) -> AttemptId? {
+  (try @cases.row(key)).evidence(verdict).witness()
+}
+
 // A case is skipped only when a stored result implies its outcome under the declared rule.
 pub proof fn skip_is_justified(state: State, key: CaseKey) {
   require state.is_valid()
 
   claim if state.cases.row(key) is some(case) and case.status() is :skipped {
-    state.families.row(key.0)?.rule == :monotone
+    state.is_monotone(key.0)
       and case.has_evidence(:success) != case.has_evidence(:failure)
       and every verdict: Verdict {
         if case.evidence(verdict).witness() is some(id) { state.shows(id, verdict, key) }
@@ -233,8 +247,7 @@ pub proof fn contradiction_is_flagged(
   require state.has_answered(id, verdict, key)
   require state.has_answered(rival, verdict.opposite(), rival_key)
   require key == rival_key
-    or (state.families.row(key.0)?.rule == :monotone
-      and state.shows(rival, verdict.opposite(), key))
+    or (state.is_monotone(key.0) and state.shows(rival, verdict.opposite(), key))
 
   claim state.is_flagged(key) and state.is_flagged(rival_key)
 
@@ -306,6 +319,39 @@ pub spec fn State.is_escalation(self, next: Attempt) -> Bool {
         and if earlier.has_reported(:unfinished(:out_of_memory)) {
           next.step.megabytes > earlier.step.megabytes
         }
+    }
+  }
+}
+
+// A stored result at the case's point has this verdict, and none at another point implies that. So
+// under the monotone rule it's a largest success, or a smallest failure.
+pub spec fn State.is_extreme(self, verdict: Verdict, key: CaseKey) -> Bool {
+  case = @cases.row(key) else return false
+  has_result = any id: AttemptId { @answer_point(id, key.0, verdict) == case.point }
+  has_result and every id: AttemptId {
+    if @answer_point(id, key.0, verdict) is some(source) {
+      not @carries(key.0, verdict, source, case.point)
+    }
+  }
+}
+
+// The case's evidence for this verdict is a result of its own, and nothing else.
+pub spec fn State.stands_alone(self, verdict: Verdict, key: CaseKey) -> Bool {
+  case = @cases.row(key) else return false
+  case.evidence(verdict).computed is not none and case.evidence(verdict).implied is none
+}
+
+// So BOUNDARY needn't compare the results with each other.
+pub proof fn evidence_shows_extremes(state: State, verdict: Verdict, key: CaseKey) {
+  require state.is_valid(), state.is_monotone(key.0)
+
+  claim state.is_extreme(verdict, key) == state.stands_alone(verdict, key)
+
+  if state.cases.row(key) is some(case) {
+    prove state.bears_out(key.0, case.point, verdict, case.evidence(verdict))
+    prove every id: AttemptId { state.has_reached(id, verdict, key) }
+    if case.evidence(verdict).computed is some(id) {
+      prove state.answer_point(id, key.0, verdict) == case.point
     }
   }
 }
