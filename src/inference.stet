@@ -6,6 +6,8 @@ import ./names { AttemptId }
 pub type Verdict = success | failure
 
 pub fn Verdict.opposite(self) -> Verdict {
+  claim result != self
+
   if self is :success { :failure } else { :success }
 }
 

@@ -445,6 +445,17 @@ pub fn State.renew_lease(edit self, id: AttemptId, now: Moment) -> Advice {
   claim @knows_same_as(old self)
   claim @keeps_cases(old self)
 
+  // A worker is told to drop its case exactly when it hasn't reported, and the case is settled.
+  claim succeeds == (old @attempts).has(id)
+  claim if succeeds
+      and (old @attempts).row(id) is some(stored)
+      and (old @cases).row(stored.case) is some(case) {
+    (result is :settled) == (stored.reports.is_empty() and case.status() is :computed | :skipped)
+  }
+
+  // One that's told to carry on holds a lease for five more minutes.
+  claim if succeeds and result is :carry_on { @attempts.row(id)?.lease_ends == now + 5m }
+
   var attempt = @attempt(id)
   advice = attempt.renew_lease(@case(attempt.case).is_settled(), now)
   @put_attempt(id, attempt)

@@ -22,6 +22,9 @@ pub const options: listener.Options = listener.Options {
 }
 
 pub fn handle_connection(edit connection: listener.Connection, tokens: Tokens?) {
+  // If there are tokens, no request is run until the connection has been admitted.
+  claim before respond(_, _) { tokens is none or access.admits returned true }
+
   if tokens is some(valid) {
     connection.mark_idle()
     first_line = connection.read_line(max_line_size)
