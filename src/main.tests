@@ -74,6 +74,29 @@ test "a case comes back when its worker has been silent for five minutes" {
   })
 }
 
+test "a silent worker's case comes back even if the disk was full when its lease lapsed" {
+  with_server(() => {
+    expect send("team", "QUEUE f monotone a 9999s 1MB n=1") == "OK 1"
+    _ = take_job("first")
+    set_disk_fault(:full)
+    wait(320s)
+    expect send("team", "CASES f") == "case running unknown 1 n=1\nOK 1"
+    set_disk_fault(:ok)
+    wait(1m)
+    expect send("second", "NEXT second").ends_with(" f a 9999 1 n=1")
+  })
+}
+
+test "a setback and a larger plan that arrive at once both reach the case" {
+  with_server(() => {
+    expect send("team", "QUEUE f monotone a 3s 1MB n=1") == "OK 1"
+    requests = ["REPORT {take_job("w0")} out_of_time", "PLAN f a 1..9s 1MB"]
+    expect simulate(only: [], () => tasks.map_index(2, i => send("w{i}", requests[i])))
+      == ["OK", "OK"]
+    expect send("w0", "NEXT w0").ends_with(" f a 6 1 n=1")
+  })
+}
+
 test "workers keep their cases while the server is down" {
   with_server(() => {
     expect send("team", "QUEUE f monotone a 9999s 1MB n=1") == "OK 1"

@@ -31,6 +31,7 @@ test "a plan has different strategies, and budgets with their units" {
   expect parse_plan(List.filled_by(17, i => "s{i}").join(","), "1s", "1MB") fails :strategies
   expect parse_plan(each("a,", ",", ""), "1s", "1MB") fails :bad_name
   expect parse_plan("a", each("0s", "1", "1MB", "2..1s", "1..1000000001s"), "1MB") fails :budget
+  expect parse_plan("a", "1s", "1s") fails :budget
 }
 
 test "no line makes the parser panic" (line: List<u8>) {

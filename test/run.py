@@ -25,6 +25,14 @@ class Client:
     def __init__(self):
         self.stream = socket.create_connection(("127.0.0.1", PORT), timeout=120).makefile("rw")
 
+    def refusal(self, request):
+        """Returns the code after the reply's ERR."""
+        self.stream.write(request + "\n")
+        self.stream.flush()
+        status, code, *_ = self.stream.readline().split()
+        assert status == "ERR", request
+        return code
+
     def ask(self, request):
         """Returns the rows of the reply, and the words after its OK."""
         started = time.monotonic()
@@ -84,6 +92,18 @@ def check_largest_family(name, parameters, size):
     assert len(client.ask(f"CONFLICTS {name}")[0]) == 2
 
 
+def check_full_server(cases):
+    """It takes exactly a million cases, and still takes results once it has them."""
+    client = Client()
+    for first in range(cases, 1_000_000, 100_000):
+        client.ask(f"QUEUE more-{first} independent a 1s 1MB n=1..{min(100_000, 1_000_000 - first)}")
+    assert client.refusal("QUEUE extra independent a 1s 1MB n=1") == "full"
+    assert client.refusal("CASES extra") == "missing"
+    attempt = client.ask(f"NEXT w more-{cases}")[1][0]
+    client.ask(f"REPORT {attempt} success")
+    assert [row[3] for row in client.ask(f"BOUNDARY more-{cases}")[0]] == [attempt]
+
+
 with running_server():
     Client().ask("QUEUE team monotone a,b 1..64s 64..512MB n=1..40 d=1..40")
     with ThreadPoolExecutor(32) as pool:
@@ -99,6 +119,7 @@ with running_server() as server:  # The first one was killed.
     sizes = [10] * 5 + [1] * 11
     wide = " ".join(f"{i:x>64}={top - size + 1}..{top}" for i, size in enumerate(sizes))
     check_largest_family("w" * 64, wide, 100_000)
+    check_full_server(201_600)
 
     server.terminate()
     assert server.wait(30) == 0
