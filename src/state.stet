@@ -1,12 +1,12 @@
 // The stored data, and the rules that every change to it has to follow.
-part validity
+part changes, validity, promises
 
 import server/saved_state
 import server/store
 import ./attempts { Advice, Attempt, CaseKey, Outcome, Report, lease_period }
 import ./cases { Case, Evidence, Status }
 import ./escalation { Plan, Setback }
-import ./grid { Grid }
+import ./grid { Grid, Point }
 import ./inference { Result, Rule, Verdict, is_below }
 import ./names { AttemptId, Name }
 import ./rejection { Rejection }
@@ -103,6 +103,7 @@ pub State is saved_state.Stored {
     )
     tx.guard_rule("a case counts the attempts that hold a lease on it", workers_match)
 
+    // Only the tests that break a rule on purpose skip these proofs. See package.stet.
     if not tx.skips_proof {
       proved require if before.is_valid() { after.is_valid() }
       proved require if before.is_valid() { evidence_is_real }

@@ -1,0 +1,63 @@
+// The terms in which claims compare a state with an earlier one. None of this runs.
+part of state
+
+// Every case of the earlier state is still there, with its point and all of its evidence.
+pub spec fn State.keeps_cases(self, earlier: State) -> Bool {
+  every key: CaseKey {
+    if earlier.cases.row(key) is some(stored) {
+      @cases.row(key) is some(case) and case.continues(stored)
+    }
+  }
+}
+
+// Every case has just the evidence that it had in the earlier state, and every attempt just the
+// answers. A new one has none.
+pub spec fn State.knows_same_as(self, earlier: State) -> Bool {
+  has_same_evidence = every key: CaseKey {
+    evidence_in(@cases.row(key)) == evidence_in(earlier.cases.row(key))
+  }
+
+  has_same_evidence and every id: AttemptId {
+    every verdict: Verdict {
+      @has_report(id, :answered(verdict)) == earlier.has_report(id, :answered(verdict))
+    }
+  }
+}
+
+spec fn evidence_in(row: Case?) -> (Evidence, Evidence) {
+  case = row else return (Evidence {}, Evidence {})
+  (case.success, case.failure)
+}
+
+pub spec fn State.has_report(self, id: AttemptId, outcome: Outcome) -> Bool {
+  @attempts.row(id) is some(attempt) and attempt.has_reported(outcome)
+}
+
+// This outcome is stored for this attempt, and no other has been added anywhere.
+pub spec fn State.adds_report(self, earlier: State, id: AttemptId, outcome: Outcome) -> Bool {
+  every other: AttemptId {
+    every said: Outcome {
+      @has_report(other, said)
+        == (earlier.has_report(other, said) or (other == id and said == outcome))
+    }
+  }
+}
+
+// The cases that a result at `source` can concern have been told of it, and the rest are unchanged.
+spec fn State.has_spread(self, earlier: State, source: CaseKey, known: Result) -> Bool {
+  rule = earlier.families.row(source.0)?.rule else return false
+  every key: CaseKey {
+    if key == source or (rule is :monotone and key.0 == source.0) {
+      identical(@cases.row(key), told(earlier.cases.row(key), rule, known))
+    } else {
+      identical(@cases.row(key), earlier.cases.row(key))
+    }
+  }
+}
+
+spec fn told(row: Case?, rule: Rule, known: Result) -> Case? { (try row).told(rule, known) }
+
+spec fn has_followed(row: Case?, earlier: Case?, plan: Plan) -> Bool {
+  stored = earlier else return row is none
+  row is some(case) and case.has_followed(stored, plan)
+}
