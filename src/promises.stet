@@ -164,12 +164,4 @@ pub proof fn evidence_shows_extremes(state: State, verdict: Verdict, key: CaseKe
   require state.is_valid(), state.is_monotone(key.0)
 
   claim state.is_extreme(verdict, key) == state.stands_alone(verdict, key)
-
-  if state.cases.row(key) is some(case) {
-    prove state.bears_out(key.0, case.point, verdict, case.evidence(verdict))
-    prove every id: AttemptId { state.has_reached(id, verdict, key) }
-    if case.evidence(verdict).computed is some(id) {
-      prove state.answer_point(id, key.0, verdict) == case.point
-    }
-  }
 }

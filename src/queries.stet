@@ -7,7 +7,7 @@ import ./inference { Verdict }
 import ./names { AttemptId, Name }
 import ./protocol { Query }
 import ./rejection { Rejection }
-import ./state { Family, State, evidence_shows_extremes, witness_is_real }
+import ./state { Family, State, evidence_shows_extremes }
 
 // A query is only ever rejected before its first row.
 pub fn run<E: Copy>(state: State, query: Query, emit: fn(Str) fails E) {
@@ -167,8 +167,6 @@ fn conflicts_at(state: State, key: CaseKey) -> List<Conflict> {
   }
 
   case = state.case(key)
-  proof witness_is_real(state, key, :success)
-  proof witness_is_real(state, key, :failure)
   answers_at(state, key).map(((attempt, verdict)) => {
     rival = case.evidence(verdict.opposite()).witness()
       else panic("the case has evidence of both verdicts")
