@@ -101,26 +101,56 @@ family takes about 5 ms with 5,000 cases. With 100,000 it takes about 40 ms, or 
 it settles most of them, and other writes wait meanwhile.
 
 ## What's proved, and what isn't
-**Proved:**
-- Recording that an attempt ran out of budget or crashed changes no case's verdict.
-- Recording a report on a known attempt keeps it, even if it's late or contradicts another. No
-  change alters or removes a stored report, or alters a family's rule.
-- If the declared rule is true and a result is right, whatever is inferred from that result is right.
-- A case counts as skipped exactly when it has no result, and holds evidence from other cases for
-  just one verdict. It counts as contradicted exactly when it has a result, and evidence for the
-  opposite one.
-- In a monotone family, a new result becomes evidence for every case that it implies. If one result
-  contradicts another, the second contradicts the first.
-- The budget that's chosen for an attempt is within the plan, and is larger than any that's recorded
-  as too small for that strategy and case: double, as far as the plan allows. None is chosen only
-  when every strategy is spent.
+A new server's state is proved to be valid (src/validity.stet), and every change is proved to keep it
+so. Most of the promises below follow from that (src/promises.stet).
 
-The proofs about stored rows take the store's word for how its tables behave.
+**Proved about results:**
+- A case is skipped only when a stored result in its family implies its outcome under the declared
+  rule. If that rule is true and the result is right, so is what's inferred.
+- Only a report of `success` or `failure` stores an answer or changes a verdict. Running out of
+  budget, a crash, a lapsed lease, ALIVE, PLAN, NEXT and QUEUE never do.
+- Recording a report on a known attempt keeps its outcome, even if it's late or contradicts another,
+  and adds no other. No change alters or removes a stored report, a case's point or evidence, or a
+  family's rule.
+- A result is evidence for its own case under either rule, and in a monotone family, for every case
+  that it implies.
+- If two results are opposite at one case, or by the monotone rule, both of their cases are flagged.
+  A case is flagged only if stored results imply both verdicts for it.
+- The lookups behind CONFLICTS find exactly the flagged cases, and pair every result at each with a
+  stored result that implies the opposite. The one behind a monotone BOUNDARY finds exactly the
+  cases with the largest successes and the smallest failures. Writing their rows is only tested.
 
-**Checked on every change,** which isn't saved if the check fails: each case's evidence is a stored
-result in its family that implies it, no case or evidence is lost, and a case is handed out only if
-it's unsettled and nobody holds a lease on it.
+**Proved about unfinished cases:**
+- A reported setback is recorded on its own case, once, and changes no other. A PLAN reaches every
+  case in its family, forgives their crashes, and keeps the budgets that they ran out of.
+- An unsettled case that nobody holds a lease on is exhausted if its family's current plan has no
+  step left for it, and is waiting otherwise.
+- NEXT picks a case whenever one is waiting in the families that were asked for. That case is
+  unsettled, and nobody else holds a lease on it.
+- An attempt's budgets are within the current plan, and larger than any that's been reported to run
+  out for that strategy and case. Each is double the largest that the case records as too small, as
+  far as the plan allows.
+- ALIVE decides `settled` exactly when the attempt hasn't reported and its case is computed or
+  skipped. If it decides `continue`, the lease is set to end five minutes later.
 
-**Only tested:** parsing, the listings (including BOUNDARY and CONFLICTS), the order of the queue,
-that unfinished cases return to it, leases, tokens, and that confirmed writes survive crashes and
-power failures. The tests include a plain model of the queue, and workers that act at the same time.
+It's also proved that with tokens, no request is run before the connection has passed the check of
+its token. That check itself is only tested.
+
+**Where the proofs stop.** They take the store's word for how its tables behave, and say nothing of
+a request that panics, which saves nothing. They don't check the data that's read from disk, so they
+assume that this program wrote it. They take each case's point as given.
+
+**Checked on every change as well,** which isn't saved if the check fails: no report, case or
+evidence is lost, no family's rule changes, each case's evidence is a stored result that implies it,
+and its count of workers follows its leases.
+
+**Only tested:**
+- Parsing, apart from which words are answers, and the text of every reply and listing.
+- That a family has each combination of its parameters once, and an independent one's BOUNDARY.
+- The order of the queue, and whose turn it is among the strategies.
+- That nothing but a reported setback uses up a case's budgets or counts as a crash.
+- When leases lapse, the limits on cases, and that confirmed writes survive crashes and power
+  failures.
+
+The tests include workers that act at the same time, and a plain model of two families whose plans
+change. The model is also played against the whole program, with kills and power failures.
