@@ -87,6 +87,22 @@ test "a silent worker's case comes back even if the disk was full when its lease
   })
 }
 
+test "a worker that calls in while the disk is full keeps its case" {
+  with_server(() => {
+    expect send("team", "QUEUE f monotone a 9999s 1MB n=1") == "OK 1"
+    id = take_job("first")
+    set_disk_fault(:full)
+    for _ in 0..6 {
+      wait(1m)
+      expect send("first", "ALIVE {id}").starts_with("ERR down ")
+    }
+
+    set_disk_fault(:ok)
+    wait(30s)
+    expect send("second", "NEXT second") == "OK none"
+  })
+}
+
 test "a setback and a larger plan that arrive at once both reach the case" {
   with_server(() => {
     expect send("team", "QUEUE f monotone a 3s 1MB n=1") == "OK 1"
