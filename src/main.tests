@@ -126,6 +126,75 @@ test "workers keep their cases while the server is down" {
   })
 }
 
+// Sends a request on a new connection, and waits for as long as the server holds it up.
+fn call(request: Str) -> Text {
+  reply = write_bytes("caller", "{request}\n", 1h).bytes().utf8_lossy().trim_end()
+  close("caller")
+  "{reply}"
+}
+
+// Things that go wrong at the server, through no fault of a worker's.
+type Trouble = full_disk | failing_disk | stuck_disk | frozen | clock_forward | clock_back | down
+
+// Returns once it's over. Meanwhile, the worker with this attempt calls in if it can.
+fn Trouble.happen(self, length: Duration, id: Str) {
+  match self {
+    :full_disk => call_in_during(:full, length, id)
+    :failing_disk => call_in_during(:error, length, id)
+    :stuck_disk => call_in_during(:slow(length), length, id)
+    :clock_forward => scenarios.move_clock(length)
+    :clock_back => scenarios.move_clock(-length)
+    :frozen => {
+      scenarios.main_host().pause(length)
+      wait(length)
+    }
+    :down => {
+      kill()
+      wait(length)
+      start([])
+    }
+  }
+}
+
+fn call_in_during(fault: scenarios.DiskFault, length: Duration, id: Str) {
+  set_disk_fault(fault)
+  ends = Clock.monotonic() + length
+  while Clock.monotonic() < ends {
+    _ = call("ALIVE {id}")
+    wait(40s)
+  }
+
+  set_disk_fault(:ok)
+}
+
+// The trouble is just under a lease, just over one, or over two. It comes soon after the server
+// starts, before a worker's first ALIVE, or after several.
+test "whatever goes wrong at the server, a worker loses its case only by going silent" {
+  set_time_limit(120s)
+  (trouble, length) = (each(Trouble.all), each(280s, 6m, 12m))
+  (uptime, renewals) = each((0s, 0), (6m, 0), (0s, 6))
+  with_server(() => {
+    wait(uptime)
+    expect call("QUEUE f monotone a 9999999s 1MB n=1") == "OK 1"
+    id = take_job("first")
+    for _ in 0..renewals {
+      wait(1m)
+      expect call("ALIVE {id}") == "OK continue"
+    }
+
+    wait(30s)
+    trouble.happen(length, id)
+    wait(20s)
+    expect call("NEXT second") == "OK none"
+
+    expect call("ALIVE {id}") == "OK continue"
+    wait(290s)
+    expect call("NEXT second") == "OK none"
+    wait(20s)
+    expect call("NEXT second").ends_with(" f a 9999999 1 n=1")
+  })
+}
+
 test "with tokens, nothing is run until a client has given one" {
   scenarios.run(main, settings: ["--listen", "0.0.0.0:8090", "TOKENS=lab:0123456789abcdef"], () => {
     first_line = each("FAMILIES", "AUTH", "AUTH lab", "AUTH 0123456789abcdeg")
