@@ -28,8 +28,10 @@
   workers is retried without end, behind the others.
 - A silent worker that comes back may carry on. If its case was handed out meanwhile, both run it
   until one answers.
-- After a restart, no lease lapses for five minutes, so that workers can call in first.
-- A lease that ends over ten minutes from now lapses at once, since the clock must have been set back.
+- A lease lapses only after the server has listened for five minutes without hearing from its worker.
+  An ALIVE or a REPORT that gets `ERR down` counts as hearing from it, but `OK stop overdue` doesn't.
+  Time doesn't count while the server is frozen or waiting for a stuck disk, and a restart begins the
+  five minutes again. Changing the clock never shortens them, and setting it back can add up to ten.
 - Repeating a report changes nothing, and the first note stands. A different outcome for the same
   attempt is kept as well.
 - Where several results would do, a listing names the first that arrived. After "against",

@@ -4,8 +4,12 @@ import ./names { AttemptId }
 import ./protocol { Command }
 import ./state { State }
 
-// Returns the reply.
-pub fn run(edit state: State, command: Command, now: Moment, new_id: fn() -> AttemptId) -> Text {
+pub data Reply {
+  line: Text,
+  leased: AttemptId? = none,  // the attempt that was given a lease, or had its lease renewed
+}
+
+pub fn run(edit state: State, command: Command, now: Moment, new_id: fn() -> AttemptId) -> Reply {
   // Only a report of a success or a failure changes what's known about any case.
   claim command is :report(_, :answered(_), _) or state.knows_same_as(old state)
 
@@ -20,26 +24,26 @@ pub fn run(edit state: State, command: Command, now: Moment, new_id: fn() -> Att
   match command {
     :queue(name, family) => {
       state.add_family(name, family)
-      "OK {family.grid.size()}"
+      Reply { line: "OK {family.grid.size()}" }
     }
     :plan(family, plan) => {
       state.set_plan(family, plan)
-      "OK"
+      Reply { line: "OK" }
     }
     :next(worker, family) => {
       id = new_id()
-      attempt = state.start_attempt(id, worker, family, now) else return "OK none"
+      attempt = state.start_attempt(id, worker, family, now) else return Reply { line: "OK none" }
       name = attempt.case.0
       point = state.family(name).grid.describe(state.case(attempt.case).point)
-      "OK {id} {name} {attempt.step.describe()} {point}"
+      Reply { line: "OK {id} {name} {attempt.step.describe()} {point}", leased: id }
     }
     :alive(id) => match state.renew_lease(id, now) {
-      :carry_on => "OK continue"
-      reason => "OK stop {reason.name}"
+      :carry_on => Reply { line: "OK continue", leased: id }
+      reason => Reply { line: "OK stop {reason.name}" }
     }
     :report(id, outcome, note) => {
       state.report(id, Report { outcome, note, received: now })
-      "OK"
+      Reply { line: "OK" }
     }
   }
 }

@@ -9,7 +9,7 @@ import server/config { Tokens }
 import server/listener
 import server/saved_state
 import ./access
-import ./leases
+import ./leases { CallLog, Calls }
 import ./state { database }
 import ./talk
 
@@ -42,7 +42,7 @@ fn main() {
   options = cli.read<Options>("algebra-queue")
   tokens = access.tokens_for(options.listen.host)
   data: Path = options.data?.path() else "data"
-  with saved_state.Store = database.open_in(data, store_options) {
+  with saved_state.Store = database.open_in(data, store_options), Calls = CallLog.new() {
     database.upkeep().run(() => serve(options.listen, tokens))
   }
 }

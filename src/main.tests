@@ -103,6 +103,34 @@ test "a worker that calls in while the disk is full keeps its case" {
   })
 }
 
+test "a worker whose report couldn't be saved has time to send it again" {
+  with_server(() => {
+    expect send("team", "QUEUE f monotone a 9999s 1MB n=1") == "OK 1"
+    id = take_job("first")
+    set_disk_fault(:full)
+    wait(6m)
+    expect send("first", "REPORT {id} success").starts_with("ERR down ")
+    set_disk_fault(:ok)
+    wait(1m)
+    expect send("second", "NEXT second") == "OK none"
+  })
+}
+
+test "an overdue worker loses its case, though it keeps calling" {
+  with_server(() => {
+    expect send("team", "QUEUE f monotone a 30s 1MB n=1") == "OK 1"
+    id = take_job("first")
+    for minute in 1..=10 {
+      wait(1m)
+      expect send("first", "ALIVE {id}")
+        == if minute <= 5 { "OK continue" } else { "OK stop overdue" }
+    }
+
+    wait(10s)
+    expect send("second", "NEXT second").ends_with(" f a 30 1 n=1")
+  })
+}
+
 test "a setback and a larger plan that arrive at once both reach the case" {
   with_server(() => {
     expect send("team", "QUEUE f monotone a 3s 1MB n=1") == "OK 1"

@@ -46,7 +46,7 @@ fn Session.change(edit self, command: Command) -> Text {
   saved_state.run_rules(@state, draft, edit tx)
   expect tx.broken_rule is none
   @state = draft
-  reply
+  reply.line
 }
 
 pub fn Session.rows(edit self, query: Str) -> List<Text> {
@@ -89,8 +89,8 @@ pub fn Session.take_all(edit self) -> Map<Text, Job> {
 
 pub fn Job.point(self) -> Text { @task.words().list()[4..].join(" ") }
 
-// Lets time pass, and does what leases.watch would do at the end of it.
+// Lets time pass, and does what leases.watch would do at the end of it, with no calls meanwhile.
 pub fn Session.wait(edit self, time: Duration) {
   @now += time
-  @state.end_lapsed_leases(@now)
+  @state.end_lapsed_leases(Set.of(@state.lapsed_leases(@now)), @now)
 }

@@ -469,13 +469,19 @@ pub fn State.lapsed_leases(self, now: Moment) -> List<AttemptId> {
     + @attempts.all_by(it => it.lease_ends).after(now + lease_period * 2).keys()
 }
 
-// Silence says nothing about a budget, so these cases go back in the queue without a setback.
-pub fn State.end_lapsed_leases(edit self, now: Moment) {
+// Ends the leases that have run out, among those of the `silent` attempts. Silence says nothing
+// about a budget, so their cases go back in the queue without a setback.
+pub fn State.end_lapsed_leases(edit self, silent: Set<AttemptId>, now: Moment) {
   claim if succeeds and (old self).is_valid() { @is_valid() }
   claim @knows_same_as(old self)
   claim @keeps_cases(old self)
 
-  for id in @lapsed_leases(now).first_items(max_lapses_per_change) {
+  // No other attempt is touched.
+  claim every id: AttemptId {
+    silent.has(id) or identical(@attempts.row(id), (old @attempts).row(id))
+  }
+
+  for id in @lapsed_leases(now).filter(id => silent.has(id)).first_items(max_lapses_per_change) {
     var attempt = @attempt(id)
     attempt.end_lease()
     @put_attempt(id, attempt)

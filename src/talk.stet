@@ -7,7 +7,8 @@ import server/listener
 import server/rules
 import ./access
 import ./commands
-import ./protocol { Query }
+import ./leases { Calls }
+import ./protocol { Command, Query }
 import ./queries
 import ./rejection { Rejection }
 import ./state { database }
@@ -59,11 +60,22 @@ pub fn handle_connection(edit connection: listener.Connection, tokens: Tokens?) 
 fn respond(edit connection: listener.Connection, line: [u8]) -> Text {
   match protocol.parse(line) {
     :query(query) => "OK {send_rows(edit connection, query)}"
-    :command(command) => database.change(rules.no_caller(), (state, tx) => {
-      now = tx.now
-      commands.run(edit state, command, now, () => tx.new_id())
-    })
+    :command(command) => run_command(command)
   }
+}
+
+fn run_command(command: Command) -> Text {
+  reply = database.change(rules.no_caller(), (state, tx) => {
+    now = tx.now
+    commands.run(edit state, command, now, () => tx.new_id())
+  }) catch error.Error(failure) {
+    // The worker has called in, even though that couldn't be saved.
+    if command is :alive(id) | :report(id, _, _) { Calls.hear(id) }
+    fail failure
+  }
+
+  if reply.leased is some(id) { Calls.hear(id) }
+  reply.line
 }
 
 // Returns the number of rows. They all come from one moment, though other clients carry on.
