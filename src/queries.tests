@@ -86,6 +86,20 @@ test "with no rule, the boundary is wherever the verdict changes or isn't known"
   ]
 }
 
+test "with no rule, the results next to a disputed case are on the boundary" {
+  var server = answered("independent", "n=1..3", [
+    ("n=1", "success"),
+    ("n=2", "failure"),
+    ("n=3", "success"),
+    ("n=2", "success"),
+  ])
+  expect server.brief("BOUNDARY f") == [
+    "boundary consistent success n=1",
+    "boundary consistent success n=3",
+    "boundary contradicted failure n=2",
+  ]
+}
+
 test "results that contradict each other by the rule are both kept and flagged" {
   var server = answered("monotone", "n=1..3", [("n=3", "success"), ("n=1", "failure")])
   expect server.brief("CONFLICTS f")
