@@ -71,9 +71,11 @@ type Case { cell: Cell, jobs: List<Given> = [] }
 
 type Answer { id: Text, cell: Cell, is_success: Bool }
 
-fn Answer.words(self) -> Text {
-  "{if @is_success { "success" } else { "failure" }} {@id} {point_of(@cell)}"
+fn Answer.verdict(self) -> Str {
+  if @is_success { "success" } else { "failure" }
 }
+
+fn Answer.words(self) -> Text { "{@verdict()} {@id} {point_of(@cell)}" }
 
 type Family {
   name: Text,
@@ -118,7 +120,7 @@ fn Family.is_on_boundary(self, answer: Answer) -> Bool {
   if @is_monotone { return @implied_by(answer.cell, answer.is_success) is none }
   @cases.any(other => {
     distance = (other.cell.0 - answer.cell.0).abs() + (other.cell.1 - answer.cell.1).abs()
-    distance == 1 and @reason(other.cell, answer.is_success) is none
+    distance == 1 and @verdict(other.cell) != answer.verdict()
   })
 }
 
