@@ -91,7 +91,7 @@ A point is written `n=4 p=3`, and a result is `success id point` or `failure id 
 left to try. A verdict is `success`, `failure`, `unknown` or `conflict`.
 
 A monotone family's boundary is its largest successes and smallest failures. An independent one's is
-the results next to a case that isn't known to have the same verdict.
+the results next to a case that isn't known to have the same verdict, as one with a `conflict` isn't.
 
 ### Limits
 A family has up to 100,000 cases, 16 parameters and 16 strategies, and the server holds up to 10,000

@@ -68,6 +68,11 @@ pub fn Case.has_evidence(self, verdict: Verdict) -> Bool {
   @evidence(verdict).witness() is not none
 }
 
+// A case with evidence of both verdicts isn't known to have either.
+pub fn Case.is_known(self, verdict: Verdict) -> Bool {
+  @has_evidence(verdict) and not @has_evidence(verdict.opposite())
+}
+
 // Whether this case has a result that another result, here or elsewhere, contradicts.
 pub fn Case.is_contradicted(self) -> Bool {
   claim result == Verdict.all.any(

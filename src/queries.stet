@@ -131,7 +131,7 @@ fn extremes(state: State, name: Name, verdict: Verdict) -> List<Position> {
 
 // The results next to a case that isn't known to have the same verdict.
 fn edges(state: State, name: Name, grid: Grid, verdict: Verdict) -> List<Position> {
-  has_verdict = state.cases_of(name).map(row => row.value().has_evidence(verdict))
+  has_verdict = state.cases_of(name).map(row => row.value().is_known(verdict))
   var positions = List<Position>()
   for row in state.cases_of(name) {
     if row.value().evidence(verdict).computed is none { continue }
