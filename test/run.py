@@ -11,8 +11,8 @@ PORT = int(os.environ["PORT"])
 
 
 @contextmanager
-def running_server():
-    command = [os.environ["PROGRAM"], "--listen", f"127.0.0.1:{PORT}"]
+def running_server(data="data"):
+    command = [os.environ["PROGRAM"], "--listen", f"127.0.0.1:{PORT}", "--data", data]
     with subprocess.Popen(command, stdout=subprocess.PIPE) as server:
         try:
             assert server.stdout.readline().startswith(b"listening on")
@@ -103,6 +103,22 @@ def check_full_server(cases):
     client.ask(f"REPORT {attempt} success")
     assert [row[3] for row in client.ask(f"BOUNDARY more-{cases}")[0]] == [attempt]
 
+
+def check_most_families():
+    def queue(numbers):
+        client = Client()
+        for i in numbers:
+            client.ask(f"QUEUE f{i} independent a 1s 1MB n=1")
+
+    with ThreadPoolExecutor(20) as pool:
+        list(pool.map(queue, [range(first, 10_000, 20) for first in range(20)]))
+    client = Client()
+    assert client.refusal("QUEUE extra independent a 1s 1MB n=1") == "full"
+    assert len(client.ask("FAMILIES")[0]) == 10_000
+
+
+with running_server("many-families"):
+    check_most_families()
 
 with running_server():
     Client().ask("QUEUE team monotone a,b 1..64s 64..512MB n=1..40 d=1..40")
