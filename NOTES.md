@@ -9,6 +9,20 @@
   if the result that implies it is contradicted. The spec gives no way to withdraw a result or a
   rule, so there is none.
 - **Can the rule be declared later?** Here it's declared when the family is queued, and is fixed.
+- **Should a case that kills its workers ever be given up?** Here silence isn't a setback, so a case
+  whose worker dies without reporting, as when the system kills it for using too much memory, comes
+  back without end at the same budget. Silence could count as a crash, but then three network
+  outages would exhaust a good case.
+- **Should a bad note cost a result?** Here a report is rejected if its note has a control character,
+  such as a color code, or makes the line too long. A worker that doesn't send it again without the
+  note loses the result. The server could clean or shorten the note, and keep the result.
+- **Is one order good enough for every shape of family?** Halving suits a few parameters with many
+  values each, and hardly helps where they have only two. With twelve of those, and success wherever
+  at most ten are 1, all 4,096 cases are computed, though the 78 on the boundary imply the rest.
+  Choosing the case that would settle the most would take more work at each NEXT.
+- **Should the server keep room for results?** Here QUEUE is accepted until memory is 75% full. After
+  that, a result that settles much of a large family can't be saved until the server is given more
+  memory. It could refuse new families sooner.
 
 ## Rules that must always hold
 1. Running out of time or memory, crashing or going silent is never recorded as a success or a
@@ -16,22 +30,22 @@
 2. A case is skipped only when a stored result implies its outcome under its family's declared rule.
 3. A result that the server confirmed is never lost or changed, whatever arrives later.
 4. Results that contradict each other are both flagged.
-5. An unfinished case comes back with another strategy or a larger budget, until it has used all
-   that its family allows. No budget is larger than the family allows.
+5. An unfinished case comes back until it has used all that its family allows. A strategy never gets
+   a budget that it has run out of on that case, or one that's larger than the family allows.
 6. No worker is given a case that's settled, or that another worker is known to be running.
 
 ## Other rules that a user would notice
 - The case with the fewest tries goes first, across all families. Ties go from the middle of a
   family outward by halving, so that early results settle many cases.
 - Among a case's strategies, the one with the fewest tries goes next, and ties go by the plan's order.
-- Silence counts as a try, but not as a crash or a budget that ran out. So a case that kills its
-  workers is retried without end, behind the others.
+- Silence counts as a try, so the case comes back behind those with fewer.
 - A silent worker that comes back may carry on. If its case was handed out meanwhile, both run it
   until one answers.
 - A lease lapses only after the server has listened for five minutes without hearing from its worker.
   An ALIVE or a REPORT that gets `ERR down` counts as hearing from it, but `OK stop overdue` doesn't.
   Time doesn't count while the server is frozen or waiting for a stuck disk, and a restart begins the
   five minutes again. Changing the clock never shortens them, and setting it back can add up to ten.
+- `overdue` goes by the server's clock, so setting that forward can stop an attempt early.
 - Repeating a report changes nothing, and the first note stands. A different outcome for the same
   attempt is kept as well.
 - Where several results would do, a listing names the first that arrived. After "against",

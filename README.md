@@ -9,9 +9,9 @@ successes and the failures. Everything is on disk before it's confirmed.
     tmp/main --listen 127.0.0.1:7000 --data data
 
 To serve other machines, set `TOKENS=name:token,…` in its environment, with 16 or more random bytes
-in each token. It won't listen beyond this machine without them. Each connection then has to begin
-with `AUTH token`. Any token allows every command, and nothing is encrypted, so use a network that
-you trust or a tunnel.
+in each token, and no spaces. It won't listen beyond this machine without them. Each connection then
+has to begin with `AUTH token`. Any token allows every command, and nothing is encrypted, so use a
+network that you trust or a tunnel.
 
 ## An example
 Connect with any line-based client, such as `nc`. The server's lines are indented here, and `ID1`
@@ -96,9 +96,11 @@ the results next to a case that isn't known to have the same verdict, as one wit
 ### Limits
 A family has up to 100,000 cases, 16 parameters and 16 strategies, and the server holds up to 10,000
 families and a million cases. A name has up to 64 bytes, and a line 8,192. A million cases take
-about 400 MB before their attempts, which are kept in memory too. Recording a result in a monotone
-family takes about 5 ms with 5,000 cases. With 100,000 it takes about 40 ms, or a second or two if
-it settles most of them, and other writes wait meanwhile.
+about 400 MB, or 550 MB with 16 parameters, before their attempts, which are kept in memory too. Keep
+that under half of the server's memory, since one that's nearly full can't save a large change.
+
+Recording a result in a monotone family takes about 5 ms with 5,000 cases. With 100,000 it takes
+about 40 ms, or a few seconds if it settles most of them, and other writes wait meanwhile.
 
 ## What's proved, and what isn't
 A new server's state is proved to be valid (src/validity.stet), and every change is proved to keep it
@@ -138,7 +140,9 @@ its token. That check itself is only tested.
 
 **Where the proofs stop.** They take the store's word for how its tables behave, and say nothing of
 a request that panics, which saves nothing. They don't check the data that's read from disk, so they
-assume that this program wrote it. They take each case's point as given.
+assume that this program wrote it. They take each case's point as given. The store refuses to start
+on a damaged file, but it takes one that's been cut short for a crash, logs that, and carries on
+without the results that were cut off.
 
 **Checked on every change as well,** which isn't saved if the check fails: no report, case or
 evidence is lost, no family's rule changes, each case's evidence is a stored result that implies it,
@@ -146,11 +150,14 @@ and its count of workers follows its leases.
 
 **Only tested:**
 - Parsing, apart from which words are answers, and the text of every reply and listing.
+- That each request is passed to the proved code that carries it out. For REPORT, it's proved that
+  the outcome is stored.
 - That a family has each combination of its parameters once, and an independent one's BOUNDARY.
 - The order of the queue, and whose turn it is among the strategies.
 - That nothing but a reported setback uses up a case's budgets or counts as a crash.
-- When leases lapse, the limits on cases, and that confirmed writes survive crashes and power
-  failures.
+- When leases lapse, and so that a worker which keeps calling in keeps its case. That's tested with
+  disk faults, a frozen server, restarts and changes of the clock.
+- The limits on families and cases, and that confirmed writes survive crashes and power failures.
 
 The tests include workers that act at the same time, and a plain model of two families whose plans
 change. The model is also played against the whole program, with kills and power failures.
