@@ -1,14 +1,6 @@
 # Notes
 
 ## Open questions about the spec
-- **What does "smaller" mean with several parameters?** Here a point is smaller if none of its
-  parameters is larger. So `n=2 d=5` and `n=5 d=2` say nothing about each other. The rule is also
-  used backward: a failure implies failure at every larger point.
-- **How far should a contradiction spread doubt?** A case for which stored results imply both
-  outcomes isn't settled, so it's computed. A case for which they imply just one stays skipped, even
-  if the result that implies it is contradicted. The spec gives no way to withdraw a result or a
-  rule, so there is none.
-- **Can the rule be declared later?** Here it's declared when the family is queued, and is fixed.
 - **Should a case that kills its workers ever be given up?** Here silence isn't a setback, so a case
   whose worker dies without reporting, as when the system kills it for using too much memory, comes
   back without end at the same budget. Silence could count as a crash, but then three network
@@ -16,13 +8,6 @@
 - **Should a bad note cost a result?** Here a report is rejected if its note has a control character,
   such as a color code, or makes the line too long. A worker that doesn't send it again without the
   note loses the result. The server could clean or shorten the note, and keep the result.
-- **Is one order good enough for every shape of family?** Halving suits a few parameters with many
-  values each, and hardly helps where they have only two. With twelve of those, and success wherever
-  at most ten are 1, all 4,096 cases are computed, though the 78 on the boundary imply the rest.
-  Choosing the case that would settle the most would take more work at each NEXT.
-- **Should the server keep room for results?** Here QUEUE is accepted until memory is 75% full. After
-  that, a result that settles much of a large family can't be saved until the server is given more
-  memory. It could refuse new families sooner.
 
 ## Rules that must always hold
 1. Running out of time or memory, crashing or going silent is never recorded as a success or a
@@ -35,6 +20,11 @@
 6. No worker is given a case that's settled, or that another worker is known to be running.
 
 ## Other rules that a user would notice
+- A point is smaller than another if none of its parameters is larger, so `n=2 d=5` and `n=5 d=2` say
+  nothing about each other. Under the monotone rule, a failure implies failure at every larger point.
+- A case for which stored results imply both verdicts isn't settled, so it's computed. One for which
+  they imply just one stays skipped, even if the result that implies it is contradicted.
+- A family's rule is fixed when it's queued, and a result can't be withdrawn.
 - The case with the fewest tries goes first, across all families. Ties go from the middle of a
   family outward by halving, so that early results settle many cases.
 - Among a case's strategies, the one with the fewest tries goes next, and ties go by the plan's order.

@@ -102,6 +102,10 @@ that under half of the server's memory, since one that's nearly full can't save 
 Recording a result in a monotone family takes about 5 ms with 5,000 cases. With 100,000 it takes
 about 40 ms, or a few seconds if it settles most of them, and other writes wait meanwhile.
 
+The queue goes from the middle of a family outward by halving, so that early results settle many
+cases. That saves little where parameters have only two values. With twelve of those, and success
+wherever at most ten are 1, all 4,096 cases are computed, though far fewer would imply the rest.
+
 ## What's proved, and what isn't
 A new server's state is proved to be valid (src/validity.stet), and every change is proved to keep it
 so. Most of the promises below follow from that (src/promises.stet).
