@@ -289,6 +289,68 @@ test "a result is kept even if its note isn't UTF-8" {
   })
 }
 
+fn with_one_case(scenario: fn()) {
+  with_server(() => {
+    expect call("QUEUE f independent a 9999..99999s 512..4096MB n=1") == "OK 1"
+    scenario()
+  })
+}
+
+// Checks that the one case has one attempt, whose only report is a success with this note.
+fn expect_success_with(note: Str) {
+  [case, _, report, "OK 3"] = call("CASE f n=1").lines()[..] else panic("there's no report")
+  expect case == "case computed success 1 n=1"
+  expect report.split(' ').list()[4..].join(" ") == note
+}
+
+test "a result is kept even if its note has color codes" {
+  with_one_case(() => {
+    expect send("w", "REPORT {take_job("w")} success \u{1b}[32mdone\u{1b}[0m") == "OK"
+    expect_success_with("\u{fffd}[32mdone\u{fffd}[0m")
+  })
+}
+
+// The line has 48 bytes before its note.
+test "a result is kept even if its note is long, and the connection stays open" {
+  (note, kept) = each(
+    ("x".repeat(8_144), "x".repeat(8_144)),
+    ("x".repeat(8_145), "x".repeat(8_144) + " [cut]"),
+    ("x".repeat(99_952), "x".repeat(8_144) + " [cut]"),
+    ("x".repeat(8_143) + "é", "x".repeat(8_143) + " [cut]"),
+  )
+  ending = each("", "\r")
+  with_one_case(() => {
+    expect send("w", "REPORT {take_job("w")} success {note}{ending}") == "OK"
+    expect send("w", "FAMILIES").ends_with("\nOK 1")
+    expect_success_with(kept)
+  })
+}
+
+test "only a note is ever shortened, and only in a line of up to 100,000 bytes" {
+  with_one_case(() => {
+    id = take_job("w")
+    line = each(
+      "REPORT {id} success {"x".repeat(99_953)}",
+      "REPORT {id}{" ".repeat(8_146)}successful",
+      "FAMILIES{" ".repeat(9_000)}",
+      "QUEUE g independent a 1s 1MB n=1{" ".repeat(9_000)}d=1",
+    )
+    reply = write_bytes("w", "{line}\n", 10s)
+    expect reply.bytes().starts_with("ERR too_long ")
+    expect reply.is_closed()
+    expect call("CASES f") == "case running unknown 1 n=1\nOK 1"
+  })
+}
+
+test "a long report that's cut off by a disconnection isn't run" {
+  with_one_case(() => {
+    _ = write_bytes("w", "REPORT {take_job("w")} success {"x".repeat(9_000)}", 1s)
+    close("w")
+    wait(1s)
+    expect call("CASES f") == "case running unknown 1 n=1\nOK 1"
+  })
+}
+
 test "a line that's cut off by a disconnection isn't run" {
   with_server(() => {
     _ = write_bytes("team", "QUEUE f monotone a 9s 1MB n=1..1", 1s)
