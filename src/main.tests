@@ -2,6 +2,7 @@
 import sim
 import tasks
 import server/scenarios { close, kill, power_loss, set_disk_fault, start, wait, write_bytes }
+import ./attempts { Outcome }
 import ./queue_model { Server }
 
 with scenarios
@@ -296,17 +297,20 @@ fn with_one_case(scenario: fn()) {
   })
 }
 
-// Checks that the one case has one attempt, whose only report is a success with this note.
-fn expect_success_with(note: Str) {
+// Checks that the one case has one attempt, whose only report has this outcome and note.
+fn expect_report(outcome: Str, note: Str) {
   [case, _, report, "OK 3"] = call("CASE f n=1").lines()[..] else panic("there's no report")
-  expect case == "case computed success 1 n=1"
-  expect report.split(' ').list()[4..].join(" ") == note
+  standing = if outcome is "success" | "failure" { "computed {outcome}" } else { "waiting unknown" }
+  expect case == "case {standing} 1 n=1"
+  words = report.split(' ').list()
+  expect words[2] == outcome
+  expect words[4..].join(" ") == note
 }
 
 test "a result is kept even if its note has color codes" {
   with_one_case(() => {
     expect send("w", "REPORT {take_job("w")} success \u{1b}[32mdone\u{1b}[0m") == "OK"
-    expect_success_with("\u{fffd}[32mdone\u{fffd}[0m")
+    expect_report("success", "\u{fffd}[32mdone\u{fffd}[0m")
   })
 }
 
@@ -322,7 +326,57 @@ test "a result is kept even if its note is long, and the connection stays open" 
   with_one_case(() => {
     expect send("w", "REPORT {take_job("w")} success {note}{ending}") == "OK"
     expect send("w", "FAMILIES").ends_with("\nOK 1")
-    expect_success_with(kept)
+    expect_report("success", kept)
+  })
+}
+
+// Something that an algebra system may print.
+type Output = byte(u8) | char(Char) | broken(Char) | word(Outcome)
+
+// Lists its characters, each as the bytes that are sent and the text that should be stored. A dot
+// follows invalid UTF-8, so that what comes next can't complete it.
+fn Output.chars(self) -> List<(List<u8>, Text)> {
+  match self {
+    :byte(byte) if byte < 0x80 => Output.char(Char(byte)).chars()
+    :byte(byte) => [([byte], "\u{fffd}"), (['.'], ".")]
+    :char('\n') => []  // This would end the line.
+    :char(c) if c is ' ' | '\t' | '\r' | '\u{c}' => [(concat(["{c}"]), " ")]
+    :char(c) => [(concat(["{c}"]), if c.is_unsafe_to_print() { "\u{fffd}" } else { "{c}" })]
+    :broken(c) if c.utf8_size() == 1 => []
+    :broken(c) => [(copy "{c}".bytes[..c.utf8_size() - 1], "\u{fffd}"), (['.'], ".")]
+    :word(outcome) => " {outcome.name()} ".char_list().flat_map(c => Output.char(c).chars())
+  }
+}
+
+// How many bytes there are from the end of the outcome to the end of the line's first 8,192.
+type Room = Int where 0 <= it <= 40
+
+test "whatever the note, the outcome is stored, with all of the note that fits" (
+  outcome: Outcome,
+  output: List<Output>,
+  room: Room,
+  is_longest: Bool,
+) {
+  set_time_limit(120s)
+  with_one_case(() => {
+    var line = "REPORT {take_job("w")} {outcome.name()}".pad_start(8_192 - room).into_bytes()
+    var kept = ""
+    line.push(' ')
+    for (bytes, text) in output.flat_map(part => part.chars()) {
+      line.extend(bytes)
+      if line.size <= 8_192 { kept.add(text) }
+    }
+
+    if is_longest {
+      kept.add("x".repeat(max(8_192 - line.size, 0)))
+      line.grow_to(100_000, 'x')
+    }
+
+    if line.size > 8_192 { kept.add(" [cut]") }
+    reply = write_bytes("w", concat([line, "\r\n"]), 10s)
+    expect reply.bytes().utf8_lossy() == "OK\n"
+    expect not reply.is_closed()
+    expect_report(outcome.name(), kept.words().list().join(" "))
   })
 }
 

@@ -39,6 +39,15 @@ pub fn parse(line: [u8]) -> Request {
 }
 
 fn parse_command(words: [Str]) -> Command {
+  // A report is read as the attempt and the outcome that it names, whatever words follow them.
+  claim if words is ["REPORT", id, word, ..] {
+    every outcome: Outcome {
+      if word == outcome.name() {
+        succeeds and result is :report(attempt, said, _) and attempt == id and said == outcome
+      }
+    }
+  }
+
   match words {
     ["QUEUE", name, rule, strategies, seconds, megabytes, _, ..] => {
       family = Family {
