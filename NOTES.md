@@ -5,9 +5,6 @@
   whose worker dies without reporting, as when the system kills it for using too much memory, comes
   back without end at the same budget. Silence could count as a crash, but then three network
   outages would exhaust a good case.
-- **Should a bad note cost a result?** Here a report is rejected if its note has a control character,
-  such as a color code, or makes the line too long. A worker that doesn't send it again without the
-  note loses the result. The server could clean or shorten the note, and keep the result.
 
 ## Rules that must always hold
 1. Running out of time or memory, crashing or going silent is never recorded as a success or a
@@ -18,6 +15,8 @@
 5. An unfinished case comes back until it has used all that its family allows. A strategy never gets
    a budget that it has run out of on that case, or one that's larger than the family allows.
 6. No worker is given a case that's settled, or that another worker is known to be running.
+7. Within the limit on its line, a report's note never decides whether its outcome is stored, or
+   which outcome that is.
 
 ## Other rules that a user would notice
 - A point is smaller than another if none of its parameters is larger, so `n=2 d=5` and `n=5 d=2` say
@@ -40,8 +39,11 @@
   attempt is kept as well.
 - Where several results would do, a listing names the first that arrived. After "against",
   CONFLICTS prefers a result at the same case to one that only implies the opposite.
-- A note's words are joined by single spaces, and bytes that aren't UTF-8 become U+FFFD. A report
-  whose note has control characters is rejected.
+- A note's words are joined by single spaces. Bytes that aren't UTF-8 become U+FFFD, as do control
+  characters other than white space, line and paragraph separators, and marks of text direction.
+- A line's size is counted as it was sent, without its LF or CR LF. So a note ends with `[cut]` even
+  if only spaces were cut off.
+- With TOKENS, a first line of over 8,192 bytes gets `ERR too_long`, even if it's a REPORT.
 - A PLAN doesn't affect the attempts that are already running.
 - Nothing is ever deleted, and a family's cases can't be changed.
 - The server closes a connection after a line that isn't a command or is too long, after a refused

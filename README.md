@@ -77,6 +77,10 @@ once a minute, on any connection. After five minutes of silence, its case goes b
 `settled` means that the answer is no longer needed. `overdue` means that it's five minutes past its
 budget, and should report `out_of_time`. A report is accepted however late it is.
 
+A note can be any text on one line, and a character that's unsafe to print is stored as U+FFFD. A
+REPORT may have up to 100,000 bytes, so long as its outcome ends within the first 8,192. If it has
+more than 8,192, its note is the characters that lie wholly within those, and then the word `[cut]`.
+
 ### Reading
 | Request | Rows |
 |-|-|
@@ -95,9 +99,10 @@ the results next to a case that isn't known to have the same verdict, as one wit
 
 ### Limits
 A family has up to 100,000 cases, 16 parameters and 16 strategies, and the server holds up to 10,000
-families and a million cases. A name has up to 64 bytes, and a line 8,192. A million cases take
-about 400 MB, or 550 MB with 16 parameters, before their attempts, which are kept in memory too. Keep
-that under half of the server's memory, since one that's nearly full can't save a large change.
+families and a million cases. A name has up to 64 bytes, and any line but a REPORT 8,192. A million
+cases take about 400 MB, or 550 MB with 16 parameters, before their attempts, which are kept in memory
+too. Keep that under half of the server's memory, since it reserves none, and one that's nearly full
+can't save a large change.
 
 Recording a result in a monotone family takes about 5 ms with 5,000 cases. With 100,000 it takes
 about 40 ms, or a few seconds if it settles most of them, and other writes wait meanwhile.
@@ -115,6 +120,8 @@ so. Most of the promises below follow from that (src/promises.stet).
   rule. If that rule is true and the result is right, so is what's inferred.
 - Only a report of `success` or `failure` stores an answer or changes a verdict. Running out of
   budget, a crash, a lapsed lease, ALIVE, PLAN, NEXT and QUEUE never do.
+- A REPORT's words are parsed as the attempt and the outcome that they name, whatever words follow.
+  Reading the line, shortening it and cleaning its note are only tested.
 - Recording a report on a known attempt keeps its outcome, even if it's late or contradicts another,
   and adds no other. No change alters or removes a stored report, a case's point or evidence, or a
   family's rule.
@@ -153,7 +160,7 @@ evidence is lost, no family's rule changes, each case's evidence is a stored res
 and its count of workers follows its leases.
 
 **Only tested:**
-- Parsing, apart from which words are answers, and the text of every reply and listing.
+- Parsing, apart from a report's attempt and outcome, and the text of every reply and listing.
 - That each request is passed to the proved code that carries it out. For REPORT, it's proved that
   the outcome is stored.
 - That a family has each combination of its parameters once, and an independent one's BOUNDARY.

@@ -16,7 +16,7 @@ test "a rejected request is told why" {
     ("REPORT 1", "arguments"),
     ("REPORT 1 crashed", "missing"),
     ("REPORT 1 timeout", "outcome"),
-    ("REPORT 1 crashed \u{1b}[2J", "note"),
+    ("REPORT 1 crashed \u{1b}[2J", "missing"),
   ] {
     expect server.send(line) == "ERR {rejection}"
   }

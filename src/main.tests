@@ -396,6 +396,17 @@ test "only a note is ever shortened, and only in a line of up to 100,000 bytes" 
   })
 }
 
+test "a long report is rejected as a short one is, and the lines after it are read as usual" {
+  with_one_case(() => {
+    note = "x".repeat(9_000)
+    lines = "REPORT {take_job("w")} done {note}\nREPORT 1 success {note}\nHELLO\n"
+    reply = write_bytes("w", lines, 10s)
+    expect reply.bytes().utf8_lossy().lines().map(line => line.words().list()[..2].join(" "))
+      == ["ERR outcome", "ERR missing", "ERR unknown"]
+    expect reply.is_closed()
+  })
+}
+
 test "a long report that's cut off by a disconnection isn't run" {
   with_one_case(() => {
     _ = write_bytes("w", "REPORT {take_job("w")} success {"x".repeat(9_000)}", 1s)

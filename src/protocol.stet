@@ -1,4 +1,5 @@
 // Parses a line into a request. README.md lists the commands.
+import printf
 import ./attempts { Outcome }
 import ./escalation { Allowance, Amount, Plan, Setback }
 import ./grid { Grid, Parameter, Whole }
@@ -7,6 +8,8 @@ import ./names { AttemptId, Name, Note }
 import ./rejection { Rejection }
 import ./state { Family }
 
+pub const max_line_size = 8_192
+pub const max_report_size = 100_000  // Only its note can take a REPORT past max_line_size.
 const max_strategies = 16
 
 pub type Request = query(Query) | command(Command)
@@ -24,6 +27,19 @@ pub type Command =
   | next(worker: Name, family: Name?)
   | alive(id: AttemptId)
   | report(id: AttemptId, outcome: Outcome, note: Note)
+
+// Takes the start of a line that's too long, and returns the same report with its note cut short.
+// Returns none if it isn't a REPORT, or if more than its note would be lost.
+pub fn shorten_report(start: [u8]) -> Text? {
+  require start.size > max_line_size
+
+  // This ends with the first character that isn't wholly within the limit.
+  seen = start[..max_line_size + 1].utf8_lossy()
+  kept = seen.first_bytes(seen.size - 1)
+  ["REPORT", _, outcome, ..] = seen.words().list()[..] else return none
+  if kept.words().get(2) != outcome { return none }
+  "{kept} [cut]"
+}
 
 pub fn parse(line: [u8]) -> Request {
   text = line.utf8_lossy()  // A stray byte in a note shouldn't cost a result.
@@ -85,7 +101,7 @@ fn parse_outcome(word: Str) -> Outcome {
   :unfinished(Setback.from_name(word) else fail Rejection.outcome)
 }
 
-fn parse_note(words: [Str]) -> Note { Note.of(words.join(" ")) else fail Rejection.note }
+fn parse_note(words: [Str]) -> Note { printf.replace_control_chars(words.join(" ")) }
 
 // Reads "7" or "2..9", and returns the first number and the last.
 fn parse_range(word: Str) -> (Whole, Whole)? {

@@ -34,6 +34,13 @@ test "a plan has different strategies, and budgets with their units" {
   expect parse_plan("a", "1s", "1s") fails :budget
 }
 
+test "a note keeps each character that's safe to print, and has U+FFFD for any other" {
+  for code in 0..=0x10ffff {
+    c = Char.of(u32(code)) else continue
+    expect parse_note(["{c}"]) == if c.is_unsafe_to_print() { "\u{fffd}" } else { "{c}" }
+  }
+}
+
 test "no line makes the parser panic" (line: List<u8>) {
   _ = parse(line) catch _ {}
 }

@@ -10,7 +10,6 @@ pub table Rejection | explanation: Str {
   budget            | "give the first and largest budgets, from 1 to 1000000000, as in 1..3600s 512..8192MB"
   missing           | "there is no such family, case or attempt"
   outcome           | "an outcome is success, failure, out_of_time, out_of_memory or crashed"
-  note              | "a note can't have control characters"
   rule              | "the rule is monotone or independent"
   denied            | "the first line has to be AUTH and a valid token"
   full              | "the server has no room for this"

@@ -8,12 +8,11 @@ import server/rules
 import ./access
 import ./commands
 import ./leases { Calls }
-import ./protocol { Command, Query }
+import ./protocol { Command, Query, max_line_size, max_report_size }
 import ./queries
 import ./rejection { Rejection }
 import ./state { database }
 
-const max_line_size = 8_192
 const batch_size = 16_384  // A listing is sent in pieces of about this many bytes.
 
 pub const options: listener.Options = listener.Options {
@@ -38,7 +37,7 @@ pub fn handle_connection(edit connection: listener.Connection, tokens: Tokens?) 
 
   loop {
     connection.mark_idle()  // A shutdown doesn't wait for a connection that is between requests.
-    line = connection.read_line(max_line_size)
+    line = read_request(edit connection)
     reply = respond(edit connection, line) catch e {
       match e {
         // The client may be speaking another protocol, so its later lines mustn't run as commands.
@@ -53,6 +52,14 @@ pub fn handle_connection(edit connection: listener.Connection, tokens: Tokens?) 
     }
 
     connection.send("{reply}\n")
+  }
+}
+
+fn read_request(edit connection: listener.Connection) -> List<u8> {
+  connection.read_line(max_line_size) catch :too_long {
+    report = protocol.shorten_report(connection.buffered()) else fail listener.EndReason.too_long
+    _ = connection.read_line(max_report_size)  // It isn't run unless all of it arrives.
+    report.into_bytes()
   }
 }
 

@@ -23,7 +23,8 @@ def running_server(data="data"):
 
 class Client:
     def __init__(self):
-        self.stream = socket.create_connection(("127.0.0.1", PORT), timeout=120).makefile("rw")
+        connection = socket.create_connection(("127.0.0.1", PORT), timeout=120)
+        self.stream = connection.makefile("rw", encoding="utf-8")
 
     def refusal(self, request):
         """Returns the code after the reply's ERR."""
@@ -104,6 +105,18 @@ def check_full_server(cases):
     assert [row[3] for row in client.ask(f"BOUNDARY more-{cases}")[0]] == [attempt]
 
 
+def check_longest_reports():
+    """Each escape takes three bytes once it's stored, so this makes the largest attempt."""
+    client = Client()
+    client.ask("QUEUE notes independent a 1s 1MB n=1")
+    attempt = client.ask("NEXT w notes")[1][0]
+    for outcome in ["crashed", "out_of_time", "out_of_memory", "success", "failure"]:
+        start = f"REPORT {attempt} {outcome} "
+        client.ask(start.ljust(100_000, "\x1b"))
+        _, _, stored, _, *note = client.ask("CASE notes n=1")[0][-1]
+        assert (stored, note) == (outcome, ["\ufffd" * (8_192 - len(start)), "[cut]"])
+
+
 def check_most_families():
     def queue(numbers):
         client = Client()
@@ -116,6 +129,9 @@ def check_most_families():
     assert client.refusal("QUEUE extra independent a 1s 1MB n=1") == "full"
     assert len(client.ask("FAMILIES")[0]) == 10_000
 
+
+with running_server("long-notes"):
+    check_longest_reports()
 
 with running_server("many-families"):
     check_most_families()
