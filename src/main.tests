@@ -425,6 +425,71 @@ test "a line that's cut off by a disconnection isn't run" {
   })
 }
 
+// Takes the one case, which has to come with this step, and lets its lease lapse. Returns the
+// attempt's id.
+fn lapse(step: Str = "a 9999 512") -> Text {
+  (id, task) = call("NEXT w").trim_prefix("OK ").cut(' ')
+  expect task == "f {step} n=1"
+  wait(310s)
+  id
+}
+
+fn expect_case(row: Str) { expect call("CASES f") == "{row}\nOK 1" }
+
+test "a case that kills its workers is given up, until it gets a new plan" {
+  with_server(() => {
+    expect call("QUEUE f independent a,b 9999..99999s 512..4096MB n=1") == "OK 1"
+    for strategy in ["a", "b", "a", "b", "a", "b"] { _ = lapse("{strategy} 9999 512") }
+    expect call("NEXT w") == "OK none"
+    expect_case("case exhausted unknown 6 n=1")
+    expect not call("CASE f n=1").contains("report")
+
+    power_loss()
+    start([])
+    expect call("NEXT w") == "OK none"
+    expect_case("case exhausted unknown 6 n=1")
+
+    expect call("PLAN f a,b 9999..99999s 512..4096MB") == "OK"
+    expect call("NEXT w").ends_with(" f a 9999 512 n=1")
+  })
+}
+
+test "a lapse is taken back when its worker carries on or reports, even after a restart" {
+  with_one_case(() => {
+    (first, _, third) = (lapse(), lapse(), lapse())
+    expect_case("case exhausted unknown 3 n=1")
+    power_loss()
+    start([])
+    expect call("ALIVE {third}") == "OK continue"
+    expect_case("case running unknown 3 n=1")
+
+    expect call("REPORT {third} out_of_memory") == "OK"
+    _ = lapse("a 9999 1024")
+    expect_case("case exhausted unknown 4 n=1")
+    expect call("REPORT {first} success") == "OK"
+    expect_case("case computed success 4 n=1")
+  })
+}
+
+test "a lapse and then a report of a crash are one crash" {
+  with_one_case(() => {
+    for id in [lapse(), lapse()] { expect call("REPORT {id} crashed") == "OK" }
+    expect_case("case waiting unknown 2 n=1")
+    expect call("REPORT {take_job("w")} crashed") == "OK"
+    expect_case("case exhausted unknown 3 n=1")
+  })
+}
+
+test "a lapse that's been forgiven can't also be taken back" {
+  with_one_case(() => {
+    first = lapse()
+    expect call("PLAN f a 9999..99999s 512..4096MB") == "OK"
+    for _ in 0..3 { expect call("REPORT {take_job("w")} crashed") == "OK" }
+    expect call("REPORT {first} out_of_time") == "OK"
+    expect_case("case exhausted unknown 4 n=1")
+  })
+}
+
 // Each start of the program needs a new connection.
 type Program { starts: Int = 1 }
 
