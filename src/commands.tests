@@ -170,6 +170,64 @@ test "giving a plan again forgives crashes" {
   expect server.drain(_ => "crashed").size == 3
 }
 
+// The ways in which a case can take a worker down.
+type Death = crashes | vanishes | vanishes_twice | crashes_unheard | hangs
+
+test "however a case kills its workers, it gets just three for each strategy" (deaths: [Death; 6]) {
+  var server = session_after(["QUEUE f monotone a,b 600..9999s 1..9MB n=1"])
+  for death in deaths {
+    job = server.next()
+    expect job.task.ends_with(" 600 1 n=1")
+    if death is not :crashes {
+      server.wait(if death is :hangs { 1h } else { 6m })
+    }
+
+    match death {
+      :crashes | :crashes_unheard => server.report(job, "crashed")
+      :vanishes => {}
+      :vanishes_twice => expect server.send("ALIVE {job.id}") == "OK continue"
+      :hangs => expect server.send("ALIVE {job.id}") == "OK stop overdue"
+    }
+
+    server.wait(6m)
+  }
+
+  expect server.rows("CASES f") == ["case exhausted unknown 6 n=1"]
+}
+
+test "no number of network outages condemns a case whose workers come back" {
+  var server = session_after(["QUEUE f monotone a 9999s 1..64MB n=1"])
+  for megabytes in [1, 2, 4, 8, 16, 32, 64] {
+    job = server.next()
+    expect job.task == "f a 9999 {megabytes} n=1"
+    for _ in 0..4 {
+      server.wait(6m)
+      expect server.send("ALIVE {job.id}") == "OK continue"
+    }
+
+    server.wait(6m)
+    server.report(job, "out_of_memory")
+  }
+}
+
+// A contradiction puts the settled case back in question, which shows what it has counted.
+test "being told that a case is settled isn't a lapse, and doesn't take one back" {
+  has_lapsed = each(false, true)
+  var server = session_after(["QUEUE f monotone a 9999s 1MB n=1..3"])
+  jobs = server.take_all()
+  server.report(jobs["n=2"], "crashed")
+  server.report(server.next(), "crashed")
+  third = server.next()
+  server.report(jobs["n=3"], "success")
+  if has_lapsed { server.wait(6m) }
+  expect server.send("ALIVE {third.id}") == "OK stop settled"
+  server.wait(6m)
+
+  server.report(jobs["n=1"], "failure")
+  status = if has_lapsed { "exhausted" } else { "waiting" }
+  expect server.rows("CASES f")[1] == "case {status} conflict 3 n=2"
+}
+
 fn value_in(task: Str, parameter: Str) -> Int {
   task.words().filter_map(word => word.strip_prefix("{parameter}=")?.to_int())[0]
 }

@@ -527,3 +527,13 @@ test "the whole program agrees with the model, through kills and power failures"
     queue_model.play(edit program, 60, answer_odds)
   })
 }
+
+type Steps = Int where 150 <= it <= 200
+
+test "the whole program agrees with the model, where workers often go silent" (steps: Steps) {
+  set_time_limit(120s)
+  with_server(() => {
+    var program = Program {}
+    queue_model.play_silent_workers(edit program, steps)
+  })
+}

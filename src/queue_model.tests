@@ -65,6 +65,7 @@ type Given {
   last_heard: Moment?,  // This is none once it no longer holds its case.
   outcomes: List<Text> = [],
   is_forgiven: Bool = false,  // A PLAN has followed its crash.
+  is_missing: Bool = false,   // Its lease has lapsed, and that hasn't been taken back or forgiven.
 }
 
 type Case { cell: Cell, jobs: List<Given> = [] }
@@ -131,7 +132,7 @@ fn Case.next_budget(self, plan: Plan, strategy: Str) -> (Int, Int)? {
   var seconds = plan.seconds.0, megabytes = plan.megabytes.0, crashes = 0
   for job in @jobs {
     if job.strategy != strategy { continue }
-    if job.outcomes.has("crashed") and not job.is_forgiven { crashes += 1 }
+    if job.is_missing or (job.outcomes.has("crashed") and not job.is_forgiven) { crashes += 1 }
     if job.outcomes.has("out_of_time") {
       if job.seconds >= plan.seconds.1 { return none }
       seconds = max(seconds, job.seconds * 2)
@@ -246,7 +247,10 @@ fn Model.replan(edit self, edit server: any Server, index: Int, plan: Plan) {
   expect server.command("PLAN {family.name} {plan.words()}") == "OK"
   family.plan = plan
   for edit case in family.cases {
-    for edit job in case.jobs { job.is_forgiven = job.outcomes.has("crashed") }
+    for edit job in case.jobs {
+      job.is_forgiven = job.outcomes.has("crashed")
+      job.is_missing = false
+    }
   }
 }
 
@@ -299,6 +303,7 @@ fn Model.report(edit self, edit server: any Server, place: Place, outcome: Str) 
   if job.outcomes.has(outcome) { return }
   job.outcomes.push(outcome)
   job.last_heard = none
+  job.is_missing = false
   if verdicts.has(outcome) {
     family.answers.push(Answer { id: job.id, cell: case.cell, is_success: outcome == "success" })
     family.compare_results(edit server)
@@ -321,6 +326,7 @@ fn Model.call_in(edit self, edit server: any Server, place: Place) {
   } else {
     expect reply == "OK continue"
     job.last_heard = now
+    job.is_missing = false
   }
 }
 
@@ -331,7 +337,10 @@ fn Model.wait(edit self, edit server: any Server) {
   if @restarted is some(time) and server.time() - time < 5m { return }
   for place in @places {
     edit job = @families[place.family].cases[place.case].jobs[place.job]
-    if job.last_heard is some(time) and server.time() - time > 5m { job.last_heard = none }
+    if job.last_heard is some(time) and server.time() - time > 5m {
+      job.last_heard = none
+      job.is_missing = true
+    }
   }
 }
 
@@ -373,6 +382,34 @@ pub fn play(edit server: any Server, steps: Int, answer_odds: Int) {
   model.compare(edit server)
 }
 
+// Under the first two, a worker that comes back may carry on. Under the last, it's overdue.
+const plans_for_silence: List<Plan> = [
+  Plan { strategies: ["a"], seconds: (9_999, 9_999_999), megabytes: (1, 999) },
+  Plan { strategies: ["a", "b"], seconds: (9_999, 99_999), megabytes: (1, 4) },
+  Plan { strategies: ["b"], seconds: (1, 16), megabytes: (1, 999) },
+]
+
+// Plays one case that nobody answers, and whose workers often go silent and come back.
+pub fn play_silent_workers(edit server: any Server, steps: Int) {
+  var model = Model {}
+  model.queue(edit server, "f", 1, 1)
+  model.replan(edit server, 0, sim.one_of(plans_for_silence))
+  model.ask(edit server, none)
+
+  for _ in 0..steps {
+    match Sim.below(24) {
+      0..=6 => model.ask(edit server, none)
+      7..=15 => model.wait(edit server)
+      16..=18 => model.call_in(edit server, model.some_job())
+      19..=21 => model.report(edit server, model.some_job(), sim.one_of(setbacks))
+      22 => model.replan(edit server, 0, sim.one_of(plans_for_silence))
+      else => if server.restart() { model.restarted = server.time() }
+    }
+
+    model.families[0].compare_cases(edit server)
+  }
+}
+
 fn play_in_memory(answer_odds: Int) {
   var server = Session {}
   simulate(() => play(edit server, 120, answer_odds))
@@ -391,4 +428,10 @@ test "the server agrees with the model, where results and setbacks are mixed" {
 test "the server agrees with the model, where cases last until their budgets are spent" {
   set_time_limit(120s)
   play_in_memory(answer_odds: 40)
+}
+
+test "the server agrees with the model, where workers often go silent" {
+  set_time_limit(120s)
+  var server = Session {}
+  simulate(() => play_silent_workers(edit server, 200))
 }
