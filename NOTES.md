@@ -1,10 +1,7 @@
 # Notes
 
 ## Open questions about the spec
-- **Should a case that kills its workers ever be given up?** Here silence isn't a setback, so a case
-  whose worker dies without reporting, as when the system kills it for using too much memory, comes
-  back without end at the same budget. Silence could count as a crash, but then three network
-  outages would exhaust a good case.
+None.
 
 ## Rules that must always hold
 1. Running out of time or memory, crashing or going silent is never recorded as a success or a
@@ -17,6 +14,7 @@
 6. No worker is given a case that's settled, or that another worker is known to be running.
 7. Within the limit on its line, a report's note never decides whether its outcome is stored, or
    which outcome that is.
+8. Silence never uses up a budget, and one attempt never counts as more than one crash at a time.
 
 ## Other rules that a user would notice
 - A point is smaller than another if none of its parameters is larger, so `n=2 d=5` and `n=5 d=2` say
@@ -30,6 +28,12 @@
 - Silence counts as a try, so the case comes back behind those with fewer.
 - A silent worker that comes back may carry on. If its case was handed out meanwhile, both run it
   until one answers.
+- Only `OK continue` or an accepted report takes a lapse back, so `OK stop overdue` and
+  `OK stop settled` don't. An overdue worker that keeps calling and never reports lapses too.
+- A lapse counts even if its case is settled, which shows if a contradiction later unsettles it.
+- After a PLAN has forgiven a lapse, its attempt counts again if it reports `crashed`, or renews its
+  lease and lapses again.
+- A lapse that was saved by a server which didn't count them still doesn't count.
 - A lease lapses only after the server has listened for five minutes without hearing from its worker.
   An ALIVE or a REPORT that gets `ERR down` counts as hearing from it, but `OK stop overdue` doesn't.
   Time doesn't count while the server is frozen or waiting for a stuck disk, and a restart begins the

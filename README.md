@@ -59,11 +59,11 @@ parameters' values, and replies with the number of cases.
 - The **strategies** are names that your workers understand. They take turns on each case.
 - The **budgets** give the first amount and the largest, as in `1..3600s 512..8192MB`. When a
   strategy runs out of one on a case, its next attempt gets twice as much. It's dropped for that
-  case when it runs out of the largest, or has crashed three times.
+  case when it runs out of the largest, or has crashed three times, counting lapsed leases.
 - A **parameter** has rising whole numbers, as in `n=1..40` or `p=2,3,5..7`.
 
-`PLAN family strategies seconds megabytes` replaces those three, and forgives crashes. Cases carry
-on from the budgets that they've already tried, so use it to revive the exhausted ones.
+`PLAN family strategies seconds megabytes` replaces those three, and forgives crashes and lapses.
+Cases carry on from the budgets that they've already tried, so use it to revive the exhausted ones.
 
 ### Working
 | Request | Reply |
@@ -73,9 +73,14 @@ on from the budgets that they've already tried, so use it to revive the exhauste
 | `REPORT id outcome [note]` | `OK`. The outcome is `success`, `failure`, `out_of_time`, `out_of_memory` or `crashed` |
 
 A worker enforces its own budgets, and the seconds are by the wall clock. It should send ALIVE about
-once a minute, on any connection. After five minutes of silence, its case goes back in the queue.
+once a minute, on any connection. After five minutes of silence, its lease on the case lapses.
 `settled` means that the answer is no longer needed. `overdue` means that it's five minutes past its
 budget, and should report `out_of_time`. A report is accepted however late it is.
+
+A lapse counts as one crash of that strategy on that case, since the case may have killed its worker.
+It changes no budget and adds no report, and the case goes back in the queue unless it's now
+exhausted. The crash is taken back if the attempt later gets `OK continue`, or has a report accepted.
+`OK stop settled` ends a lease without a lapse.
 
 A note can be any text on one line, and a character that's unsafe to print is stored as U+FFFD. A
 REPORT may have up to 100,000 bytes, so long as its outcome ends within the first 8,192. If it has

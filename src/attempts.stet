@@ -5,8 +5,8 @@ import ./grid { Position }
 import ./inference { Verdict }
 import ./names { Name, Note }
 
-// How long a worker may be silent before its case goes back in the queue. A lease belongs to an
-// attempt and not to a connection, since no connection can be expected to last a month.
+// How long a worker may be silent before its lease lapses. A lease belongs to an attempt and
+// not to a connection, since no connection can be expected to last a month.
 pub const lease_period = 5m
 
 // A family's name, and the case's position in it.

@@ -3,7 +3,7 @@ import server/store
 import ./escalation { Plan, Progress, Setback, Step }
 import ./grid { Point }
 import ./inference { Result, Rule, Verdict }
-import ./names { AttemptId }
+import ./names { AttemptId, Name }
 
 pub type Status =
   | computed   // It has a result of its own.
@@ -154,6 +154,11 @@ pub fn Case.remove_worker(edit self) { @workers -= 1 }
 
 pub fn Case.record_setback(edit self, plan: Plan, step: Step, setback: Setback) {
   @progress.record(step, setback)
+  @is_exhausted = @progress.next_step(plan) is none
+}
+
+pub fn Case.set_lapsed(edit self, plan: Plan, strategy: Name, id: AttemptId, is_lapsed: Bool) {
+  @progress.set_lapsed(strategy, id, is_lapsed)
   @is_exhausted = @progress.next_step(plan) is none
 }
 

@@ -1,9 +1,10 @@
 // Chooses the strategy and the budget for each attempt at a case. Strategies take turns, and each
 // gets twice as much of whatever it last ran out of.
 import server/store
-import ./names { Name }
+import ./names { AttemptId, Name }
 
-// A strategy is dropped for a case once it has crashed on it this many times.
+// A strategy is dropped for a case once it has crashed on it this many times. A lapsed lease counts
+// as a crash, since a worker that the system has killed can't report.
 const max_crashes = 3
 
 // Seconds or megabytes. The limit is over 30 years, or a petabyte.
@@ -31,7 +32,13 @@ pub fn Step.describe(self) -> Text { "{@strategy} {@seconds} {@megabytes}" }
 pub type Setback = out_of_time | out_of_memory | crashed
 
 // How one strategy has done on one case.
-data Track { tries: Int = 0, seconds: Exceeded = 0, megabytes: Exceeded = 0, crashes: Int = 0 }
+data Track {
+  tries: Int = 0,
+  seconds: Exceeded = 0,
+  megabytes: Exceeded = 0,
+  crashes: Int = 0,                // those that were reported
+  lapses: Set<AttemptId> = Set(),  // the attempts whose silence counts as a crash
+}
 
 // How all the strategies have done on one case.
 pub type Progress { tracks: Map<Name, Track> = Map() }
@@ -50,19 +57,19 @@ fn Plan.has_room_for(self, track: Track) -> Bool {
   claim result
     == (track.seconds < @seconds.most
       and track.megabytes < @megabytes.most
-      and track.crashes < max_crashes)
+      and track.crashes + track.lapses.size < max_crashes)
 
   @seconds.after(track.seconds) > track.seconds
     and @megabytes.after(track.megabytes) > track.megabytes
-    and track.crashes < max_crashes
+    and track.crashes < max_crashes - track.lapses.size
 }
 
-// Each strategy has run out of the most that the plan allows, or has crashed three times.
+// Each strategy has run out of the most that the plan allows, or has crashed or lapsed three times.
 pub spec fn Progress.is_spent(self, plan: Plan) -> Bool {
   every name in plan.strategies {
     @track(name).seconds >= plan.seconds.most
       or @track(name).megabytes >= plan.megabytes.most
-      or @track(name).crashes >= 3
+      or @track(name).crashes + @track(name).lapses.size >= 3
   }
 }
 
@@ -158,13 +165,24 @@ pub fn Progress.record(edit self, step: Step, setback: Setback) {
   }
 }
 
-// Whether this is `earlier` with its crashes forgotten, and nothing else.
+// Counts an attempt's silence as a crash, or takes that back if it's still counted.
+pub fn Progress.set_lapsed(edit self, strategy: Name, id: AttemptId, is_lapsed: Bool) {
+  edit track = @tracks.get_or_insert(strategy, Track {})
+  if is_lapsed { track.lapses.add(id) } else { track.lapses.swap_remove(id) }
+}
+
+// Whether this is `earlier` with its crashes and lapses forgotten, and nothing else.
 pub spec fn Progress.forgives(self, earlier: Progress) -> Bool {
-  every name: Name { @track(name) == Track { ..earlier.track(name), crashes: 0 } }
+  every name: Name {
+    @track(name) == Track { ..earlier.track(name), crashes: 0, lapses: Set() }
+  }
 }
 
 pub fn Progress.forgive_crashes(edit self) {
   claim @forgives(old self)
 
-  for _, edit track in @tracks { track.crashes = 0 }
+  for _, edit track in @tracks {
+    track.crashes = 0
+    track.lapses = Set()
+  }
 }

@@ -1,4 +1,4 @@
-// Puts the cases of silent workers back in the queue.
+// Ends the leases of silent workers.
 //
 // A saved lease can run out through no fault of its worker's, if the server was down or frozen,
 // couldn't save the renewal, or had its clock changed. So it only lapses once the server has also

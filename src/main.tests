@@ -480,6 +480,23 @@ test "a lapse and then a report of a crash are one crash" {
   })
 }
 
+test "workers that come back at once each have their own lapse taken back" {
+  with_one_case(() => {
+    ids = [lapse(), lapse(), lapse()]
+    requests = [
+      "REPORT {ids[0]} crashed",
+      "REPORT {ids[0]} crashed",
+      "ALIVE {ids[1]}",
+      "ALIVE {ids[1]}",
+    ]
+    expect simulate(only: [], () => tasks.map_index(4, i => send("w{i}", requests[i])))
+      == ["OK", "OK", "OK continue", "OK continue"]
+    expect call("REPORT {ids[1]} out_of_memory") == "OK"
+    _ = lapse("a 9999 1024")
+    expect_case("case exhausted unknown 4 n=1")
+  })
+}
+
 test "a lapse that's been forgiven can't also be taken back" {
   with_one_case(() => {
     first = lapse()

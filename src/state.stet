@@ -426,6 +426,7 @@ pub fn State.report(edit self, id: AttemptId, report: Report) {
   var attempt = @attempt(id)
   if not attempt.add_report(report) { return }
   @put_attempt(id, attempt)
+  @set_lapsed(id, attempt, false)
 
   match report.outcome {
     :answered(verdict) => {
@@ -440,6 +441,13 @@ pub fn State.report(edit self, id: AttemptId, report: Report) {
 }
 
 // ## Leases
+
+// Has the attempt's case count its silence as a crash, or stop doing so.
+fn State.set_lapsed(edit self, id: AttemptId, attempt: Attempt, is_lapsed: Bool) {
+  plan =
+    @families.read(attempt.case.0, family => family.plan) else panic("a family is never removed")
+  @update_case(attempt.case, case => case.set_lapsed(plan, attempt.step.strategy, id, is_lapsed))
+}
 
 pub fn State.renew_lease(edit self, id: AttemptId, now: Moment) -> Advice {
   claim if succeeds and (old self).is_valid() { @is_valid() }
@@ -460,6 +468,7 @@ pub fn State.renew_lease(edit self, id: AttemptId, now: Moment) -> Advice {
   var attempt = @attempt(id)
   advice = attempt.renew_lease(@case(attempt.case).is_settled(), now)
   @put_attempt(id, attempt)
+  if advice is :carry_on { @set_lapsed(id, attempt, false) }
   advice
 }
 
@@ -469,8 +478,8 @@ pub fn State.lapsed_leases(self, now: Moment) -> List<AttemptId> {
     + @attempts.all_by(it => it.lease_ends).after(now + lease_period * 2).keys()
 }
 
-// Ends the leases that have run out, among those of the `silent` attempts. Silence says nothing
-// about a budget, so their cases go back in the queue without a setback.
+// Ends the leases that have run out, among those of the `silent` attempts. Each counts as a crash
+// until its worker comes back. Silence says nothing about a budget.
 pub fn State.end_lapsed_leases(edit self, silent: Set<AttemptId>, now: Moment) {
   claim if succeeds and (old self).is_valid() { @is_valid() }
   claim @knows_same_as(old self)
@@ -485,5 +494,6 @@ pub fn State.end_lapsed_leases(edit self, silent: Set<AttemptId>, now: Moment) {
     var attempt = @attempt(id)
     attempt.end_lease()
     @put_attempt(id, attempt)
+    @set_lapsed(id, attempt, true)
   }
 }

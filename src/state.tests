@@ -1,4 +1,4 @@
-// These tests break each rule in `State.rules` on purpose, which the commands never do.
+// These tests edit the state as the commands never do, mostly to break each rule in `State.rules`.
 import ./session { session_after }
 
 // Returns whether the rules allow an edit. Before it, attempt 1 has succeeded at n=2 in the family
@@ -81,4 +81,19 @@ test "a case's count of workers has to follow its leases" {
     state.attempts.insert("3", Attempt(ended.case, ended.worker, ended.step, ended.started))
     if is_counted { state.update_case(ended.case, case => case.add_worker()) }
   })
+}
+
+test "a lapse in old data doesn't count, and can't be taken back" {
+  var server = session_after(["QUEUE f monotone a 9999..99999s 1MB n=1"])
+  job = server.next()
+
+  // This is all that was saved of a lapse, before they were counted.
+  var attempt = server.state.attempt(job.id)
+  attempt.end_lease()
+  server.state.put_attempt(job.id, attempt)
+
+  server.wait(6m)
+  expect server.drain(_ => "crashed").size == 3
+  server.report(job, "out_of_time")
+  expect server.rows("CASES f") == ["case exhausted unknown 4 n=1"]
 }
