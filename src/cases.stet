@@ -157,6 +157,11 @@ pub fn Case.record_setback(edit self, plan: Plan, step: Step, setback: Setback) 
   @is_exhausted = @progress.next_step(plan) is none
 }
 
+// Whether the two are the same, apart from their progress and whether it has exhausted them.
+pub spec fn Case.differs_only_in_progress(self, other: Case) -> Bool {
+  identical(self, Case { ..other, progress: @progress, is_exhausted: @is_exhausted })
+}
+
 pub fn Case.set_lapsed(edit self, plan: Plan, strategy: Name, id: AttemptId, is_lapsed: Bool) {
   @progress.set_lapsed(strategy, id, is_lapsed)
   @is_exhausted = @progress.next_step(plan) is none
@@ -165,9 +170,7 @@ pub fn Case.set_lapsed(edit self, plan: Plan, strategy: Name, id: AttemptId, is_
 // Whether this is `earlier` under a new plan, which changes only its crashes and whether it's
 // spent.
 pub spec fn Case.has_followed(self, earlier: Case, plan: Plan) -> Bool {
-  identical(self, Case { ..earlier, progress: @progress, is_exhausted: @is_exhausted })
-    and @progress.forgives(earlier.progress)
-    and @agrees_with(plan)
+  @differs_only_in_progress(earlier) and @progress.forgives(earlier.progress) and @agrees_with(plan)
 }
 
 // A new plan is also how the team says that a crash has been mended.

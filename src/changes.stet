@@ -61,3 +61,23 @@ spec fn has_followed(row: Case?, earlier: Case?, plan: Plan) -> Bool {
   stored = earlier else return row is none
   row is some(case) and case.has_followed(stored, plan)
 }
+
+spec fn State.progress_at(self, key: CaseKey) -> Progress {
+  @cases.row(key)?.progress else Progress.new()
+}
+
+// Among the cases, only this one's progress has changed, and it still agrees with its plan.
+spec fn State.changes_only_progress(self, earlier: State, key: CaseKey) -> Bool {
+  @cases.differs_only_at(earlier.cases, key)
+    and @cases.row(key) is some(case)
+    and earlier.cases.row(key) is some(stored)
+    and @families.row(key.0) is some(family)
+    and case.differs_only_in_progress(stored)
+    and case.agrees_with(family.plan)
+}
+
+// Whether this attempt's silence counts as a crash.
+spec fn State.counts_lapse(self, id: AttemptId) -> Bool {
+  @attempts.row(id) is some(attempt)
+    and @progress_at(attempt.case).has_lapse(attempt.step.strategy, id)
+}

@@ -120,7 +120,20 @@ pub spec fn Progress.remembers(self, step: Step, setback: Setback) -> Bool {
   }
 }
 
-// Whether this differs from `earlier` by just this setback.
+// Whether the two have the same tries, spent budgets and reported crashes.
+spec fn Track.differs_only_in_lapses(self, other: Track) -> Bool {
+  identical(self, Track { ..other, lapses: @lapses })
+}
+
+pub spec fn Progress.differs_only_in_lapses(self, other: Progress) -> Bool {
+  every name: Name { @track(name).differs_only_in_lapses(other.track(name)) }
+}
+
+pub spec fn Progress.has_same_lapses(self, other: Progress) -> Bool {
+  every name: Name { identical(@track(name).lapses, other.track(name).lapses) }
+}
+
+// Whether this differs from `earlier` by just this setback, leaving lapses aside.
 pub spec fn Progress.adds(self, earlier: Progress, step: Step, setback: Setback) -> Bool {
   (was, now) = (earlier.track(step.strategy), @track(step.strategy))
   now.tries == was.tries
@@ -134,7 +147,7 @@ pub spec fn Progress.adds(self, earlier: Progress, step: Step, setback: Setback)
       })
     and now.crashes == (if setback is :crashed { was.crashes + 1 } else { was.crashes })
     and every other: Name {
-      other == step.strategy or @track(other) == earlier.track(other)
+      other == step.strategy or @track(other).differs_only_in_lapses(earlier.track(other))
     }
 }
 
@@ -147,7 +160,7 @@ pub fn Progress.count_try(edit self, strategy: Name) {
 }
 
 pub fn Progress.record(edit self, step: Step, setback: Setback) {
-  claim @adds(old self, step, setback)
+  claim @adds(old self, step, setback) and @has_same_lapses(old self)
   claim if setback is :out_of_time { @track(step.strategy).seconds >= step.seconds }
   claim if setback is :out_of_memory { @track(step.strategy).megabytes >= step.megabytes }
 
@@ -165,8 +178,30 @@ pub fn Progress.record(edit self, step: Step, setback: Setback) {
   }
 }
 
+pub spec fn Progress.has_lapse(self, strategy: Name, id: AttemptId) -> Bool {
+  @track(strategy).lapses.has(id)
+}
+
+// Whether this is `earlier` with one lapse counted or not, and nothing else changed.
+pub spec fn Progress.sets_lapse(
+  self,
+  earlier: Progress,
+  strategy: Name,
+  id: AttemptId,
+  is_lapsed: Bool,
+) -> Bool {
+  @differs_only_in_lapses(earlier) and every name: Name {
+    every other: AttemptId {
+      @has_lapse(name, other)
+        == if name == strategy and other == id { is_lapsed } else { earlier.has_lapse(name, other) }
+    }
+  }
+}
+
 // Counts an attempt's silence as a crash, or takes that back if it's still counted.
 pub fn Progress.set_lapsed(edit self, strategy: Name, id: AttemptId, is_lapsed: Bool) {
+  claim @sets_lapse(old self, strategy, id, is_lapsed)
+
   edit track = @tracks.get_or_insert(strategy, Track {})
   if is_lapsed { track.lapses.add(id) } else { track.lapses.swap_remove(id) }
 }

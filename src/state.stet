@@ -5,7 +5,7 @@ import server/saved_state
 import server/store
 import ./attempts { Advice, Attempt, CaseKey, Outcome, Report, lease_period }
 import ./cases { Case, Evidence, Status }
-import ./escalation { Plan, Setback }
+import ./escalation { Plan, Progress, Setback }
 import ./grid { Grid, Point }
 import ./inference { Result, Rule, Verdict, is_below }
 import ./names { AttemptId, Name }
@@ -213,6 +213,10 @@ pub fn State.contradicted_cases(self, family: Name) -> List<CaseKey> {
   @cases.all_with_key(it => it.contradicted, family).keys()
 }
 
+fn State.plan_for(self, key: CaseKey) -> Plan {
+  @families.read(key.0, family => family.plan) else panic("a family is never removed")
+}
+
 fn State.update_case(edit self, key: CaseKey, make_edit: fn(edit Case)) {
   stored = @case(key)
   var case = copy stored
@@ -394,6 +398,13 @@ pub fn State.report(edit self, id: AttemptId, report: Report) {
       and @cases.differs_only_at(old @cases, attempt.case)
   }
 
+  // A new report takes back its own attempt's lapse, and no other's.
+  claim if succeeds and not (old self).has_report(id, report.outcome) {
+    every other: AttemptId {
+      @counts_lapse(other) == (other != id and (old self).counts_lapse(other))
+    }
+  }
+
   // A repeat changes nothing, so a crash is only counted once.
   claim if (old @attempts).row(id) is some(attempt) and attempt.has_reported(report.outcome) {
     identical(self, old self)
@@ -433,19 +444,28 @@ pub fn State.report(edit self, id: AttemptId, report: Report) {
       known = Result { attempt: id, point: @case(attempt.case).point, verdict }
       @spread(attempt.case, known)
     }
-    :unfinished(setback) => {
-      plan = @family(attempt.case.0).plan
-      @update_case(attempt.case, case => case.record_setback(plan, attempt.step, setback))
-    }
+    :unfinished(setback) => @record_setback(attempt, setback)
   }
+}
+
+fn State.record_setback(edit self, attempt: Attempt, setback: Setback) {
+  claim @changes_only_progress(old self, attempt.case)
+  claim @progress_at(attempt.case).adds((old self).progress_at(attempt.case), attempt.step, setback)
+  claim @progress_at(attempt.case).has_same_lapses((old self).progress_at(attempt.case))
+
+  plan = @plan_for(attempt.case)
+  @update_case(attempt.case, case => case.record_setback(plan, attempt.step, setback))
 }
 
 // ## Leases
 
 // Has the attempt's case count its silence as a crash, or stop doing so.
 fn State.set_lapsed(edit self, id: AttemptId, attempt: Attempt, is_lapsed: Bool) {
-  plan =
-    @families.read(attempt.case.0, family => family.plan) else panic("a family is never removed")
+  claim @changes_only_progress(old self, attempt.case)
+  claim @progress_at(attempt.case)
+    .sets_lapse((old self).progress_at(attempt.case), attempt.step.strategy, id, is_lapsed)
+
+  plan = @plan_for(attempt.case)
   @update_case(attempt.case, case => case.set_lapsed(plan, attempt.step.strategy, id, is_lapsed))
 }
 
