@@ -140,7 +140,13 @@ so. Most of the promises below follow from that (src/promises.stet).
 
 **Proved about unfinished cases:**
 - A reported setback is recorded on its own case, once, and changes no other. A PLAN reaches every
-  case in its family, forgives their crashes, and keeps the budgets that they ran out of.
+  case in its family, forgives their crashes and lapses, and keeps the budgets that they ran out of.
+- Ending silent workers' leases counts a lapse for just the attempts that lose them. ALIVE counts
+  none. Neither changes any case's budgets or reported crashes.
+- `OK continue` or a new report takes back that attempt's lapse, and no other's. Any other reply to
+  ALIVE takes back none.
+- A lapse counts once, on its own case and strategy, and only while its attempt has no lease and no
+  report. So it's never counted beside that attempt's reported crash.
 - An unsettled case that nobody holds a lease on is exhausted if its family's current plan has no
   step left for it, and is waiting otherwise.
 - NEXT picks a case whenever one is waiting in the families that were asked for. That case is
@@ -170,7 +176,8 @@ and its count of workers follows its leases.
   the outcome is stored.
 - That a family has each combination of its parameters once, and an independent one's BOUNDARY.
 - The order of the queue, and whose turn it is among the strategies.
-- That nothing but a reported setback uses up a case's budgets or counts as a crash.
+- That NEXT, QUEUE and a report of an answer use up no budget, and change no count of crashes except
+  as above.
 - When leases lapse, and so that a worker which keeps calling in keeps its case. That's tested with
   disk faults, a frozen server, restarts and changes of the clock.
 - The limits on families and cases, and that confirmed writes survive crashes and power failures.

@@ -81,3 +81,14 @@ spec fn State.counts_lapse(self, id: AttemptId) -> Bool {
   @attempts.row(id) is some(attempt)
     and @progress_at(attempt.case).has_lapse(attempt.step.strategy, id)
 }
+
+// Every case has the tries, spent budgets and reported crashes that it had in the earlier state.
+spec fn State.has_same_setbacks(self, earlier: State) -> Bool {
+  every key: CaseKey {
+    @progress_at(key).differs_only_in_lapses(earlier.progress_at(key))
+  }
+}
+
+spec fn State.holds_lease(self, id: AttemptId) -> Bool {
+  @attempts.row(id) is some(attempt) and attempt.is_running()
+}

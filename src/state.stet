@@ -485,6 +485,15 @@ pub fn State.renew_lease(edit self, id: AttemptId, now: Moment) -> Advice {
   // One that's told to carry on holds a lease for five more minutes.
   claim if succeeds and result is :carry_on { @attempts.row(id)?.lease_ends == now + 5m }
 
+  // That takes back its own lapse, and no other advice counts one or takes one back.
+  claim @has_same_setbacks(old self)
+  claim if succeeds {
+    every other: AttemptId {
+      @counts_lapse(other)
+        == ((old self).counts_lapse(other) and not (other == id and result is :carry_on))
+    }
+  }
+
   var attempt = @attempt(id)
   advice = attempt.renew_lease(@case(attempt.case).is_settled(), now)
   @put_attempt(id, attempt)
@@ -494,6 +503,8 @@ pub fn State.renew_lease(edit self, id: AttemptId, now: Moment) -> Advice {
 
 // Includes any lease that ends impossibly late, which means that the clock has been set back.
 pub fn State.lapsed_leases(self, now: Moment) -> List<AttemptId> {
+  claim every id in result { @holds_lease(id) }
+
   @attempts.all_by(it => it.lease_ends).before(now).keys()
     + @attempts.all_by(it => it.lease_ends).after(now + lease_period * 2).keys()
 }
@@ -508,6 +519,13 @@ pub fn State.end_lapsed_leases(edit self, silent: Set<AttemptId>, now: Moment) {
   // No other attempt is touched.
   claim every id: AttemptId {
     silent.has(id) or identical(@attempts.row(id), (old @attempts).row(id))
+  }
+
+  // No budget is used up, and a lapse is counted for just the attempts that lose their leases.
+  claim @has_same_setbacks(old self)
+  claim every id: AttemptId {
+    @counts_lapse(id)
+      == ((old self).counts_lapse(id) or ((old self).holds_lease(id) and not @holds_lease(id)))
   }
 
   for id in @lapsed_leases(now).filter(id => silent.has(id)).first_items(max_lapses_per_change) {

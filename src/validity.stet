@@ -9,6 +9,7 @@ pub spec fn State.is_valid(self) -> Bool {
     and @follows_plans()
     and @remembers_setbacks()
     and @counts_workers()
+    and @counts_crashes_once()
 }
 
 pub proof fn new_state_is_valid() { claim State.new().is_valid() }
@@ -105,6 +106,32 @@ spec fn State.remembers_setbacks(self) -> Bool {
       }
     }
   }
+}
+
+// A lapse only counts on its attempt's own case and strategy, while that attempt has no lease and
+// no report. So it's never counted beside a reported crash, or against a worker that has come back.
+spec fn State.counts_crashes_once(self) -> Bool {
+  reports_end_leases = every id: AttemptId {
+    if @attempts.row(id) is some(attempt) and attempt.is_running() { attempt.reports.is_empty() }
+  }
+
+  reports_end_leases and every key: CaseKey {
+    every strategy: Name {
+      every id: AttemptId {
+        if @cases.row(key) is some(case) and case.progress.has_lapse(strategy, id) {
+          @is_missing(id, key, strategy)
+        }
+      }
+    }
+  }
+}
+
+spec fn State.is_missing(self, id: AttemptId, key: CaseKey, strategy: Name) -> Bool {
+  @attempts.row(id) is some(attempt)
+    and attempt.case == key
+    and attempt.step.strategy == strategy
+    and not attempt.is_running()
+    and attempt.reports.is_empty()
 }
 
 // A case's count of workers is the number of attempts that hold a lease on it.
