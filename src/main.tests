@@ -224,8 +224,10 @@ test "whatever goes wrong at the server, a worker loses its case only by going s
   })
 }
 
-test "with tokens, nothing is run until a client has given one" {
-  scenarios.run(main, settings: ["--listen", "0.0.0.0:8090", "TOKENS=lab:0123456789abcdef"], () => {
+// A tunnel's callers arrive on the loopback address.
+test "with tokens, nothing is run until a client has given one, wherever the server listens" {
+  address = each("0.0.0.0:8090", "127.0.0.1:8090", "localhost:8090")
+  scenarios.run(main, settings: ["--listen", address, "TOKENS=lab:0123456789abcdef"], () => {
     first_line = each("FAMILIES", "AUTH", "AUTH lab", "AUTH 0123456789abcdeg")
     reply = write_bytes("stranger", "{first_line}\nQUEUE f monotone a 1s 1MB n=1\n", 10s)
     expect reply.bytes() == "ERR denied the first line has to be AUTH and a valid token\n"
