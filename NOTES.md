@@ -15,6 +15,7 @@ None.
 7. Within the limit on its line, a report's note never decides whether its outcome is stored, or
    which outcome that is.
 8. Silence never uses up a budget, and one attempt never counts as more than one crash at a time.
+9. With TOKENS set, nothing runs without a valid token, on any address.
 
 ## Other rules that a user would notice
 - A point is smaller than another if none of its parameters is larger, so `n=2 d=5` and `n=5 d=2` say

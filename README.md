@@ -9,9 +9,10 @@ successes and the failures. Everything is on disk before it's confirmed.
     tmp/main --listen 127.0.0.1:7000 --data data
 
 To serve other machines, set `TOKENS=name:token,…` in its environment, with 16 or more random bytes
-in each token, and no spaces. It won't listen beyond this machine without them. Each connection then
-has to begin with `AUTH token`. Any token allows every command, and nothing is encrypted, so use a
-network that you trust or a tunnel.
+in each token, and no spaces. It won't listen beyond this machine without them. With TOKENS set, each
+connection has to begin with `AUTH token`, wherever the server listens. Any token allows every
+command, and nothing is encrypted, so use a network that you trust or a tunnel. Set TOKENS behind a
+tunnel too, since its callers arrive on the loopback address.
 
 ## An example
 Connect with any line-based client, such as `nc`. The server's lines are indented here, and `ID1`
@@ -157,8 +158,8 @@ so. Most of the promises below follow from that (src/promises.stet).
 - ALIVE decides `settled` exactly when the attempt hasn't reported and its case is computed or
   skipped. If it decides `continue`, the lease is set to end five minutes later.
 
-It's also proved that with tokens, no request is run before the connection has passed the check of
-its token. That check itself is only tested.
+It's also proved that with TOKENS set, on any address, no request is run before the connection has
+passed the check of its token. That check itself, and reading the tokens, are only tested.
 
 **Where the proofs stop.** They take the store's word for how its tables behave, and say nothing of
 a request that panics, which saves nothing. They don't check the data that's read from disk, so they

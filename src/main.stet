@@ -3,6 +3,7 @@
 // A queue that hands algebra computations to workers. README.md describes its protocol.
 import cli
 import net
+import settings
 import system
 import tasks
 import server/config { Tokens }
@@ -45,4 +46,10 @@ fn main() {
   with saved_state.Store = database.open_in(data, store_options), Calls = CallLog.new() {
     database.upkeep().run(() => serve(options.listen, tokens))
   }
+}
+
+// With TOKENS set, every connection is handled with tokens, wherever the server listens. A caller
+// on the loopback address may have come through a tunnel.
+claim before talk.handle_connection(_, tokens) {
+  tokens is not none or settings.has("TOKENS") returned false
 }
