@@ -34,7 +34,8 @@ None.
 - A lapse counts even if its case is settled, which shows if a contradiction later unsettles it.
 - After a PLAN has forgiven a lapse, its attempt counts again if it reports `crashed`, or renews its
   lease and lapses again.
-- A lapse that was saved by a server which didn't count them still doesn't count.
+- A lapse that was saved by a server which didn't count them still doesn't count. Such a server
+  can't open the data that this one saves, so going back to it takes a backup.
 - A lease lapses only after the server has listened for five minutes without hearing from its worker.
   An ALIVE or a REPORT that gets `ERR down` counts as hearing from it, but `OK stop overdue` doesn't.
   Time doesn't count while the server is frozen or waiting for a stuck disk, and a restart begins the
@@ -44,8 +45,8 @@ None.
   attempt is kept as well.
 - Where several results would do, a listing names the first that arrived. After "against",
   CONFLICTS prefers a result at the same case to one that only implies the opposite.
-- A note's words are joined by single spaces. Bytes that aren't UTF-8 become U+FFFD, as do control
-  characters other than white space, line and paragraph separators, and marks of text direction.
+- A note's words are joined by single spaces. Bytes that aren't UTF-8 become U+FFFD, as do line and
+  paragraph separators, marks of text direction, and control characters other than tab, CR and FF.
 - A line's size is counted as it was sent, without its LF or CR LF. So a note ends with `[cut]` even
   if only spaces were cut off.
 - With TOKENS, a first line of over 8,192 bytes gets `ERR too_long`, even if it's a REPORT.
