@@ -110,6 +110,9 @@ cases take about 400 MB, or 550 MB with 16 parameters, before their attempts, wh
 too. Keep that under half of the server's memory, since it reserves none, and one that's nearly full
 can't save a large change.
 
+The other half is for connections. Each is allowed 160 KB, since it may be sending the longest REPORT,
+so a server with 1 GB takes about 3,000 at once. A caller that there's no room for gets `ERR busy`.
+
 Recording a result in a monotone family takes about 5 ms with 5,000 cases. With 100,000 it takes
 about 40 ms, or a few seconds if it settles most of them, and other writes wait meanwhile.
 

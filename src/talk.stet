@@ -19,6 +19,7 @@ pub const options: listener.Options = listener.Options {
   idle_timeout: 10m,
   request_read_timeout: 30s,
   shutdown_timeout: 4s,
+  memory_per_connection: 160_000,  // The longest REPORT takes about 150,000 bytes while it arrives.
 }
 
 pub fn handle_connection(edit connection: listener.Connection, tokens: Tokens?) {
