@@ -23,6 +23,9 @@ pub fn Outcome.name(self) -> Str {
 
 pub data Report { outcome: Outcome, note: Note, received: Moment }
 
+// Strikes out the attempt's report of this verdict, which stays on record.
+pub data Withdrawal { verdict: Verdict, reason: Note, received: Moment }
+
 pub type Attempt {
   pub readonly case: CaseKey,
   pub readonly worker: Name,
@@ -30,6 +33,7 @@ pub type Attempt {
   pub readonly started: Moment,
   pub readonly lease_ends: Moment?,
   pub readonly reports: List<Report> = [],
+  pub readonly withdrawals: List<Withdrawal> = [],
 }
 
 pub Attempt is store.Row, Equal
@@ -83,9 +87,26 @@ pub fn Attempt.add_report(edit self, report: Report) -> Bool {
   true
 }
 
-// Whether this is the same attempt as `earlier`, with all of its reports.
+pub fn Attempt.is_withdrawn(self, verdict: Verdict) -> Bool {
+  @withdrawals.any(withdrawal => withdrawal.verdict == verdict)
+}
+
+// Whether it has a result with this verdict that still counts.
+pub fn Attempt.stands_by(self, verdict: Verdict) -> Bool {
+  @has_reported(:answered(verdict)) and not @is_withdrawn(verdict)
+}
+
+// Returns false if the result isn't standing, so a repeat keeps the first reason.
+pub fn Attempt.withdraw(edit self, withdrawal: Withdrawal) -> Bool {
+  if not @stands_by(withdrawal.verdict) { return false }
+  @withdrawals.push(withdrawal)
+  true
+}
+
+// Whether this is the same attempt as `earlier`, with all of its reports and withdrawals.
 pub fn Attempt.continues(self, earlier: Attempt) -> Bool {
   @case == earlier.case
     and @step == earlier.step
     and @reports.first_items(earlier.reports.size) == earlier.reports
+    and @withdrawals.first_items(earlier.withdrawals.size) == earlier.withdrawals
 }

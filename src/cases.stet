@@ -12,13 +12,15 @@ pub type Status =
   | running    // A worker has it.
   | exhausted  // It has used all that its family's plan allows, and has no answer.
 
-// The reasons to believe one verdict about a case. Each is the first attempt that gave one.
+// The reasons to believe one verdict about a case. Each is the first standing result that gave one.
 pub data Evidence {
   computed: AttemptId? = none,  // an attempt at this case
   implied: AttemptId? = none,   // an attempt at another case, by the family's rule
 }
 
 pub fn Evidence.witness(self) -> AttemptId? { @computed else @implied }
+
+pub fn Evidence.cites(self, id: AttemptId) -> Bool { @computed == id or @implied == id }
 
 fn Evidence.includes(self, earlier: Evidence) -> Bool {
   (earlier.computed is none or @computed == earlier.computed)
@@ -125,6 +127,10 @@ pub fn Case.learn(edit self, rule: Rule, known: Result) -> Bool {
   if reason is not none { return false }
   reason = known.attempt
   true
+}
+
+pub fn Case.set_evidence(edit self, verdict: Verdict, take evidence: Evidence) {
+  if verdict is :success { @success = evidence } else { @failure = evidence }
 }
 
 // ## Attempts

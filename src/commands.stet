@@ -1,5 +1,5 @@
 // The commands that write. Each edits a draft of the State, which is discarded if it's rejected.
-import ./attempts { Report }
+import ./attempts { Report, Withdrawal }
 import ./names { AttemptId }
 import ./protocol { Command }
 import ./state { State }
@@ -10,15 +10,16 @@ pub data Reply {
 }
 
 pub fn run(edit state: State, command: Command, now: Moment, new_id: fn() -> AttemptId) -> Reply {
-  // Only a report of a success or a failure changes what's known about any case.
-  claim command is :report(_, :answered(_), _) or state.knows_same_as(old state)
+  // Only a report of a success or a failure, or a withdrawal, changes what's known about any case.
+  claim command is :report(_, :answered(_), _) | :withdraw(_, _, _)
+    or state.knows_same_as(old state)
 
   // What's stored is the outcome that the worker sent.
   claim if succeeds and command is :report(id, outcome, _) {
     state.adds_report(old state, id, outcome)
   }
 
-  claim state.keeps_cases(old state)
+  claim command is :withdraw(_, _, _) or state.keeps_cases(old state)
   claim if succeeds and (old state).is_valid() { state.is_valid() }
 
   match command {
@@ -43,6 +44,10 @@ pub fn run(edit state: State, command: Command, now: Moment, new_id: fn() -> Att
     }
     :report(id, outcome, note) => {
       state.report(id, Report { outcome, note, received: now })
+      Reply { line: "OK" }
+    }
+    :withdraw(id, verdict, reason) => {
+      state.withdraw(id, Withdrawal { verdict, reason, received: now })
       Reply { line: "OK" }
     }
   }

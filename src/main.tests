@@ -509,6 +509,57 @@ test "a lapse that's been forgiven can't also be taken back" {
   })
 }
 
+// Queues the family f, and returns the attempts that succeed at n=4 and at n=6.
+fn two_successes() -> [Text; 2] {
+  expect call("QUEUE f monotone a,b 1..8s 512..1024MB n=1..7") == "OK 7"
+  first = take_job("w")
+  expect call("REPORT {first} success") == "OK"
+  second = take_job("w")
+  expect call("REPORT {second} success") == "OK"
+  [first, second]
+}
+
+test "a withdrawal is final, even if it or its report is repeated after a restart" {
+  with_server(() => {
+    [first, second] = two_successes()
+    expect call("WITHDRAW {second} success wrong ring") == "OK"
+    queries = ["CASES f", "BOUNDARY f", "CASE f n=6"]
+    listings = queries.map(query => call(query))
+    expect listings[1] == "boundary consistent success {first} n=4\nOK 1"
+    expect listings[2].ends_with(" wrong ring\nOK 4")
+
+    power_loss()
+    start([])
+    expect call("REPORT {second} success") == "OK"
+    expect call("WITHDRAW {second} success another reason") == "OK"
+    expect queries.map(query => call(query)) == listings
+  })
+}
+
+test "a withdrawal's reason has to fit in an ordinary line" {
+  with_server(() => {
+    request = "WITHDRAW {two_successes()[1]} success "
+    expect call(request.pad_end(8_193, 'x')).starts_with("ERR too_long ")
+    expect call("CASES f").contains("case computed success 1 n=6")
+    expect call(request.pad_end(8_192, 'x')) == "OK"
+  })
+}
+
+test "whatever fails, a withdrawal and its effects are saved together, and a confirmed one is kept" {
+  with_server(() => {
+    expect send("team", "QUEUE f monotone a 9s 1MB n=1..2") == "OK 2"
+    id = take_job("worker")
+    expect send("worker", "REPORT {id} success") == "OK"
+    reply = simulate(() => send("team", "WITHDRAW {id} success typo"))
+
+    saved = "case waiting unknown 0 n=1\ncase waiting unknown 1 n=2\nOK 2"
+    dropped = "case skipped success 0 n=1\ncase computed success 1 n=2\nOK 2"
+    listing = send("reader", "CASES f")
+    expect listing == saved or (listing == dropped and reply != "OK")
+    expect send("reader", "CASE f n=2").contains("withdrawn") == (listing == saved)
+  })
+}
+
 // Each start of the program needs a new connection.
 type Program { starts: Int = 1 }
 

@@ -27,6 +27,7 @@ pub type Command =
   | next(worker: Name, family: Name?)
   | alive(id: AttemptId)
   | report(id: AttemptId, outcome: Outcome, note: Note)
+  | withdraw(id: AttemptId, verdict: Verdict, reason: Note)
 
 // Takes the start of a line that's too long, and returns the same report with its note cut short.
 // Returns none if it isn't a REPORT, or if more than its note would be lost.
@@ -80,6 +81,10 @@ fn parse_command(words: [Str]) -> Command {
     ["NEXT", worker, family] => :next(parse_name(worker), parse_name(family))
     ["ALIVE", id] => :alive(id)
     ["REPORT", id, outcome, ..] => :report(id, parse_outcome(outcome), parse_note(words[3..]))
+    ["WITHDRAW", id, word, _, ..] => {
+      verdict = Verdict.from_name(word) else fail Rejection.not_a_verdict
+      :withdraw(id, verdict, parse_note(words[3..]))
+    }
     [word, ..] if is_command(word) => fail Rejection.arguments
     else => fail Rejection.unknown
   }
@@ -87,7 +92,7 @@ fn parse_command(words: [Str]) -> Command {
 
 fn is_command(word: Str) -> Bool {
   word is "QUEUE" | "PLAN" | "NEXT" | "ALIVE" | "REPORT" | "FAMILIES" | "CASES" | "CASE"
-    | "BOUNDARY" | "CONFLICTS"
+    | "BOUNDARY" | "CONFLICTS" | "WITHDRAW"
 }
 
 fn parse_name(word: Str) -> Name { Name.of(word) else fail Rejection.bad_name }

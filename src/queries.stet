@@ -68,6 +68,12 @@ fn history(state: State, name: Name, point: [Parameter]) -> List<Text> {
     rows.push(attempt_row(id, attempt))
     for report in attempt.reports {
       rows.push("report {id} {report.outcome.name()} {report.received} {report.note}".trim_end())
+      for withdrawal in attempt.withdrawals {
+        if report.outcome != :answered(withdrawal.verdict) { continue }
+        rows.push(
+          "withdrawn {id} {withdrawal.verdict.name} {withdrawal.received} {withdrawal.reason}"
+        )
+      }
     }
   }
 
@@ -147,7 +153,7 @@ fn edges(state: State, name: Name, grid: Grid, verdict: Verdict) -> List<Positio
 // An attempt that reported this verdict, and one whose result contradicts it.
 data Conflict { verdict: Verdict, attempt: AttemptId, rival: AttemptId }
 
-// Lists each result of a contradicted case, beside one result that contradicts it.
+// Lists each standing result of a contradicted case, beside one result that contradicts it.
 fn conflicts_at(state: State, key: CaseKey) -> List<Conflict> {
   // None of the case's results is left out.
   claim every id: AttemptId {
@@ -192,8 +198,8 @@ fn answers_at(state: State, key: CaseKey) -> List<(AttemptId, Verdict)> {
       }
     }
 
-    if attempt.has_reported(:answered(:success)) { answers.push((id, :success)) }
-    if attempt.has_reported(:answered(:failure)) { answers.push((id, :failure)) }
+    if attempt.stands_by(:success) { answers.push((id, :success)) }
+    if attempt.stands_by(:failure) { answers.push((id, :failure)) }
   }
 
   answers

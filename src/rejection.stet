@@ -1,4 +1,4 @@
-// Why a request was rejected. The client gets "ERR", the case's name and its explanation.
+// Why a request was rejected. The client gets "ERR", its code and its explanation.
 pub table Rejection | explanation: Str {
   unknown           | "there is no such command"
   arguments         | "wrong number of arguments"
@@ -10,7 +10,17 @@ pub table Rejection | explanation: Str {
   budget            | "give the first and largest budgets, from 1 to 1000000000, as in 1..3600s 512..8192MB"
   missing           | "there is no such family, case or attempt"
   outcome           | "an outcome is success, failure, out_of_time, out_of_memory or crashed"
+  not_a_verdict     | "only a success or a failure can be withdrawn"
+  unreported        | "that attempt hasn't reported that verdict"
   rule              | "the rule is monotone or independent"
   denied            | "the first line has to be AUTH and a valid token"
   full              | "the server has no room for this"
+}
+
+pub fn Rejection.code(self) -> Str {
+  match self {
+    :not_a_verdict => "outcome"
+    :unreported => "missing"
+    else => @name
+  }
 }

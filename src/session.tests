@@ -23,7 +23,7 @@ pub fn session_after(lines: [Str]) -> Session {
 
 // Handles a request as talk.stet does, but leaves the explanation out of a rejection.
 pub fn Session.send(edit self, line: Str) -> Text {
-  @respond(line) catch e { "ERR {e.name}" }
+  @respond(line) catch e { "ERR {e.code()}" }
 }
 
 fn Session.respond(edit self, line: Str) -> Text {
@@ -93,4 +93,20 @@ pub fn Job.point(self) -> Text { @task.words().list()[4..].join(" ") }
 pub fn Session.wait(edit self, time: Duration) {
   @now += time
   @state.end_lapsed_leases(Set.of(@state.lapsed_leases(@now)), @now)
+}
+
+pub fn Session.withdraw(edit self, job: Job, verdict: Str) {
+  expect @send("WITHDRAW {job.id} {verdict} typo") == "OK"
+}
+
+// In the family f, attempt 1 has succeeded at n=4, and attempt 2 at n=6.
+pub fn two_successes() -> Session {
+  var session = session_after(["QUEUE f monotone a,b 1..8s 512..1024MB n=1..7"])
+  for n in [4, 6] {
+    job = session.next()
+    expect job.task == "f a 1 512 n={n}"
+    session.report(job, "success")
+  }
+
+  session
 }

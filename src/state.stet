@@ -1,9 +1,9 @@
 // The stored data, and the rules that every change to it has to follow.
-part changes, validity, promises
+part withdrawals, changes, validity, promises
 
 import server/saved_state
 import server/store
-import ./attempts { Advice, Attempt, CaseKey, Outcome, Report, lease_period }
+import ./attempts { Advice, Attempt, CaseKey, Outcome, Report, Withdrawal, lease_period }
 import ./cases { Case, Evidence, Status }
 import ./escalation { Plan, Progress, Setback }
 import ./grid { Grid, Point }
@@ -39,12 +39,18 @@ CaseIndexes is store.Indexes<CaseKey, Case> {
   }
 }
 
-data AttemptIndexes { case: store.Index<CaseKey>, lease_ends: store.Index<Moment> }
+data AttemptIndexes {
+  case: store.Index<CaseKey>,
+  lease_ends: store.Index<Moment>,
+  answers: store.Index<(Name, Text)>,  // by family and verdict, whether withdrawn or not
+}
 
 AttemptIndexes is store.Indexes<AttemptId, Attempt> {
   fn add_keys(edit self, _id: AttemptId, attempt: Attempt) {
     @case.add(attempt.case)
     if attempt.lease_ends is some(end) { @lease_ends.add(end) }
+    if attempt.has_reported(:answered(:success)) { @answers.add((attempt.case.0, "success")) }
+    if attempt.has_reported(:answered(:failure)) { @answers.add((attempt.case.0, "failure")) }
   }
 }
 
@@ -68,7 +74,7 @@ pub State is saved_state.Stored {
       later is some(attempt) and attempt.continues(stored)
     })
 
-    kept_reports_are_kept = tx.keeps_rule("a report is never changed or removed", reports_are_kept)
+    kept_reports_are_kept = tx.keeps_rule("a report or a withdrawal is final", reports_are_kept)
     proved require kept_reports_are_kept
 
     rules_are_fixed = after.families.all_changes(
@@ -80,10 +86,14 @@ pub State is saved_state.Stored {
 
     cases_are_kept = after.cases.all_changes(before.cases, (_, earlier, later) => {
       stored = earlier else return true
-      later is some(case) and case.continues(stored)
+      later is some(case)
+        and case.point == stored.point
+        and after.keeps_standing(:success, case.success, stored.success)
+        and after.keeps_standing(:failure, case.failure, stored.failure)
     })
 
-    kept_cases_are_kept = tx.keeps_rule("a case keeps its point and its evidence", cases_are_kept)
+    kept_cases_are_kept =
+      tx.keeps_rule("a case keeps its point and standing evidence", cases_are_kept)
     proved require kept_cases_are_kept
 
     evidence_is_real = after.cases.all_changes(before.cases, (key, _, later) => {
@@ -91,7 +101,7 @@ pub State is saved_state.Stored {
       after.supports(key, case, :success) and after.supports(key, case, :failure)
     })
 
-    tx.guard_rule("a case's verdict follows from a stored result", evidence_is_real)
+    tx.guard_rule("a case's verdict follows from a standing result", evidence_is_real)
 
     workers_match = after.attempts.totals_match(
       before.attempts,
@@ -111,25 +121,36 @@ pub State is saved_state.Stored {
   }
 }
 
-// Whether stored results bear out the case's evidence for a verdict.
+// Whether the evidence has all that `earlier` had, apart from results that have been withdrawn.
+fn State.keeps_standing(self, verdict: Verdict, evidence: Evidence, earlier: Evidence) -> Bool {
+  @may_replace(verdict, earlier.computed, evidence.computed)
+    and @may_replace(verdict, earlier.implied, evidence.implied)
+}
+
+fn State.may_replace(self, verdict: Verdict, earlier: AttemptId?, later: AttemptId?) -> Bool {
+  id = earlier else return true
+  later == id or @attempts.read(id, attempt => attempt.is_withdrawn(verdict)) == true
+}
+
+// Whether standing results bear out the case's evidence for a verdict.
 fn State.supports(self, key: CaseKey, case: Case, verdict: Verdict) -> Bool {
   claim if @bears_out(key.0, case.point, verdict, case.evidence(verdict)) { result }
 
   evidence = case.evidence(verdict)
   if evidence.computed is some(id) {
-    if @stored_result(id, key.0, verdict)?.point != case.point { return false }
+    if @standing_result(id, key.0, verdict)?.point != case.point { return false }
   }
 
   id = evidence.implied else return true
-  known = @stored_result(id, key.0, verdict) else return false
+  known = @standing_result(id, key.0, verdict) else return false
   rule = @families.read(key.0, family => family.rule) else return false
   rule.implies(known, case.point)
 }
 
-// Returns none unless the attempt was in this family, and reported this verdict.
-fn State.stored_result(self, id: AttemptId, family: Name, verdict: Verdict) -> Result? {
+// Returns none unless the attempt was in this family, and stands by this verdict.
+fn State.standing_result(self, id: AttemptId, family: Name, verdict: Verdict) -> Result? {
   attempt = try @attempts.get(id)
-  if attempt.case.0 != family or not attempt.has_reported(:answered(verdict)) { return none }
+  if attempt.case.0 != family or not attempt.stands_by(verdict) { return none }
   Result { attempt: id, point: (try @cases.get(attempt.case)).point, verdict }
 }
 

@@ -1,5 +1,5 @@
 // These tests edit the state as the commands never do, mostly to break each rule in `State.rules`.
-import ./session { session_after }
+import ./session { session_after, two_successes }
 
 // Returns whether the rules allow an edit. Before it, attempt 1 has succeeded at n=2 in the family
 // f, and attempt 2 has run out of time at n=2 in g.
@@ -64,6 +64,25 @@ test "a case can't be removed, moved or made to forget" {
   expect not is_allowed(state => state.cases.remove(("g", 0)))
   expect not is_allowed(state => state.cases.put(("g", 0), Case([3])))
   expect not is_allowed(state => state.cases.put(("f", 0), Case([2])))
+}
+
+test "a withdrawn result is no evidence, and a withdrawal can't be undone" {
+  withdrawal = Withdrawal { verdict: :success, reason: "typo", received: Moment.epoch() }
+  var case = Case([1])
+  expect case.learn(:monotone, Result { attempt: "1", point: [2], verdict: :success })
+  expect is_allowed(state => state.withdraw("1", withdrawal))
+  expect not is_allowed(state => {
+    state.withdraw("1", withdrawal)
+    state.cases.insert(("f", 1), case)
+  })
+
+  var server = two_successes()
+  standing = copy server.state
+  server.state.withdraw("2", withdrawal)
+  var after = copy server.state, tx = saved_state.fake_tx("", server.now)
+  after.attempts.put("2", standing.attempt("2"))
+  saved_state.run_rules(server.state, after, edit tx)
+  expect tx.broken_rule is not none
 }
 
 test "a family's rule can't be changed" {

@@ -102,7 +102,7 @@ fn send_rows(edit connection: listener.Connection, query: Query) -> Int {
   count
 }
 
-fn refusal(reason: Rejection) -> Text { "ERR {reason.name} {reason.explanation}" }
+fn refusal(reason: Rejection) -> Text { "ERR {reason.code()} {reason.explanation}" }
 
 // The listener calls this when it's the one that ends a connection.
 pub fn send_goodbye(socket: net.Conn, reason: listener.EndReason) {

@@ -1,0 +1,38 @@
+// Strikes out a result, and has the standing ones take its place.
+part of state
+
+pub fn State.withdraw(edit self, id: AttemptId, withdrawal: Withdrawal) {
+  var attempt = @attempt(id)
+  if not attempt.has_reported(:answered(withdrawal.verdict)) { fail Rejection.unreported }
+  if not attempt.withdraw(withdrawal) { return }
+  @attempts.put(id, attempt)
+  @replace_evidence(attempt.case.0, id, withdrawal.verdict)
+}
+
+// A case names the first result that gave it a reason, so only those that name this one change.
+fn State.replace_evidence(edit self, family: Name, withdrawn: AttemptId, verdict: Verdict) {
+  rule = @family(family).rule
+  results = @standing_results(family, verdict)
+  for key in @cases_of(family).keys() {
+    var case = @case(key)
+    var evidence = case.evidence(verdict)
+    if not evidence.cites(withdrawn) { continue }
+    if evidence.computed == withdrawn {
+      evidence.computed = results.first_where(known => known.point == case.point)?.attempt
+    }
+
+    if evidence.implied == withdrawn {
+      evidence.implied = results.first_where(
+        known => known.point != case.point and rule.implies(known, case.point)
+      )?.attempt
+    }
+
+    case.set_evidence(verdict, evidence)
+    @cases.put(key, case)
+  }
+}
+
+fn State.standing_results(self, family: Name, verdict: Verdict) -> List<Result> {
+  ids = @attempts.all_with_key(it => it.answers, (family, verdict.name)).keys()
+  ids.filter_map(id => @standing_result(id, family, verdict))
+}
