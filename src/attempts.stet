@@ -21,7 +21,15 @@ pub fn Outcome.name(self) -> Str {
   }
 }
 
-pub data Report { outcome: Outcome, note: Note, received: Moment }
+pub data Report {
+  outcome: Outcome,
+  note: Note,
+  received: Moment,
+
+  // For an answer, how many in its family had the same verdict before it. Unlike the clock, this
+  // never goes back or ties. It's 0 in the reports that older servers saved.
+  rank: Int = 0,
+}
 
 // Strikes out the attempt's report of this verdict, which stays on record.
 pub data Withdrawal { verdict: Verdict, reason: Note, received: Moment }
@@ -73,6 +81,12 @@ pub fn Attempt.renew_lease(edit self, is_settled: Bool, now: Moment) -> Advice {
 
 pub fn Attempt.has_reported(self, outcome: Outcome) -> Bool {
   @reports.any(report => report.outcome == outcome)
+}
+
+// Sorts reports of one verdict in one family into the order that they arrived.
+pub fn Attempt.arrival(self, verdict: Verdict) -> (Int, Moment)? {
+  report = try @reports.first_where(report => report.outcome == :answered(verdict))
+  (report.rank, report.received)
 }
 
 // Returns false for a repeat, which a worker sends if it missed the reply. A report of another

@@ -43,7 +43,7 @@ pub fn run(edit state: State, command: Command, now: Moment, new_id: fn() -> Att
       reason => Reply { line: "OK stop {reason.name}" }
     }
     :report(id, outcome, note) => {
-      state.report(id, Report { outcome, note, received: now })
+      state.report(id, Report { outcome, note, received: now, rank: state.next_rank(id, outcome) })
       Reply { line: "OK" }
     }
     :withdraw(id, verdict, reason) => {

@@ -401,6 +401,11 @@ pub fn State.start_attempt(
   attempt
 }
 
+// See Report.rank.
+pub fn State.next_rank(self, id: AttemptId, outcome: Outcome) -> Int {
+  @attempts.count_by(it => it.answers, (@attempt(id).case.0, outcome.name()))
+}
+
 pub fn State.report(edit self, id: AttemptId, report: Report) {
   claim if succeeds and (old self).is_valid() { @is_valid() }
   claim @keeps_cases(old self)

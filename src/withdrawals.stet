@@ -32,7 +32,13 @@ fn State.replace_evidence(edit self, family: Name, withdrawn: AttemptId, verdict
   }
 }
 
+// In the order that they arrived.
 fn State.standing_results(self, family: Name, verdict: Verdict) -> List<Result> {
   ids = @attempts.all_with_key(it => it.answers, (family, verdict.name)).keys()
-  ids.filter_map(id => @standing_result(id, family, verdict))
+  results = ids.filter_map(id => @standing_result(id, family, verdict))
+  results.map(known => (@arrival(known), known)).sorted_by(pair => pair.0).map(pair => pair.1)
+}
+
+fn State.arrival(self, known: Result) -> (Int, Moment) {
+  @attempts.get(known.attempt)?.arrival(known.verdict) else panic("a result has a report")
 }

@@ -73,3 +73,36 @@ test "a reopened case carries on from its budgets and crashes, and a withdrawal 
   expect server.drain(_ => "crashed").size == 1
   expect server.rows("CASES f") == ["case exhausted unknown 8 n=1"]
 }
+
+test "the first result that arrived takes a withdrawn one's place, whatever the clock said" {
+  var server = session_after(["QUEUE f monotone a 1s 1MB n=1..4"])
+  jobs = server.take_all()
+  (second, third) = each(("n=2", "n=3"), ("n=3", "n=2"))
+  tick = each(1s, 0s, -1s)
+  for point in ["n=4", second, third] {
+    server.now += tick
+    server.report(jobs[point], "success")
+  }
+
+  server.withdraw(jobs["n=4"], "success")
+  expect server.rows("CASE f n=1")[1] == "implied_by success {jobs[second].id} {second}"
+}
+
+test "results from an older server come before new ones, in the order of their times" {
+  var server = session_after(["QUEUE f monotone a 1s 1MB n=1..5"])
+  jobs = server.take_all()
+  (second, third) = each(("n=2", "n=3"), ("n=3", "n=2"))
+  for i, point in ["n=5", second, third] {
+    unranked = Report {
+      outcome: :answered(:success),
+      note: "",
+      received: server.now + 1s * (i + 1),
+    }
+
+    server.state.report(jobs[point].id, unranked)
+  }
+
+  server.report(jobs["n=4"], "success")
+  server.withdraw(jobs["n=5"], "success")
+  expect server.rows("CASE f n=1")[1] == "implied_by success {jobs[second].id} {second}"
+}
