@@ -83,7 +83,7 @@ type Family {
   is_monotone: Bool,
   plan: Plan,
   cases: List<Case>,
-  answers: List<Answer> = [],  // in the order that they arrived
+  answers: List<Answer> = [],  // the standing ones, in the order that they arrived
 }
 
 fn Family.rule(self) -> Str {
@@ -208,6 +208,15 @@ fn Family.compare_cases(self, edit server: any Server) {
   expect server.listing("CASES {@name}") == @cases.map(case => @case_row(case))
 }
 
+fn Family.compare_reasons(self, edit server: any Server, cell: Cell) {
+  reasons = [true, false].filter_map(is_success => {
+    "implied_by {(try @implied_by(cell, is_success)).words()}"
+  })
+
+  rows = server.listing("CASE {@name} {point_of(cell)}")
+  expect rows.filter(row => row.starts_with("implied_by ")) == reasons
+}
+
 fn Family.compare_results(self, edit server: any Server) {
   expect server.listing("BOUNDARY {@name}") == @boundary_rows()
   expect server.listing("CONFLICTS {@name}").sorted() == @conflict_rows().sorted()
@@ -310,6 +319,29 @@ fn Model.report(edit self, edit server: any Server, place: Place, outcome: Str) 
   }
 }
 
+fn Model.withdraw(edit self, edit server: any Server, place: Place, verdict: Str) {
+  edit family = @families[place.family]
+  job = family.cases[place.case].jobs[place.job]
+  reply = server.command("WITHDRAW {job.id} {verdict} a bug")
+  expect if job.outcomes.has(verdict) { reply == "OK" } else { reply.starts_with("ERR missing") }
+  family.answers.retain(answer => answer.id != job.id or answer.verdict() != verdict)
+  family.compare_results(edit server)
+  family.compare_reasons(edit server, sim.one_of(family.cases).cell)
+}
+
+// Usually picks an answer that was given, which may have been withdrawn already.
+fn Model.some_answer(self) -> (Place, Text) {
+  var given = List<(Place, Text)>()
+  for place in @places {
+    for outcome in @families[place.family].cases[place.case].jobs[place.job].outcomes {
+      if verdicts.has(outcome) { given.push((place, outcome)) }
+    }
+  }
+
+  if given.is_empty() or Sim.below(8) == 0 { return (@some_job(), sim.one_of(verdicts)) }
+  sim.one_of(given)
+}
+
 fn Model.call_in(edit self, edit server: any Server, place: Place) {
   edit family = @families[place.family]
   is_settled = family.status(family.cases[place.case]) is "computed" | "skipped"
@@ -358,20 +390,21 @@ pub fn play(edit server: any Server, steps: Int, answer_odds: Int) {
   model.queue(edit server, "ff", 1, 2)
 
   for _ in 0..steps {
-    action = Sim.below(26)
+    action = Sim.below(28)
     if action < 10 or model.places.is_empty() {
       model.ask(edit server, if action < 5 { none } else { min(Sim.below(4), 1) })
       continue
     }
 
-    place = model.some_job()
+    (place, verdict) = if action >= 26 { model.some_answer() } else { (model.some_job(), "") }
     outcome = if Sim.below(answer_odds) == 0 { sim.one_of(verdicts) } else { sim.one_of(setbacks) }
     match action {
       10 => model.replan(edit server, place.family, sim.one_of(plans))
       11 | 12 => model.wait(edit server)
       13 | 14 => model.call_in(edit server, place)
       15 => if server.restart() { model.restarted = server.time() }
-      else => model.report(edit server, place, outcome)
+      16..=25 => model.report(edit server, place, outcome)
+      else => model.withdraw(edit server, place, verdict)
     }
 
     // A simulation's runs share a limit on their work, so most steps only get one listing.
