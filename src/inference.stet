@@ -52,6 +52,12 @@ pub fn Rule.implies(self, known: Result, point: Point) -> Bool {
   }
 }
 
+// Whether the monotone rule carries this verdict from one point to a different one.
+pub fn Verdict.carries(self, source: Point, target: Point) -> Bool {
+  (if self is :success { is_at_most(target, source) } else { is_at_most(source, target) })
+    and source != target
+}
+
 // If the declared rule is true of a family and a result is right, whatever is inferred from that
 // result is right. `successes` stands for the points at which the family really succeeds.
 pub proof fn inference_is_sound(successes: [Point], rule: Rule, known: Result, point: Point) {

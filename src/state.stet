@@ -9,6 +9,7 @@ import ./escalation { Plan, Progress, Setback }
 import ./grid { Grid, Point }
 import ./inference { Result, Rule, Verdict, is_below }
 import ./names { AttemptId, Name }
+import ./reasons { Search }
 import ./rejection { Rejection }
 
 const max_families = 10_000

@@ -11,20 +11,20 @@ pub fn State.withdraw(edit self, id: AttemptId, withdrawal: Withdrawal) {
 
 // A case names the first result that gave it a reason, so only those that name this one change.
 fn State.replace_evidence(edit self, family: Name, withdrawn: AttemptId, verdict: Verdict) {
-  rule = @family(family).rule
-  results = @standing_results(family, verdict)
-  for key in @cases_of(family).keys() {
+  grid = @family(family).grid
+  var search = Search(verdict, @standing_results(family, verdict))
+  var keys = @cases_of(family).keys()
+  if verdict is :failure { keys.reverse() }  // This only makes the search faster.
+  for key in keys {
     var case = @case(key)
     var evidence = case.evidence(verdict)
     if not evidence.cites(withdrawn) { continue }
     if evidence.computed == withdrawn {
-      evidence.computed = results.first_where(known => known.point == case.point)?.attempt
+      evidence.computed = search.results.first_where(known => known.point == case.point)?.attempt
     }
 
     if evidence.implied == withdrawn {
-      evidence.implied = results.first_where(
-        known => known.point != case.point and rule.implies(known, case.point)
-      )?.attempt
+      evidence.implied = search.first_reason(key.1, case.point, grid.neighbors(key.1))?.attempt
     }
 
     case.set_evidence(verdict, evidence)

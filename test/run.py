@@ -92,6 +92,11 @@ def check_largest_family(name, parameters, size):
     assert len(client.ask(f"BOUNDARY {name}")[0]) == 2
     assert len(client.ask(f"CONFLICTS {name}")[0]) == 2
 
+    client.ask(f"WITHDRAW {jobs[-1][0]} success ".ljust(8_192, "\x1b"))
+    assert client.ask(f"CONFLICTS {name}")[0] == []
+    client.ask(f"WITHDRAW {jobs[0][0]} failure a bug")
+    assert {row[2] for row in client.ask(f"CASES {name}")[0]} == {"unknown"}
+
 
 def check_full_server(cases):
     """It takes exactly a million cases, and still takes results once it has them."""
