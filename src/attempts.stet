@@ -64,9 +64,9 @@ pub fn Attempt.is_running(self) -> Bool { @lease_ends is not none }
 pub fn Attempt.end_lease(edit self) { @lease_ends = none }
 
 // A lease that has ended can be renewed too, so that a network outage doesn't waste weeks of work.
-pub fn Attempt.renew_lease(edit self, is_settled: Bool, now: Moment) -> Advice {
+pub fn Attempt.renew_lease(edit self, needs_answer: Bool, now: Moment) -> Advice {
   if not @reports.is_empty() { return :reported }
-  if is_settled {
+  if not needs_answer {
     @end_lease()
     return :settled
   }

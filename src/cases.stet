@@ -8,7 +8,7 @@ import ./names { AttemptId, Name }
 pub type Status =
   | computed   // It has a result of its own.
   | skipped    // Results at other points imply one verdict for it, and not the other.
-  | waiting    // It's in the queue.
+  | waiting    // It's unsettled, and in the queue.
   | running    // A worker has it.
   | exhausted  // It has used all that its family's plan allows, and has no answer.
 
@@ -36,6 +36,7 @@ pub type Case {
   pub readonly tries: Size = 0,
   pub readonly workers: Size = 0,  // How many attempts at it are running.
   is_exhausted: Bool = false,
+  pub readonly has_recheck: Bool = false,  // The team wants a new answer, even if it's settled.
 }
 
 pub Case is store.Row, Equal
@@ -54,11 +55,22 @@ pub fn Case.status(self) -> Status {
 
   if Verdict.all.any(verdict => @evidence(verdict).computed is not none) { return :computed }
   if Verdict.all.count(verdict => @has_evidence(verdict)) == 1 { return :skipped }
+  @stage()
+}
+
+// How the work on it stands, whether or not it's settled. This is an open recheck's state.
+pub fn Case.stage(self) -> Status {
   if @workers > 0 { return :running }
   if @is_exhausted { :exhausted } else { :waiting }
 }
 
 pub fn Case.is_settled(self) -> Bool { @status() is :computed | :skipped }
+
+pub fn Case.needs_answer(self) -> Bool { @has_recheck or not @is_settled() }
+
+pub fn Case.is_queued(self) -> Bool { @needs_answer() and @stage() is :waiting }
+
+pub fn Case.set_recheck(edit self, is_open: Bool) { @has_recheck = is_open }
 
 // ## Results
 
@@ -145,7 +157,7 @@ pub spec fn Case.differs_only_in_workers(self, other: Case) -> Bool {
 
 // Counts a new attempt, and returns what it should try.
 pub fn Case.start(edit self, plan: Plan) -> Step {
-  require @status() is :waiting
+  require @is_queued()
 
   step = @progress.next_step(plan) else panic("a waiting case has a step left")
   @progress.count_try(step.strategy)

@@ -1,5 +1,5 @@
 // The commands that write. Each edits a draft of the State, which is discarded if it's rejected.
-import ./attempts { Report, Withdrawal }
+import ./attempts { CaseKey, Report, Withdrawal }
 import ./names { AttemptId }
 import ./protocol { Command }
 import ./state { State }
@@ -49,6 +49,19 @@ pub fn run(edit state: State, command: Command, now: Moment, new_id: fn() -> Att
     :withdraw(id, verdict, reason) => {
       state.withdraw(id, Withdrawal { verdict, reason, received: now })
       Reply { line: "OK" }
+    }
+    :recheck(family, point) => {
+      keys = [state.key_at(family, point)]
+      Reply { line: "OK {state.set_rechecks(keys, true)}" }
+    }
+    :cancel(family, point) => {
+      keys: List<CaseKey> = if point is some(given) {
+        [state.key_at(family, given)]
+      } else {
+        state.open_rechecks(family)
+      }
+
+      Reply { line: "OK {state.set_rechecks(keys, false)}" }
     }
   }
 }

@@ -560,6 +560,62 @@ test "whatever fails, a withdrawal and its effects are saved together, and a con
   })
 }
 
+test "a recheck survives a restart, and its worker is stopped once it's cancelled" {
+  with_server(() => {
+    _ = two_successes()
+    expect call("RECHECK f n=2") == "OK 1"
+    (id, task) = call("NEXT w").trim_prefix("OK ").cut(' ')
+    expect task == "f a 1 512 n=2"
+    power_loss()
+    start([])
+    expect call("ALIVE {id}") == "OK continue"
+    expect call("CANCEL f n=3") == "OK 0"
+    expect call("CANCEL f") == "OK 1"
+    expect call("ALIVE {id}") == "OK stop settled"
+    expect call("RECHECKS f") == "OK 0"
+    expect call("CASES f").contains("case skipped success 1 n=2")
+  })
+}
+
+test "a rejected withdrawal or recheck leaves the connection open" {
+  with_server(() => {
+    [first, _] = two_successes()
+    cases = send("team", "CASES f")
+    for (line, code) in [
+      ("WITHDRAW {first} failure typo", "missing"),
+      ("WITHDRAW nosuch success typo", "missing"),
+      ("RECHECK f n=8", "missing"),
+      ("CANCEL nosuch", "missing"),
+      ("RECHECKS nosuch", "missing"),
+      ("WITHDRAW {first} crashed typo", "outcome"),
+      ("WITHDRAW {first} success", "arguments"),
+    ] {
+      reply = write_bytes("team", "{line}\n", 10s)
+      expect reply.bytes().starts_with("ERR {code} ") and not reply.is_closed()
+    }
+
+    expect send("team", "CASES f") == cases
+  })
+}
+
+test "rechecks, withdrawals and reports that arrive at once each count once" {
+  with_server(() => {
+    [first, second] = two_successes()
+    third = take_job("w")
+    requests = [
+      "RECHECK f n=2",
+      "RECHECK f n=2",
+      "WITHDRAW {first} success typo",
+      "WITHDRAW {second} success typo",
+      "REPORT {third} success",
+    ]
+    expect simulate(only: [], () => tasks.map_index(5, i => send("w{i}", requests[i]))).sorted()
+      == ["OK", "OK", "OK", "OK 0", "OK 1"]
+    expect call("CASE f n=2") == "case skipped success 0 n=2\nimplied_by success {third} n=7\nOK 2"
+    expect call("RECHECKS f") == "recheck waiting n=2\nOK 1"
+  })
+}
+
 // Each start of the program needs a new connection.
 type Program { starts: Int = 1 }
 

@@ -100,7 +100,7 @@ proof fn no_leases_means_unleased(state: State, key: CaseKey) {
 }
 
 pub spec fn State.is_waiting(self, key: CaseKey) -> Bool {
-  @cases.row(key) is some(case) and case.status() is :waiting
+  @cases.row(key) is some(case) and case.is_queued()
 }
 
 // An unsettled case that nobody holds is waiting, unless its plan is spent. Only then is it

@@ -20,6 +20,7 @@ pub type Query =
   | case(family: Name, point: List<Parameter>)
   | boundary(family: Name)
   | conflicts(family: Name)
+  | rechecks(family: Name)
 
 pub type Command =
   | queue(name: Name, family: Family)
@@ -28,6 +29,8 @@ pub type Command =
   | alive(id: AttemptId)
   | report(id: AttemptId, outcome: Outcome, note: Note)
   | withdraw(id: AttemptId, verdict: Verdict, reason: Note)
+  | recheck(family: Name, point: List<Parameter>)
+  | cancel(family: Name, point: List<Parameter>?)
 
 // Takes the start of a line that's too long, and returns the same report with its note cut short.
 // Returns none if it isn't a REPORT, or if more than its note would be lost.
@@ -51,6 +54,7 @@ pub fn parse(line: [u8]) -> Request {
     ["CASE", family, _, ..] => :query(:case(parse_name(family), parse_parameters(words[2..])))
     ["BOUNDARY", family] => :query(:boundary(parse_name(family)))
     ["CONFLICTS", family] => :query(:conflicts(parse_name(family)))
+    ["RECHECKS", family] => :query(:rechecks(parse_name(family)))
     else => :command(parse_command(words))
   }
 }
@@ -85,6 +89,9 @@ fn parse_command(words: [Str]) -> Command {
       verdict = Verdict.from_name(word) else fail Rejection.not_a_verdict
       :withdraw(id, verdict, parse_note(words[3..]))
     }
+    ["RECHECK", family, _, ..] => :recheck(parse_name(family), parse_parameters(words[2..]))
+    ["CANCEL", family] => :cancel(parse_name(family), none)
+    ["CANCEL", family, _, ..] => :cancel(parse_name(family), parse_parameters(words[2..]))
     [word, ..] if is_command(word) => fail Rejection.arguments
     else => fail Rejection.unknown
   }
@@ -92,7 +99,7 @@ fn parse_command(words: [Str]) -> Command {
 
 fn is_command(word: Str) -> Bool {
   word is "QUEUE" | "PLAN" | "NEXT" | "ALIVE" | "REPORT" | "FAMILIES" | "CASES" | "CASE"
-    | "BOUNDARY" | "CONFLICTS" | "WITHDRAW"
+    | "BOUNDARY" | "CONFLICTS" | "WITHDRAW" | "RECHECK" | "CANCEL" | "RECHECKS"
 }
 
 fn parse_name(word: Str) -> Name { Name.of(word) else fail Rejection.bad_name }

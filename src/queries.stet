@@ -6,7 +6,6 @@ import ./grid { Grid, Parameter, Position }
 import ./inference { Verdict }
 import ./names { AttemptId, Name }
 import ./protocol { Query }
-import ./rejection { Rejection }
 import ./state { Family, State, evidence_shows_extremes }
 
 // A query is only ever rejected before its first row.
@@ -23,6 +22,13 @@ pub fn run<E: Copy>(state: State, query: Query, emit: fn(Str) fails E) {
       grid = state.family(name).grid
       for key in state.contradicted_cases(name) {
         for conflict in conflicts_at(state, key) { emit(conflict_row(state, grid, conflict)) }
+      }
+    }
+    :rechecks(name) => {
+      grid = state.family(name).grid
+      for key in state.open_rechecks(name) {
+        case = state.case(key)
+        emit("recheck {case.stage().name} {grid.describe(case.point)}")
       }
     }
   }
@@ -54,7 +60,7 @@ fn citation(state: State, grid: Grid, verdict: Verdict, id: AttemptId) -> Text {
 
 fn history(state: State, name: Name, point: [Parameter]) -> List<Text> {
   grid = state.family(name).grid
-  key = (name, grid.position_of(point) else fail Rejection.missing)
+  key = state.key_at(name, point)
   case = state.case(key)
 
   var rows: List<Text> = [case_row(grid, case)]

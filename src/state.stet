@@ -1,12 +1,12 @@
 // The stored data, and the rules that every change to it has to follow.
-part withdrawals, changes, validity, promises
+part withdrawals, rechecks, changes, validity, promises
 
 import server/saved_state
 import server/store
 import ./attempts { Advice, Attempt, CaseKey, Outcome, Report, Withdrawal, lease_period }
 import ./cases { Case, Evidence, Status }
 import ./escalation { Plan, Progress, Setback }
-import ./grid { Grid, Point }
+import ./grid { Grid, Parameter, Point }
 import ./inference { Result, Rule, Verdict, is_below }
 import ./names { AttemptId, Name }
 import ./reasons { Search }
@@ -19,23 +19,25 @@ const max_lapses_per_change = 5_000
 pub data Family { rule: Rule, plan: Plan, grid: Grid }
 
 data CaseIndexes {
-  // The queue is a view of the cases that are waiting, so it can't disagree with them. It's ordered
-  // by tries, so that the easy cases finish before the hard ones get large budgets, and then by
-  // depth, which makes each round a binary search.
-  queue: store.Index<(Int, Int)>,
-  family_queue: store.Index<(Name, Int, Int)>,
+  // The queue is a view of the cases that are waiting, so it can't disagree with them. Rechecks go
+  // first. After that it's ordered by tries, so that the easy cases finish before the hard ones get
+  // large budgets, and then by depth, which makes each round a binary search.
+  queue: store.Index<(Int, Int, Int)>,
+  family_queue: store.Index<(Name, Int, Int, Int)>,
   status: store.Index<(Name, Text)>,
   contradicted: store.Index<Name>,
+  rechecks: store.Index<Name>,
 }
 
 CaseIndexes is store.Indexes<CaseKey, Case> {
   fn add_keys(edit self, key: CaseKey, case: Case) {
-    status = case.status()
-    @status.add((key.0, status.name))
+    @status.add((key.0, case.status().name))
     if case.is_contradicted() { @contradicted.add(key.0) }
-    if status is :waiting {
-      @queue.add((case.tries, case.depth))
-      @family_queue.add((key.0, case.tries, case.depth))
+    if case.has_recheck { @rechecks.add(key.0) }
+    if case.is_queued() {
+      lane = if case.has_recheck { 0 } else { 1 }
+      @queue.add((lane, case.tries, case.depth))
+      @family_queue.add((key.0, lane, case.tries, case.depth))
     }
   }
 }
@@ -221,6 +223,10 @@ pub fn State.case(self, key: CaseKey) -> Case {
   @cases.get(key) else panic("a case is never removed")
 }
 
+pub fn State.key_at(self, family: Name, point: [Parameter]) -> CaseKey {
+  (family, @family(family).grid.position_of(point) else fail Rejection.missing)
+}
+
 pub fn State.cases_of(self, family: Name) -> store.Iter<CaseKey, Case> {
   @cases.all().under(family)
 }
@@ -370,7 +376,7 @@ pub fn State.start_attempt(
       and identical(@attempts.row(id), some(attempt))
       and attempt.is_running()
       and (old @cases).row(attempt.case) is some(case)
-      and case.status() is :waiting
+      and case.is_queued()
       and (old @families).row(attempt.case.0) is some(stored)
       and case.progress.next_step(stored.plan) == attempt.step
   }
@@ -470,6 +476,7 @@ pub fn State.report(edit self, id: AttemptId, report: Report) {
     :answered(verdict) => {
       known = Result { attempt: id, point: @case(attempt.case).point, verdict }
       @spread(attempt.case, known)
+      _ = @set_recheck(attempt.case, false)
     }
     :unfinished(setback) => @record_setback(attempt, setback)
   }
@@ -501,12 +508,16 @@ pub fn State.renew_lease(edit self, id: AttemptId, now: Moment) -> Advice {
   claim @knows_same_as(old self)
   claim @keeps_cases(old self)
 
-  // A worker is told to drop its case exactly when it hasn't reported, and the case is settled.
+  // A worker is told to drop its case exactly when it hasn't reported, and the case is settled
+  // and has no recheck.
   claim succeeds == (old @attempts).has(id)
   claim if succeeds
       and (old @attempts).row(id) is some(stored)
       and (old @cases).row(stored.case) is some(case) {
-    (result is :settled) == (stored.reports.is_empty() and case.status() is :computed | :skipped)
+    (result is :settled)
+      == (stored.reports.is_empty()
+        and case.status() is :computed | :skipped
+        and not case.has_recheck)
   }
 
   // One that's told to carry on holds a lease for five more minutes.
@@ -522,7 +533,7 @@ pub fn State.renew_lease(edit self, id: AttemptId, now: Moment) -> Advice {
   }
 
   var attempt = @attempt(id)
-  advice = attempt.renew_lease(@case(attempt.case).is_settled(), now)
+  advice = attempt.renew_lease(@case(attempt.case).needs_answer(), now)
   @put_attempt(id, attempt)
   if advice is :carry_on { @set_lapsed(id, attempt, false) }
   advice
