@@ -83,6 +83,11 @@ pub fn Attempt.has_reported(self, outcome: Outcome) -> Bool {
   @reports.any(report => report.outcome == outcome)
 }
 
+// A withdrawn answer counts too.
+pub fn Attempt.has_any_answer(self) -> Bool {
+  @has_reported(:answered(:success)) or @has_reported(:answered(:failure))
+}
+
 // Sorts reports of one verdict in one family into the order that they arrived.
 pub fn Attempt.arrival(self, verdict: Verdict) -> (Int, Moment)? {
   report = try @reports.first_where(report => report.outcome == :answered(verdict))

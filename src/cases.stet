@@ -156,10 +156,10 @@ pub spec fn Case.differs_only_in_workers(self, other: Case) -> Bool {
 }
 
 // Counts a new attempt, and returns what it should try.
-pub fn Case.start(edit self, plan: Plan) -> Step {
+pub fn Case.start(edit self, plan: Plan, held_back: [Name]) -> Step {
   require @is_queued()
 
-  step = @progress.next_step(plan) else panic("a waiting case has a step left")
+  step = @progress.next_step(plan, held_back) else panic("a waiting case has a step left")
   @progress.count_try(step.strategy)
   @tries += 1
   @add_worker()

@@ -74,8 +74,9 @@ pub spec fn Progress.is_spent(self, plan: Plan) -> Bool {
 }
 
 // Returns none if the case has used all that the plan allows. Among the strategies that have had
-// the fewest tries, the first in the plan goes next.
-pub fn Progress.next_step(self, plan: Plan) -> Step? {
+// the fewest tries, the first in the plan goes next. One that's held back waits until the rest are
+// spent.
+pub fn Progress.next_step(self, plan: Plan, held_back: [Name] = []) -> Step? {
   // A case is given up only when every strategy is spent.
   claim (result is none) == @is_spent(plan)
 
@@ -100,7 +101,7 @@ pub fn Progress.next_step(self, plan: Plan) -> Step? {
   }
 
   usable = plan.strategies.filter(name => plan.has_room_for(@track(name)))
-  strategy = try usable.min_by(name => @track(name).tries)
+  strategy = try usable.min_by(name => (held_back.has(name), @track(name).tries))
   track = @track(strategy)
   Step {
     strategy,

@@ -24,3 +24,9 @@ fn State.set_recheck(edit self, key: CaseKey, is_open: Bool) -> Bool {
   @cases.put(key, case)
   true
 }
+
+// A recheck is for a second opinion, so it holds back each strategy that has answered its case.
+fn State.held_back(self, key: CaseKey) -> List<Name> {
+  if not @case(key).has_recheck { return [] }
+  @attempts_at(key).filter(row => row.1.has_any_answer()).map(row => row.1.step.strategy)
+}

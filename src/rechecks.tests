@@ -104,3 +104,16 @@ test "a recheck that gets no answer changes no verdict" {
   expect server.send("CANCEL f n=2") == "OK 1"
   expect [server.rows("FAMILIES"), server.rows("BOUNDARY f")] == listings
 }
+
+test "only a recheck holds back a strategy that has answered, even if that was withdrawn" {
+  var server = session_after(["QUEUE f monotone a,b,c 1..2s 1MB n=1"])
+  job = server.next()
+  verdict = each("success", "failure")
+  server.report(job, verdict)
+  server.withdraw(job, verdict)
+
+  has_recheck = each(true, false)
+  if has_recheck { expect server.send("RECHECK f n=1") == "OK 1" }
+  strategies = server.drain(_ => "out_of_time").map(task => task[2..3]).join("")
+  expect strategies == if has_recheck { "bcbcaa" } else { "bcabca" }
+}

@@ -378,7 +378,7 @@ pub fn State.start_attempt(
       and (old @cases).row(attempt.case) is some(case)
       and case.is_queued()
       and (old @families).row(attempt.case.0) is some(stored)
-      and case.progress.next_step(stored.plan) == attempt.step
+      and case.progress.next_step(stored.plan, (old self).held_back(attempt.case)) == attempt.step
   }
 
   // Nobody else holds the case, and no budget that has already run out on it is tried again.
@@ -402,7 +402,7 @@ pub fn State.start_attempt(
   var case = @case(key)
 
   // allow(slow-guard): checking that the case is waiting only loops over the two verdicts.
-  attempt = Attempt(key, worker, case.start(@family(key.0).plan), now)
+  attempt = Attempt(key, worker, case.start(@family(key.0).plan, @held_back(key)), now)
   @cases.put(key, case)
   @attempts.insert(id, attempt)
   attempt
