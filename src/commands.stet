@@ -2,6 +2,7 @@
 import ./attempts { CaseKey, Report, Withdrawal }
 import ./names { AttemptId }
 import ./protocol { Command }
+import ./queries
 import ./state { State }
 
 pub data Reply {
@@ -51,7 +52,12 @@ pub fn run(edit state: State, command: Command, now: Moment, new_id: fn() -> Att
       Reply { line: "OK" }
     }
     :recheck(family, point) => {
-      keys = [state.key_at(family, point)]
+      keys: List<CaseKey> = if point is some(given) {
+        [state.key_at(family, given)]
+      } else {
+        queries.boundary_cases(state, family)
+      }
+
       Reply { line: "OK {state.set_rechecks(keys, true)}" }
     }
     :cancel(family, point) => {

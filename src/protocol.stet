@@ -29,7 +29,7 @@ pub type Command =
   | alive(id: AttemptId)
   | report(id: AttemptId, outcome: Outcome, note: Note)
   | withdraw(id: AttemptId, verdict: Verdict, reason: Note)
-  | recheck(family: Name, point: List<Parameter>)
+  | recheck(family: Name, point: List<Parameter>?)
   | cancel(family: Name, point: List<Parameter>?)
 
 // Takes the start of a line that's too long, and returns the same report with its note cut short.
@@ -89,6 +89,7 @@ fn parse_command(words: [Str]) -> Command {
       verdict = Verdict.from_name(word) else fail Rejection.not_a_verdict
       :withdraw(id, verdict, parse_note(words[3..]))
     }
+    ["RECHECK", family] => :recheck(parse_name(family), none)
     ["RECHECK", family, _, ..] => :recheck(parse_name(family), parse_parameters(words[2..]))
     ["CANCEL", family] => :cancel(parse_name(family), none)
     ["CANCEL", family, _, ..] => :cancel(parse_name(family), parse_parameters(words[2..]))

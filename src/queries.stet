@@ -96,17 +96,27 @@ fn attempt_row(id: AttemptId, attempt: Attempt) -> Text {
 fn boundary<E: Copy>(state: State, name: Name, emit: fn(Str) fails E) {
   family = state.family(name)
   for verdict in Verdict.all {
-    positions = match family.rule {
-      :monotone => extremes(state, name, verdict)
-      :independent => edges(state, name, family.grid, verdict)
-    }
-
-    for position in positions {
+    for position in boundary_positions(state, name, verdict) {
       case = state.case((name, position))
       id = case.evidence(verdict).computed else panic("a case on the boundary has a result")
       flag = if case.is_contradicted() { "contradicted" } else { "consistent" }
       emit("boundary {flag} {citation(state, family.grid, verdict, id)}")
     }
+  }
+}
+
+// A case comes twice if it's on the boundary with both verdicts.
+pub fn boundary_cases(state: State, name: Name) -> List<CaseKey> {
+  Verdict.all
+    .flat_map(verdict => boundary_positions(state, name, verdict))
+    .map(position => (name, position))
+}
+
+fn boundary_positions(state: State, name: Name, verdict: Verdict) -> List<Position> {
+  family = state.family(name)
+  match family.rule {
+    :monotone => extremes(state, name, verdict)
+    :independent => edges(state, name, family.grid, verdict)
   }
 }
 

@@ -30,8 +30,8 @@ test "a recheck needs a known family and point" {
   var server = two_successes()
   cases = server.rows("CASES f")
   for line in [
-    "RECHECK f n=8", "RECHECK nosuch n=1", "CANCEL f n=8", "CANCEL nosuch", "RECHECKS nosuch",
-    "RECHECK f n=1..2",
+    "RECHECK f n=8", "RECHECK nosuch", "RECHECK nosuch n=1", "CANCEL f n=8", "CANCEL nosuch",
+    "RECHECKS nosuch", "RECHECK f n=1..2",
   ] {
     expect server.send(line) == "ERR missing"
   }
@@ -116,4 +116,40 @@ test "only a recheck holds back a strategy that has answered, even if that was w
   if has_recheck { expect server.send("RECHECK f n=1") == "OK 1" }
   strategies = server.drain(_ => "out_of_time").map(task => task[2..3]).join("")
   expect strategies == if has_recheck { "bcbcaa" } else { "bcabca" }
+}
+
+test "a boundary is confirmed by another strategy if it can be, and otherwise by the same one" {
+  var server = two_successes()
+  expect server.send("RECHECK f") == "OK 1"
+  for seconds in [1, 2, 4, 8] {
+    job = server.next()
+    expect job.task == "f b {seconds} 512 n=6"
+    server.report(job, "out_of_time")
+  }
+
+  job = server.next()
+  expect job.task == "f a 1 512 n=6"
+  server.report(job, "success")
+  expect server.rows("CASES f")[5] == "case computed success 6 n=6"
+  expect server.rows("RECHECKS f").is_empty()
+  expect server.next().task == "f a 1 512 n=7"
+
+  expect server.send("WITHDRAW 2 success typo") == "OK"
+  expect server.rows("CASES f")[5] == "case computed success 6 n=6"
+  expect server.rows("BOUNDARY f") == ["boundary consistent success 7 n=6"]
+}
+
+test "rechecking a boundary counts each case once, and leaves out those already open" {
+  var server = session_after(["QUEUE f independent a 1s 1MB n=1..3"])
+  expect server.send("RECHECK f") == "OK 0"
+  jobs = server.take_all()
+  for _, job in jobs { server.report(job, "success") }
+  server.report(jobs["n=2"], "failure")
+  server.report(jobs["n=1"], "failure")
+  expect server.rows("BOUNDARY f").size == 5
+
+  expect server.send("RECHECK f n=3") == "OK 1"
+  expect server.send("RECHECK f") == "OK 2"
+  expect server.rows("RECHECKS f")
+    == ["recheck waiting n=1", "recheck waiting n=2", "recheck waiting n=3"]
 }

@@ -92,6 +92,11 @@ def check_largest_family(name, parameters, size):
     assert len(client.ask(f"BOUNDARY {name}")[0]) == 2
     assert len(client.ask(f"CONFLICTS {name}")[0]) == 2
 
+    assert client.ask(f"RECHECK {name}")[1] == ["2"]
+    assert len(client.ask(f"RECHECKS {name}")[0]) == 2
+    assert client.ask(f"NEXT w {name}")[1][2] == "b"
+    assert client.ask(f"CANCEL {name}")[1] == ["2"]
+
     client.ask(f"WITHDRAW {jobs[-1][0]} success ".ljust(8_192, "\x1b"))
     assert client.ask(f"CONFLICTS {name}")[0] == []
     client.ask(f"WITHDRAW {jobs[0][0]} failure a bug")
