@@ -68,7 +68,7 @@ type Given {
   is_missing: Bool = false,   // Its lease has lapsed, and that hasn't been taken back or forgiven.
 }
 
-type Case { cell: Cell, jobs: List<Given> = [] }
+type Case { cell: Cell, jobs: List<Given> = [], has_recheck: Bool = false }
 
 type Answer { id: Text, cell: Cell, is_success: Bool }
 
@@ -150,8 +150,21 @@ fn Case.next_budget(self, plan: Plan, strategy: Str) -> (Int, Int)? {
 
 // Returns the strategy whose turn it is, and its budgets.
 fn Case.next_turn(self, plan: Plan) -> (Text, Int, Int)? {
+  if @has_recheck {
+    fresh = plan.strategies.filter(
+      name => not @jobs.any(
+        job => job.strategy == name and job.outcomes.any(outcome => verdicts.has(outcome))
+      )
+    )
+    if @turn_among(plan, fresh) is some(turn) { return turn }
+  }
+
+  @turn_among(plan, plan.strategies)
+}
+
+fn Case.turn_among(self, plan: Plan, strategies: [Text]) -> (Text, Int, Int)? {
   var turn: (Text, Int, Int)? = none, fewest = Int.max_value()
-  for strategy in plan.strategies {
+  for strategy in strategies {
     tries = @jobs.count(job => job.strategy == strategy)
     if tries >= fewest { continue }
     (seconds, megabytes) = @next_budget(plan, strategy) else continue
@@ -165,6 +178,10 @@ fn Case.next_turn(self, plan: Plan) -> (Text, Int, Int)? {
 fn Family.status(self, case: Case) -> Str {
   if @answers.any(answer => answer.cell == case.cell) { return "computed" }
   if @verdict(case.cell) is "success" | "failure" { return "skipped" }
+  @work_on(case)
+}
+
+fn Family.work_on(self, case: Case) -> Str {
   if case.jobs.any(job => job.last_heard is not none) { return "running" }
   is_spent = @plan.strategies.all(name => case.next_budget(@plan, name) is none)
   if is_spent { "exhausted" } else { "waiting" }
@@ -208,6 +225,12 @@ fn Family.compare_cases(self, edit server: any Server) {
   expect server.listing("CASES {@name}") == @cases.map(case => @case_row(case))
 }
 
+fn Family.compare_rechecks(self, edit server: any Server) {
+  open = @cases.filter(case => case.has_recheck)
+  expect server.listing("RECHECKS {@name}")
+    == open.map(case => "recheck {@work_on(case)} {point_of(case.cell)}")
+}
+
 fn Family.compare_reasons(self, edit server: any Server, cell: Cell) {
   reasons = [true, false].filter_map(is_success => {
     "implied_by {(try @implied_by(cell, is_success)).words()}"
@@ -234,6 +257,7 @@ fn Model.compare(self, edit server: any Server) {
   for family in @families {
     family.compare_cases(edit server)
     family.compare_results(edit server)
+    family.compare_rechecks(edit server)
   }
 }
 
@@ -263,19 +287,41 @@ fn Model.replan(edit self, edit server: any Server, index: Int, plan: Plan) {
   }
 }
 
-// Returns the place that each waiting case's next job would have.
-fn Model.waiting(self, only: Int?) -> List<Place> {
-  var places = List<Place>()
-  for i, family in @families {
-    if only is not none and only != i { continue }
-    for j, case in family.cases {
-      if family.status(case) == "waiting" {
-        places.push(Place { family: i, case: j, job: case.jobs.size })
-      }
+// Opens or cancels the recheck of one case, or with none, those of the boundary or the whole
+// family.
+fn Model.recheck(edit self, edit server: any Server, index: Int, cell: Cell?, is_open: Bool) {
+  edit family = @families[index]
+  boundary =
+    family.answers.filter(answer => family.is_on_boundary(answer)).map(answer => answer.cell)
+  var count = 0
+  for edit case in family.cases {
+    is_named = if cell is none { not is_open or boundary.has(case.cell) } else { cell == case.cell }
+    if is_named and case.has_recheck != is_open {
+      case.has_recheck = is_open
+      count += 1
     }
   }
 
-  places
+  command = if is_open { "RECHECK" } else { "CANCEL" }
+  point = cell.map(given => point_of(given)) else ""
+  expect server.command("{command} {family.name} {point}") == "OK {count}"
+  family.compare_rechecks(edit server)
+}
+
+// Returns the place that each waiting case's next job would have. If any rechecks are waiting, it
+// has only those.
+fn Model.waiting(self, only: Int?) -> List<Place> {
+  var places = List<Place>(), rechecks = List<Place>()
+  for i, family in @families {
+    if only is not none and only != i { continue }
+    for j, case in family.cases {
+      place = Place { family: i, case: j, job: case.jobs.size }
+      if family.status(case) == "waiting" { places.push(place) }
+      if case.has_recheck and family.work_on(case) == "waiting" { rechecks.push(place) }
+    }
+  }
+
+  if rechecks.is_empty() { places } else { rechecks }
 }
 
 fn Model.ask(edit self, edit server: any Server, only: Int?) {
@@ -314,6 +360,7 @@ fn Model.report(edit self, edit server: any Server, place: Place, outcome: Str) 
   job.last_heard = none
   job.is_missing = false
   if verdicts.has(outcome) {
+    case.has_recheck = false
     family.answers.push(Answer { id: job.id, cell: case.cell, is_success: outcome == "success" })
     family.compare_results(edit server)
   }
@@ -345,12 +392,13 @@ fn Model.some_answer(self) -> (Place, Text) {
 fn Model.call_in(edit self, edit server: any Server, place: Place) {
   edit family = @families[place.family]
   is_settled = family.status(family.cases[place.case]) is "computed" | "skipped"
+  has_recheck = family.cases[place.case].has_recheck
   edit job = family.cases[place.case].jobs[place.job]
   now = server.time()
   reply = server.command("ALIVE {job.id}")
   if not job.outcomes.is_empty() {
     expect reply == "OK stop reported"
-  } else if is_settled {
+  } else if is_settled and not has_recheck {
     expect reply == "OK stop settled"
     job.last_heard = none
   } else if now - job.started > 1s * job.seconds + 5m {
@@ -390,13 +438,13 @@ pub fn play(edit server: any Server, steps: Int, answer_odds: Int) {
   model.queue(edit server, "ff", 1, 2)
 
   for _ in 0..steps {
-    action = Sim.below(28)
+    action = Sim.below(31)
     if action < 10 or model.places.is_empty() {
       model.ask(edit server, if action < 5 { none } else { min(Sim.below(4), 1) })
       continue
     }
 
-    (place, verdict) = if action >= 26 { model.some_answer() } else { (model.some_job(), "") }
+    (place, verdict) = if action is 26 | 27 { model.some_answer() } else { (model.some_job(), "") }
     outcome = if Sim.below(answer_odds) == 0 { sim.one_of(verdicts) } else { sim.one_of(setbacks) }
     match action {
       10 => model.replan(edit server, place.family, sim.one_of(plans))
@@ -404,7 +452,16 @@ pub fn play(edit server: any Server, steps: Int, answer_odds: Int) {
       13 | 14 => model.call_in(edit server, place)
       15 => if server.restart() { model.restarted = server.time() }
       16..=25 => model.report(edit server, place, outcome)
-      else => model.withdraw(edit server, place, verdict)
+      26 | 27 => model.withdraw(edit server, place, verdict)
+      else => {
+        cell = sim.one_of(model.families[place.family].cases).cell
+        model.recheck(
+          edit server,
+          place.family,
+          if Sim.below(3) == 0 { none } else { cell },
+          is_open: action < 30,
+        )
+      }
     }
 
     // A simulation's runs share a limit on their work, so most steps only get one listing.
