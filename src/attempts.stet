@@ -117,9 +117,20 @@ pub fn Attempt.stands_by(self, verdict: Verdict) -> Bool {
 
 // Returns false if the result isn't standing, so a repeat keeps the first reason.
 pub fn Attempt.withdraw(edit self, withdrawal: Withdrawal) -> Bool {
+  claim result == (old self).stands_by(withdrawal.verdict)
+  claim @withdrawals == if result { old @withdrawals + [withdrawal] } else { old @withdrawals }
+  claim every verdict: Verdict {
+    @is_withdrawn(verdict)
+      == ((old self).is_withdrawn(verdict) or (result and verdict == withdrawal.verdict))
+  }
+
   if not @stands_by(withdrawal.verdict) { return false }
   @withdrawals.push(withdrawal)
   true
+}
+
+pub spec fn Attempt.differs_only_in_withdrawals(self, other: Attempt) -> Bool {
+  identical(self, Attempt { ..other, withdrawals: @withdrawals })
 }
 
 // Whether this is the same attempt as `earlier`, with all of its reports and withdrawals.

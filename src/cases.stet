@@ -68,9 +68,19 @@ pub fn Case.is_settled(self) -> Bool { @status() is :computed | :skipped }
 
 pub fn Case.needs_answer(self) -> Bool { @has_recheck or not @is_settled() }
 
-pub fn Case.is_queued(self) -> Bool { @needs_answer() and @stage() is :waiting }
+pub fn Case.is_queued(self) -> Bool {
+  claim result == (@status() is :waiting or (@has_recheck and @workers == 0 and not @is_exhausted))
 
-pub fn Case.set_recheck(edit self, is_open: Bool) { @has_recheck = is_open }
+  @needs_answer() and @stage() is :waiting
+}
+
+pub spec fn Case.with_recheck(self, is_open: Bool) -> Case { Case { ..self, has_recheck: is_open } }
+
+pub fn Case.set_recheck(edit self, is_open: Bool) {
+  claim @status() == (old self).status()
+
+  @has_recheck = is_open
+}
 
 // ## Results
 
@@ -139,6 +149,15 @@ pub fn Case.learn(edit self, rule: Rule, known: Result) -> Bool {
   if reason is not none { return false }
   reason = known.attempt
   true
+}
+
+// Whether this is `earlier`, apart from any evidence that named this result.
+pub spec fn Case.only_replaces(self, earlier: Case, id: AttemptId, verdict: Verdict) -> Bool {
+  (was, now) = (earlier.evidence(verdict), @evidence(verdict))
+  identical(self, Case { ..earlier, success: @success, failure: @failure })
+    and @evidence(verdict.opposite()) == earlier.evidence(verdict.opposite())
+    and (was.computed == id or now.computed == was.computed)
+    and (was.implied == id or now.implied == was.implied)
 }
 
 pub fn Case.set_evidence(edit self, verdict: Verdict, take evidence: Evidence) {

@@ -11,13 +11,13 @@ pub spec fn State.keeps_cases(self, earlier: State) -> Bool {
 }
 
 // Every case has just the evidence that it had in the earlier state, and every attempt just the
-// answers. A new one has none.
+// answers and withdrawals. A new one has none.
 pub spec fn State.knows_same_as(self, earlier: State) -> Bool {
   has_same_evidence = every key: CaseKey {
     evidence_in(@cases.row(key)) == evidence_in(earlier.cases.row(key))
   }
 
-  has_same_evidence and every id: AttemptId {
+  has_same_evidence and @has_same_withdrawals(earlier) and every id: AttemptId {
     every verdict: Verdict {
       @has_report(id, :answered(verdict)) == earlier.has_report(id, :answered(verdict))
     }
@@ -42,6 +42,45 @@ pub spec fn State.adds_report(self, earlier: State, id: AttemptId, outcome: Outc
     }
   }
 }
+
+pub spec fn State.is_withdrawn(self, id: AttemptId, verdict: Verdict) -> Bool {
+  @attempts.row(id) is some(attempt) and attempt.is_withdrawn(verdict)
+}
+
+pub spec fn State.has_same_withdrawals(self, earlier: State) -> Bool {
+  every id: AttemptId {
+    every verdict: Verdict {
+      @is_withdrawn(id, verdict) == earlier.is_withdrawn(id, verdict)
+    }
+  }
+}
+
+// This result is withdrawn, and every other is as it was.
+pub spec fn State.adds_withdrawal(self, earlier: State, id: AttemptId, verdict: Verdict) -> Bool {
+  every other: AttemptId {
+    every said: Verdict {
+      @is_withdrawn(other, said)
+        == (earlier.is_withdrawn(other, said) or (other == id and said == verdict))
+    }
+  }
+}
+
+// Each case is as it was, apart from any evidence that named this result. So it has the same point,
+// tries, budgets, crashes, workers and recheck.
+pub spec fn State.only_replaces(self, earlier: State, id: AttemptId, verdict: Verdict) -> Bool {
+  every key: CaseKey {
+    has_replaced(@cases.row(key), earlier.cases.row(key), id, verdict)
+  }
+}
+
+spec fn has_replaced(row: Case?, earlier: Case?, id: AttemptId, verdict: Verdict) -> Bool {
+  stored = earlier else return row is none
+  row is some(case) and case.only_replaces(stored, id, verdict)
+}
+
+spec fn State.has_recheck(self, key: CaseKey) -> Bool { @cases.row(key)?.has_recheck == true }
+
+spec fn with_recheck(row: Case?, is_open: Bool) -> Case? { (try row).with_recheck(is_open) }
 
 // The cases that a result at `source` can concern have been told of it, and the rest are unchanged.
 spec fn State.has_spread(self, earlier: State, source: CaseKey, known: Result) -> Bool {

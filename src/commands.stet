@@ -20,7 +20,14 @@ pub fn run(edit state: State, command: Command, now: Moment, new_id: fn() -> Att
     state.adds_report(old state, id, outcome)
   }
 
-  claim command is :withdraw(_, _, _) or state.keeps_cases(old state)
+  // Only WITHDRAW stops a result from counting, and only the result that it names.
+  claim if command is :withdraw(id, verdict, _) {
+    state.only_replaces(old state, id, verdict)
+      and if succeeds { state.adds_withdrawal(old state, id, verdict) }
+  } else {
+    state.keeps_cases(old state) and state.has_same_withdrawals(old state)
+  }
+
   claim if succeeds and (old state).is_valid() { state.is_valid() }
 
   match command {

@@ -80,6 +80,11 @@ pub fn Progress.next_step(self, plan: Plan, held_back: [Name] = []) -> Step? {
   // A case is given up only when every strategy is spent.
   claim (result is none) == @is_spent(plan)
 
+  // A strategy that's held back goes only when each of the others is spent.
+  claim if result is some(step) and held_back.has(step.strategy) {
+    every name in plan.strategies { held_back.has(name) or not plan.has_room_for(@track(name)) }
+  }
+
   // No attempt gets more than the plan allows.
   claim if result is some(step) {
     plan.strategies.has(step.strategy)

@@ -53,9 +53,20 @@ pub fn Rule.implies(self, known: Result, point: Point) -> Bool {
 }
 
 // Whether the monotone rule carries this verdict from one point to a different one.
+pub spec fn Verdict.reaches(self, source: Point, target: Point) -> Bool {
+  source != target
+    and if self is :success { is_below(target, source) } else { is_below(source, target) }
+}
+
 pub fn Verdict.carries(self, source: Point, target: Point) -> Bool {
+  claim result == @reaches(source, target)
+
   (if self is :success { is_at_most(target, source) } else { is_at_most(source, target) })
     and source != target
+}
+
+pub proof fn reach_is_transitive(verdict: Verdict, a: Point, b: Point, c: Point) {
+  claim if verdict.reaches(a, b) and verdict.reaches(b, c) { verdict.reaches(a, c) }
 }
 
 // If the declared rule is true of a family and a result is right, whatever is inferred from that

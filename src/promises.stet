@@ -3,7 +3,7 @@ part of state
 
 // ## Skipping
 
-// Whether this attempt's stored result is in the case's family, and implies the verdict for it.
+// Whether this attempt's standing result is in the case's family, and implies the verdict for it.
 pub spec fn State.shows(self, id: AttemptId, verdict: Verdict, key: CaseKey) -> Bool {
   family = @families.row(key.0) else return false
   case = @cases.row(key) else return false
@@ -22,7 +22,7 @@ pub proof fn witness_is_real(state: State, key: CaseKey, verdict: Verdict) {
   }
 }
 
-// A case is skipped only when a stored result implies its outcome under the declared rule.
+// A case is skipped only when a standing result implies its outcome under the declared rule.
 pub proof fn skip_is_justified(state: State, key: CaseKey) {
   require state.is_valid()
 
@@ -37,18 +37,16 @@ pub proof fn skip_is_justified(state: State, key: CaseKey) {
 
 // ## Contradictions
 
-// Whether this attempt was at this case, and reported this verdict.
+// Whether this attempt was at this case, and stands by this verdict.
 pub spec fn State.has_answered(self, id: AttemptId, verdict: Verdict, key: CaseKey) -> Bool {
-  @attempts.row(id) is some(attempt)
-    and attempt.case == key
-    and attempt.has_reported(:answered(verdict))
+  @attempts.row(id) is some(attempt) and attempt.case == key and attempt.stands_by(verdict)
 }
 
 pub spec fn State.is_flagged(self, key: CaseKey) -> Bool {
   @cases.row(key) is some(case) and case.is_contradicted()
 }
 
-// If one stored result implies the opposite of another, both of their cases are flagged.
+// If one standing result implies the opposite of another, both of their cases are flagged.
 pub proof fn contradiction_is_flagged(
   state: State,
   verdict: Verdict,
@@ -70,13 +68,46 @@ pub proof fn contradiction_is_flagged(
     and state.has_reached(rival, verdict.opposite(), rival_key)
 }
 
-// A case is flagged only if stored results imply both verdicts for it.
+// A case is flagged only if standing results imply both verdicts for it.
 pub proof fn flag_is_justified(state: State, key: CaseKey, verdict: Verdict) {
   require state.is_valid(), state.is_flagged(key)
 
   claim state.cases.row(key) is some(case)
     and case.evidence(verdict).witness() is some(id)
     and state.shows(id, verdict, key)
+}
+
+// ## Withdrawals
+
+// No case names a withdrawn result, so it settles, skips and contradicts nothing.
+pub proof fn withdrawn_result_is_ignored(
+  state: State,
+  id: AttemptId,
+  verdict: Verdict,
+  key: CaseKey,
+) {
+  require state.is_valid(), state.is_withdrawn(id, verdict)
+
+  claim if state.cases.row(key) is some(case) { not case.evidence(verdict).cites(id) }
+}
+
+// A result that was reported and not withdrawn counts at its own case, and wherever the rule takes
+// it.
+pub proof fn standing_result_counts(state: State, id: AttemptId, verdict: Verdict, key: CaseKey) {
+  require state.is_valid()
+  require state.has_report(id, :answered(verdict)), not state.is_withdrawn(id, verdict)
+
+  claim if state.cases.row(key) is some(case) and state.attempts.row(id)?.case == key {
+    case.status() is :computed and case.has_evidence(verdict)
+  }
+
+  claim if state.cases.row(key) is some(case)
+      and state.is_monotone(key.0)
+      and state.shows(id, verdict, key) {
+    case.has_evidence(verdict)
+  }
+
+  prove state.has_reached(id, verdict, key)
 }
 
 // ## Unfinished cases
@@ -123,6 +154,19 @@ pub proof fn unfinished_case_comes_back(state: State, key: CaseKey) {
   no_leases_means_unleased(state, key)
 }
 
+// A recheck comes back in the same way, even if its case is settled.
+pub proof fn recheck_comes_back(state: State, key: CaseKey) {
+  require state.is_valid()
+
+  claim if state.cases.row(key) is some(case) and case.has_recheck {
+    state.families.row(key.0) is some(family)
+      and state.is_waiting(key)
+        == (state.is_unleased(key) and not case.progress.is_spent(family.plan))
+  }
+
+  no_leases_means_unleased(state, key)
+}
+
 // Whether the attempt gets more than any that ran out with the same strategy on the same case.
 pub spec fn State.is_escalation(self, next: Attempt) -> Bool {
   every id: AttemptId {
@@ -141,8 +185,8 @@ pub spec fn State.is_escalation(self, next: Attempt) -> Bool {
 
 // ## The boundary
 
-// A stored result at the case's point has this verdict, and none at another point implies that. So
-// under the monotone rule it's a largest success, or a smallest failure.
+// A standing result at the case's point has this verdict, and none at another point implies that.
+// So under the monotone rule it's a largest success, or a smallest failure.
 pub spec fn State.is_extreme(self, verdict: Verdict, key: CaseKey) -> Bool {
   case = @cases.row(key) else return false
   has_result = any id: AttemptId { @answer_point(id, key.0, verdict) == case.point }

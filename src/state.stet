@@ -264,6 +264,13 @@ fn State.first_in_queue(self, family: Name?) -> CaseKey? {
     }
   }
 
+  // No case goes ahead of a recheck that's waiting.
+  claim if succeeds and result is some(first) and not @has_recheck(first) {
+    every key: CaseKey {
+      if (family is none or family == key.0) and @has_recheck(key) { not @is_waiting(key) }
+    }
+  }
+
   name = family else return @cases.all_by(it => it.queue).limit(1).keys().first()
   if not @families.has(name) { fail Rejection.missing }
   @cases.all_by(it => it.family_queue).under(name).limit(1).keys().first()
@@ -381,6 +388,20 @@ pub fn State.start_attempt(
       and case.progress.next_step(stored.plan, (old self).held_back(attempt.case)) == attempt.step
   }
 
+  // A settled case is only handed out for a recheck.
+  claim if succeeds and result is some(attempt) and (old @cases).row(attempt.case) is some(case) {
+    case.has_recheck or case.status() is :waiting
+  }
+
+  // Rechecks go first.
+  claim if succeeds and result is some(attempt) and not (old self).has_recheck(attempt.case) {
+    every key: CaseKey {
+      if (family is none or family == key.0) and (old self).has_recheck(key) {
+        not (old self).is_waiting(key)
+      }
+    }
+  }
+
   // Nobody else holds the case, and no budget that has already run out on it is tried again.
   claim if succeeds and result is some(attempt) and (old self).is_valid() {
     (old self).is_unleased(attempt.case) and (old self).is_escalation(attempt)
@@ -416,6 +437,17 @@ pub fn State.next_rank(self, id: AttemptId, outcome: Outcome) -> Int {
 pub fn State.report(edit self, id: AttemptId, report: Report) {
   claim if succeeds and (old self).is_valid() { @is_valid() }
   claim @keeps_cases(old self)
+
+  claim @has_same_withdrawals(old self)
+
+  // A new answer ends the recheck of its own case. No other report ends one, and none opens one.
+  claim if succeeds and (old @attempts).row(id) is some(attempt) {
+    is_new_answer = report.outcome is :answered(_) and not attempt.has_reported(report.outcome)
+    every key: CaseKey {
+      @has_recheck(key)
+        == ((old self).has_recheck(key) and not (is_new_answer and key == attempt.case))
+    }
+  }
 
   // An attempt that ends with no answer adds nothing to what's known about any case.
   claim if report.outcome is :unfinished(_) { @knows_same_as(old self) }
@@ -476,6 +508,13 @@ pub fn State.report(edit self, id: AttemptId, report: Report) {
     :answered(verdict) => {
       known = Result { attempt: id, point: @case(attempt.case).point, verdict }
       @spread(attempt.case, known)
+      prove if (old self).is_valid() { @is_sound() }
+      prove if (old self).is_valid() { @is_complete() }
+      prove if (old self).is_valid() { @is_valid() }
+      prove every other: AttemptId {
+        @counts_lapse(other) == (other != id and (old self).counts_lapse(other))
+      }
+
       _ = @set_recheck(attempt.case, false)
     }
     :unfinished(setback) => @record_setback(attempt, setback)

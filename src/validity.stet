@@ -10,6 +10,7 @@ pub spec fn State.is_valid(self) -> Bool {
     and @remembers_setbacks()
     and @counts_workers()
     and @counts_crashes_once()
+    and @withdraws_only_results()
 }
 
 pub proof fn new_state_is_valid() { claim State.new().is_valid() }
@@ -24,10 +25,20 @@ spec fn State.is_linked(self) -> Bool {
     }
 }
 
-// The point at which this attempt reported this verdict, if it did so in this family.
+// Nothing is withdrawn before it's reported, so a new result is always standing.
+spec fn State.withdraws_only_results(self) -> Bool {
+  every id: AttemptId {
+    every verdict: Verdict {
+      if @is_withdrawn(id, verdict) { @has_report(id, :answered(verdict)) }
+    }
+  }
+}
+
+// The point at which this attempt reported this verdict, if it did so in this family and that's
+// still standing.
 spec fn State.answer_point(self, id: AttemptId, family: Name, verdict: Verdict) -> Point? {
   attempt = try @attempts.row(id)
-  if attempt.case.0 != family or not attempt.has_reported(:answered(verdict)) { return none }
+  if attempt.case.0 != family or not attempt.stands_by(verdict) { return none }
   @cases.row(attempt.case)?.point
 }
 
@@ -42,7 +53,7 @@ spec fn State.carries(self, family: Name, verdict: Verdict, source: Point, targe
     and if verdict is :success { is_below(target, source) } else { is_below(source, target) }
 }
 
-// Whether the evidence names only stored results, at this point or at one that implies it.
+// Whether the evidence names only standing results, at this point or at one that implies it.
 spec fn State.bears_out(
   self,
   family: Name,
@@ -57,7 +68,7 @@ spec fn State.bears_out(
     }
 }
 
-// No case holds a verdict that doesn't follow from a stored result.
+// No case holds a verdict that doesn't follow from a standing result.
 spec fn State.is_sound(self) -> Bool {
   every key: CaseKey {
     if @cases.row(key) is some(case) {
@@ -68,7 +79,7 @@ spec fn State.is_sound(self) -> Bool {
   }
 }
 
-// Each stored result has reached its own case, and every case that the rule carries it to.
+// Each standing result has reached its own case, and every case that the rule carries it to.
 spec fn State.is_complete(self) -> Bool {
   every id: AttemptId {
     every key: CaseKey {
