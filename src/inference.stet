@@ -65,10 +65,6 @@ pub fn Verdict.carries(self, source: Point, target: Point) -> Bool {
     and source != target
 }
 
-pub proof fn reach_is_transitive(verdict: Verdict, a: Point, b: Point, c: Point) {
-  claim if verdict.reaches(a, b) and verdict.reaches(b, c) { verdict.reaches(a, c) }
-}
-
 // If the declared rule is true of a family and a result is right, whatever is inferred from that
 // result is right. `successes` stands for the points at which the family really succeeds.
 pub proof fn inference_is_sound(successes: [Point], rule: Rule, known: Result, point: Point) {

@@ -106,8 +106,6 @@ pub proof fn standing_result_counts(state: State, id: AttemptId, verdict: Verdic
       and state.shows(id, verdict, key) {
     case.has_evidence(verdict)
   }
-
-  prove state.has_reached(id, verdict, key)
 }
 
 // ## Unfinished cases

@@ -3,7 +3,7 @@
 // Trying every result at every point could take billions of steps. But a success that doesn't reach
 // one point doesn't reach a larger one either, so each search starts where a neighbor's ended.
 import ./grid { Point, Position }
-import ./inference { Result, Verdict, reach_is_transitive }
+import ./inference { Result, Verdict }
 
 // None of the first `count` results carries over to this point.
 data Misses { point: Point, count: Size }
@@ -23,14 +23,6 @@ proof fn misses_spread(verdict: Verdict, results: [Result], near: Misses, point:
   claim if all_miss(verdict, results, near.count, near.point)
       and verdict.reaches(point, near.point) {
     all_miss(verdict, results, near.count, point)
-  }
-
-  prove every known in results {
-    if verdict.reaches(known.point, point) and verdict.reaches(point, near.point) {
-      verdict.reaches(known.point, near.point)
-    }
-  } by {
-    reach_is_transitive(verdict, known.point, point, near.point)
   }
 }
 

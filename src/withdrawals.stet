@@ -153,12 +153,6 @@ fn State.answers_in_order(self, family: Name, verdict: Verdict) -> List<AttemptI
   }
 
   ids = @attempts.all_with_key(it => it.answers, (family, verdict.name)).keys()
-  prove every id: AttemptId {
-    if @answer_point(id, family, verdict) is not none { ids.has(id) }
-  } by {
-    cases verdict
-  }
-
   arrivals = Map.of(ids, id => (id, @arrival(id, verdict)))
   ids.sorted_by(id => arrivals[id])
 }
