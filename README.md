@@ -3,7 +3,8 @@
 A TCP server for computations that may take a second or a month. You queue a family of cases, and
 workers call in for them. An unfinished case comes back with another strategy or a doubled budget, a
 case that other results have settled is skipped, and the server reports the boundary between the
-successes and the failures. Everything is on disk before it's confirmed.
+successes and the failures. You can have a result checked again, and withdraw one that's wrong.
+Everything is on disk before it's confirmed.
 
     stet build
     tmp/main --listen 127.0.0.1:7000 --data data
@@ -49,7 +50,8 @@ and the like stand for the ids that it makes up.
 A request is one line of words. Its reply ends with a line that begins with `OK`, or with
 `ERR code explanation`. A listing has its rows first, and ends with `OK` and their number. A
 rejected request changes nothing. After `ERR down`, or no reply, send the request again later:
-that's safe for every command, though a QUEUE that did get through then gets `ERR exists`.
+that's safe for every command, though a QUEUE that did get through then gets `ERR exists`, and a
+RECHECK opens another recheck if its first has been answered meanwhile.
 
 ### Queuing
 `QUEUE family rule strategies seconds megabytes parameter…` queues every combination of the
@@ -87,14 +89,41 @@ A note can be any text on one line, and a character that's unsafe to print is st
 REPORT may have up to 100,000 bytes, so long as its outcome ends within the first 8,192. If it has
 more than 8,192, its note is the characters that lie wholly within those, and then the word `[cut]`.
 
+### Withdrawing
+`WITHDRAW id verdict reason` withdraws that attempt's `success` or `failure`, and gets `OK`. The
+reason is one or more words, and is cleaned as a note is. A verdict that the attempt hasn't reported
+gets `ERR missing`, and any other word gets `ERR outcome`.
+
+The report stays on record, but from then on every status, verdict, boundary, conflict and count is
+what the *standing* results give, which are those that haven't been withdrawn. A case that's no longer
+settled carries on with the tries, budgets and crashes that it had. A withdrawal is final, so repeating
+the REPORT or the WITHDRAW changes nothing. Another attempt's answer at that case counts as usual.
+
+### Rechecking
+| Request | What it does |
+|-|-|
+| `RECHECK family point` | Opens a recheck of that case, whatever its status |
+| `RECHECK family` | Opens one for each case that BOUNDARY lists now |
+| `CANCEL family [point]` | Ends the family's open rechecks, or just that one |
+
+Each replies `OK` and the number that it opened or ended. While its recheck is open, a case is handed
+out even if it's settled, ahead of every case that has none, and ALIVE doesn't answer `settled`. A
+strategy that has answered the case, even if that was withdrawn, goes only when the others have
+nothing left to try. Budgets, crashes, leases and PLAN carry on as for any unfinished case.
+
+A recheck changes no status or verdict by itself. It ends when a new success or failure is stored for
+that very case, which is an ordinary result, and is flagged if it contradicts another. A withdrawal
+neither opens nor ends one.
+
 ### Reading
 | Request | Rows |
 |-|-|
 | `FAMILIES` | `family name rule plan`, and how many cases have each status or are contradicted |
 | `CASES family` | `case status verdict tries point` |
-| `CASE family point` | That row, then any `implied_by result`, and then each `attempt id running/ended worker strategy seconds megabytes time` with each `report id outcome time note` |
+| `CASE family point` | That row, then any `implied_by result`, and then each `attempt id running/ended worker strategy seconds megabytes time` with each `report id outcome time note`. A withdrawn report is followed by `withdrawn id verdict time reason` |
 | `BOUNDARY family` | `boundary consistent/contradicted result` |
 | `CONFLICTS family` | `conflict result against result`, for each result that's contradicted |
+| `RECHECKS family` | `recheck waiting/running/exhausted point`, for each open one, in the order of CASES |
 
 A point is written `n=4 p=3`, and a result is `success id point` or `failure id point`. A status is
 `computed`, `skipped`, `waiting`, `running` or `exhausted`, which means that the plan has nothing
@@ -115,6 +144,8 @@ so a server with 1 GB takes about 3,000 at once. A caller that there's no room f
 
 Recording a result in a monotone family takes about 5 ms with 5,000 cases. With 100,000 it takes
 about 40 ms, or a few seconds if it settles most of them, and other writes wait meanwhile.
+Withdrawing one takes up to about 2 s there, with 3,000 other results, which slow/withdraw.py times.
+Opening or cancelling 100,000 rechecks takes about as long.
 
 The queue goes from the middle of a family outward by halving, so that early results settle many
 cases. That saves little where parameters have only two values. With twelve of those, and success
@@ -125,22 +156,25 @@ A new server's state is proved to be valid (src/validity.stet), and every change
 so. Most of the promises below follow from that (src/promises.stet).
 
 **Proved about results:**
-- A case is skipped only when a stored result in its family implies its outcome under the declared
+- A case is skipped only when a standing result in its family implies its outcome under the declared
   rule. If that rule is true and the result is right, so is what's inferred.
-- Only a report of `success` or `failure` stores an answer or changes a verdict. Running out of
-  budget, a crash, a lapsed lease, ALIVE, PLAN, NEXT and QUEUE never do.
+- Only a report of `success` or `failure` stores an answer, and only that or WITHDRAW changes a
+  verdict. Running out of budget, a crash, a lapsed lease, ALIVE, PLAN, NEXT, QUEUE, RECHECK and
+  CANCEL never do.
 - A REPORT's words are parsed as the attempt and the outcome that they name, whatever words follow.
   Reading the line, shortening it and cleaning its note are only tested.
 - Recording a report on a known attempt keeps its outcome, even if it's late or contradicts another,
-  and adds no other. No change alters or removes a stored report, a case's point or evidence, or a
-  family's rule.
-- A result is evidence for its own case under either rule, and in a monotone family, for every case
-  that it implies.
-- If two results are opposite at one case, or by the monotone rule, both of their cases are flagged.
-  A case is flagged only if stored results imply both verdicts for it.
-- The lookups behind CONFLICTS find exactly the flagged cases, and pair every result at each with a
-  stored result that implies the opposite. The one behind a monotone BOUNDARY finds exactly the
-  cases with the largest successes and the smallest failures. Writing their rows is only tested.
+  and adds no other. No change alters or removes a stored report or withdrawal, a case's point, its
+  evidence from standing results, or a family's rule.
+- A standing result is evidence for its own case under either rule, and in a monotone family, for
+  every case that it implies. A withdrawn one is evidence for none.
+- Any result can be withdrawn, only by WITHDRAW, which withdraws no other. That changes no case's
+  tries, budgets, crashes, workers or recheck. Repeating it, or the report, changes nothing.
+- If two standing results are opposite at one case, or by the monotone rule, both of their cases are
+  flagged. A case is flagged only if standing results imply both verdicts for it.
+- The lookups behind CONFLICTS find exactly the flagged cases, and pair every standing result at each
+  with one that implies the opposite. The one behind a monotone BOUNDARY finds exactly the cases with
+  the largest standing successes and the smallest standing failures. Writing their rows is only tested.
 
 **Proved about unfinished cases:**
 - A reported setback is recorded on its own case, once, and changes no other. A PLAN reaches every
@@ -153,13 +187,21 @@ so. Most of the promises below follow from that (src/promises.stet).
   report. So it's never counted beside that attempt's reported crash.
 - An unsettled case that nobody holds a lease on is exhausted if its family's current plan has no
   step left for it, and is waiting otherwise.
-- NEXT picks a case whenever one is waiting in the families that were asked for. That case is
-  unsettled, and nobody else holds a lease on it.
+- NEXT picks a case whenever a case or a recheck is waiting in the families that were asked for. That
+  case is unsettled or has an open recheck, and nobody else holds a lease on it.
 - An attempt's budgets are within the current plan, and larger than any that's been reported to run
   out for that strategy and case. Each is double the largest that the case records as too small, as
   far as the plan allows.
 - ALIVE decides `settled` exactly when the attempt hasn't reported and its case is computed or
-  skipped. If it decides `continue`, the lease is set to end five minutes later.
+  skipped, with no open recheck. If it decides `continue`, the lease is set to end five minutes later.
+
+**Proved about rechecks:**
+- Opening or cancelling one changes nothing else about any case.
+- An open one is in the queue exactly when nobody holds its case and the plan has a step left for it.
+  NEXT then picks no case without a recheck, if it was asked for that family or for any.
+- A strategy that has answered the case, even if that was withdrawn, goes only when each that hasn't
+  is spent.
+- A new success or failure ends its own case's recheck and no other. No other report ends one.
 
 It's also proved that with TOKENS set, on any address, no request is run before the connection has
 passed the check of its token. That check itself, and reading the tokens, are only tested.
@@ -170,16 +212,19 @@ assume that this program wrote it. They take each case's point as given. The sto
 on a damaged file, but it takes one that's been cut short for a crash, logs that, and carries on
 without the results that were cut off.
 
-**Checked on every change as well,** which isn't saved if the check fails: no report, case or
-evidence is lost, no family's rule changes, each case's evidence is a stored result that implies it,
-and its count of workers follows its leases.
+**Checked on every change as well,** which isn't saved if the check fails: no report,
+withdrawal, case or standing evidence is lost, no family's rule changes, each changed case's evidence
+is a standing result that implies it, and each case's count of workers follows its leases.
 
 **Only tested:**
 - Parsing, apart from a report's attempt and outcome, and the text of every reply and listing.
 - That each request is passed to the proved code that carries it out. For REPORT, it's proved that
   the outcome is stored.
 - That a family has each combination of its parameters once, and an independent one's BOUNDARY.
-- The order of the queue, and whose turn it is among the strategies.
+- The order of the queue and whose turn it is among the strategies, except as above.
+- That the result which takes a withdrawn one's place is the first that arrived.
+- Which cases RECHECK and CANCEL pick, the number that they reply with, and that NEXT, ALIVE, QUEUE
+  and a lapse neither open nor end a recheck.
 - That NEXT, QUEUE and a report of an answer use up no budget, and change no count of crashes except
   as above.
 - When leases lapse, and so that a worker which keeps calling in keeps its case. That's tested with
@@ -187,4 +232,5 @@ and its count of workers follows its leases.
 - The limits on families and cases, and that confirmed writes survive crashes and power failures.
 
 The tests include workers that act at the same time, and a plain model of two families whose plans
-change. The model is also played against the whole program, with kills and power failures.
+change, and whose results are rechecked and withdrawn. The model is also played against the whole
+program, with kills and power failures.
