@@ -64,6 +64,12 @@ fn Plan.has_room_for(self, track: Track) -> Bool {
     and track.crashes < max_crashes - track.lapses.size
 }
 
+// Whether a worker with this much memory has the plan's first amount, and more than has run out.
+fn Plan.can_lower_to(self, memory: Amount?, track: Track) -> Bool {
+  amount = memory else return true
+  amount >= @megabytes.first and amount > track.megabytes
+}
+
 // Each strategy has run out of the most that the plan allows, or has crashed or lapsed three times.
 pub spec fn Progress.is_spent(self, plan: Plan) -> Bool {
   every name in plan.strategies {
@@ -76,9 +82,17 @@ pub spec fn Progress.is_spent(self, plan: Plan) -> Bool {
 // Returns none if the case has used all that the plan allows. Among the strategies that have had
 // the fewest tries, the first in the plan goes next. One that's held back waits until the rest are
 // spent.
-pub fn Progress.next_step(self, plan: Plan, held_back: [Name] = []) -> Step? {
+//
+// If the worker has named its `memory`, the step gets no more, and the strategies that need more
+// are passed over. It's none if they all do, apart from any that are still held back.
+pub fn Progress.next_step(
+  self,
+  plan: Plan,
+  held_back: [Name] = [],
+  memory: Amount? = none,
+) -> Step? {
   // A case is given up only when every strategy is spent.
-  claim (result is none) == @is_spent(plan)
+  claim if memory is none { (result is none) == @is_spent(plan) }
 
   // A strategy that's held back goes only when each of the others is spent.
   claim if result is some(step) and held_back.has(step.strategy) {
@@ -98,20 +112,27 @@ pub fn Progress.next_step(self, plan: Plan, held_back: [Name] = []) -> Step? {
       and step.megabytes > @track(step.strategy).megabytes
   }
 
-  // Each budget is double the one that ran out, as far as the plan allows.
+  // Each budget is double the one that ran out, as far as the plan and the worker's memory allow.
   claim if result is some(step) {
     step.seconds == (2 * @track(step.strategy).seconds).clamp(plan.seconds.first, plan.seconds.most)
-      and step.megabytes
-        == (2 * @track(step.strategy).megabytes).clamp(plan.megabytes.first, plan.megabytes.most)
+      and step.megabytes == min(
+        (2 * @track(step.strategy).megabytes).clamp(plan.megabytes.first, plan.megabytes.most),
+        memory else plan.megabytes.most,
+      )
   }
 
   usable = plan.strategies.filter(name => plan.has_room_for(@track(name)))
-  strategy = try usable.min_by(name => (held_back.has(name), @track(name).tries))
+  strategy = try usable.min_by(name => {
+    (held_back.has(name), not plan.can_lower_to(memory, @track(name)), @track(name).tries)
+  })
+
   track = @track(strategy)
+  if not plan.can_lower_to(memory, track) { return none }
+  due = plan.megabytes.after(track.megabytes)
   Step {
     strategy,
     seconds: plan.seconds.after(track.seconds),
-    megabytes: plan.megabytes.after(track.megabytes),
+    megabytes: min(due, memory else due),
   }
 }
 
