@@ -1,6 +1,6 @@
 // One case: what's known about it, and whether it needs a worker.
 import server/store
-import ./escalation { Plan, Progress, Setback, Step }
+import ./escalation { Amount, Plan, Progress, Setback, Step }
 import ./grid { Point }
 import ./inference { Result, Rule, Verdict }
 import ./names { AttemptId, Name }
@@ -175,10 +175,11 @@ pub spec fn Case.differs_only_in_workers(self, other: Case) -> Bool {
 }
 
 // Counts a new attempt, and returns what it should try.
-pub fn Case.start(edit self, plan: Plan, held_back: [Name]) -> Step {
+pub fn Case.start(edit self, plan: Plan, held_back: [Name], memory: Amount?) -> Step {
   require @is_queued()
 
-  step = @progress.next_step(plan, held_back) else panic("a waiting case has a step left")
+  step =
+    @progress.next_step(plan, held_back, memory) else panic("the case has a step for this worker")
   @progress.count_try(step.strategy)
   @tries += 1
   @add_worker()

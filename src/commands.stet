@@ -39,9 +39,10 @@ pub fn run(edit state: State, command: Command, now: Moment, new_id: fn() -> Att
       state.set_plan(family, plan)
       Reply { line: "OK" }
     }
-    :next(worker, family) => {
+    :next(worker, family, memory) => {
       id = new_id()
-      attempt = state.start_attempt(id, worker, family, now) else return Reply { line: "OK none" }
+      attempt = state.start_attempt(id, worker, family, memory, now)
+        else return Reply { line: "OK none" }
       name = attempt.case.0
       point = state.family(name).grid.describe(state.case(attempt.case).point)
       Reply { line: "OK {id} {name} {attempt.step.describe()} {point}", leased: id }

@@ -37,6 +37,56 @@ test "a worker can ask for just one family" {
   expect server.next().task == "f a 1 1 n=1"
 }
 
+const one_case = "QUEUE f monotone a 1..8s 512..8192MB n=1"
+
+test "a worker with memory to spare gets the usual budgets" {
+  var server = session_after([one_case])
+  expect server.task_for("NEXT w memory=4096MB") == "f a 1 512 n=1"
+  expect server.send("REPORT 1 out_of_memory") == "OK"
+  expect server.task_for("NEXT w f memory=1024MB") == "f a 1 1024 n=1"
+}
+
+test "a worker with less than a family's first amount gets none of its cases" {
+  var server = session_after(["QUEUE big independent a 1s 4096..8192MB n=1"])
+  expect server.send("NEXT w memory=4095MB") == "OK none"
+  expect server.send("NEXT w big memory=4095MB") == "OK none"
+  expect server.rows("CASES big") == ["case waiting unknown 0 n=1"]
+
+  expect server.send("QUEUE small independent a 1s 512MB n=1") == "OK 1"
+  expect server.task_for("NEXT w memory=4095MB") == "small a 1 512 n=1"
+  expect server.task_for("NEXT v memory=4096MB") == "big a 1 4096 n=1"
+}
+
+test "a case waits for a larger worker once it has run out of this one's memory" {
+  var server = session_after([one_case])
+  server.report(server.next(), "out_of_memory")
+  expect server.task_for("NEXT w memory=800MB") == "f a 1 800 n=1"
+  expect server.send("REPORT 2 out_of_memory") == "OK"
+
+  expect server.send("NEXT w {each("", "f")} memory={each(512, 799, 800)}MB") == "OK none"
+  expect server.rows("CASES f") == ["case waiting unknown 2 n=1"]
+  expect server.task_for("NEXT v memory=801MB") == "f a 1 801 n=1"
+}
+
+test "the cases that a worker has the memory for come in the usual order" {
+  lines = [
+    "QUEUE ff independent a 1..4s 1MB n=1..5",
+    "QUEUE f independent a 1..2s 1MB n=1..6",
+    "QUEUE g independent a 1..2s 2MB n=1..3",
+    "RECHECK g n=1",
+    "RECHECK ff n=5",
+  ]
+  var usual = session_after(lines)
+  var server = session_after(lines + ["QUEUE big independent a 1s 3MB n=1..9", "RECHECK big n=5"])
+  while usual.try_next() is some(job) {
+    expect server.try_next("NEXT w memory=2MB") == job
+    usual.report(job, "out_of_time")
+    server.report(job, "out_of_time")
+  }
+
+  expect server.send("NEXT w memory=2MB") == "OK none"
+}
+
 test "every case gets a small budget before any gets a large one" {
   var server =
     session_after(["QUEUE f monotone a,b 1..2s 1MB n=1", "QUEUE g monotone a 5..99s 1..2MB n=1"])

@@ -616,6 +616,69 @@ test "rechecks, withdrawals and reports that arrive at once each count once" {
   })
 }
 
+// Queues the family f, whose one case then runs out of 512 MB.
+fn with_case_due_1024(scenario: fn()) {
+  with_server(() => {
+    expect call("QUEUE f monotone a 1..8s 512..8192MB n=1") == "OK 1"
+    expect call("REPORT {take_job("first")} out_of_memory") == "OK"
+    scenario()
+  })
+}
+
+test "a lowered budget survives a restart, and is the one that's doubled" {
+  with_case_due_1024(() => {
+    (id, task) = call("NEXT w f memory=800MB").trim_prefix("OK ").cut(' ')
+    expect task == "f a 1 800 n=1"
+    power_loss()
+    start([])
+    expect call("CASE f n=1").contains("\nattempt {id} running w a 1 800 ")
+    expect call("REPORT {id} out_of_memory") == "OK"
+    expect call("NEXT v").ends_with(" f a 1 1600 n=1")
+  })
+}
+
+test "a worker's memory isn't remembered for it or its connection" {
+  with_case_due_1024(() => {
+    (id, task) = send("w", "NEXT w memory=800MB").trim_prefix("OK ").cut(' ')
+    expect task == "f a 1 800 n=1"
+    expect send("w", "REPORT {id} out_of_time") == "OK"
+    expect send("w", "NEXT w").ends_with(" f a 2 1024 n=1")
+  })
+}
+
+test "workers that call at once are each held to their own memory" {
+  with_case_due_1024(() => {
+    amounts = [512, 600, 700]
+    replies = simulate(
+      only: [],
+      () => tasks.map_index(3, i => send("w{i}", "NEXT w{i} memory={amounts[i]}MB")),
+    )
+    expect replies[0] == "OK none" and replies.count(reply => reply == "OK none") == 2
+    expect replies[1].ends_with(" f a 1 600 n=1") or replies[2].ends_with(" f a 1 700 n=1")
+  })
+}
+
+test "a NEXT with a bad amount of memory changes nothing, and leaves the connection open" {
+  with_server(() => {
+    expect send("w", "QUEUE f monotone a 1..8s 512..8192MB n=1") == "OK 1"
+    for (words, code) in [
+      ("memory=0MB", "budget"),
+      ("memory=8GB", "budget"),
+      ("memory=512", "budget"),
+      ("memory=512..1024MB", "budget"),
+      ("memory=1000000001MB", "budget"),
+      ("memory=", "budget"),
+      ("nosuch memory=512MB", "missing"),
+      ("f memory=512MB x", "arguments"),
+    ] {
+      reply = write_bytes("w", "NEXT w {words}\n", 10s)
+      expect reply.bytes().starts_with("ERR {code} ") and not reply.is_closed()
+    }
+
+    expect send("w", "CASES f") == "case waiting unknown 0 n=1\nOK 1"
+  })
+}
+
 // Each start of the program needs a new connection.
 type Program { starts: Int = 1 }
 

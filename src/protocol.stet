@@ -25,7 +25,7 @@ pub type Query =
 pub type Command =
   | queue(name: Name, family: Family)
   | plan(family: Name, plan: Plan)
-  | next(worker: Name, family: Name?)
+  | next(worker: Name, family: Name?, memory: Amount?)
   | alive(id: AttemptId)
   | report(id: AttemptId, outcome: Outcome, note: Note)
   | withdraw(id: AttemptId, verdict: Verdict, reason: Note)
@@ -81,8 +81,12 @@ fn parse_command(words: [Str]) -> Command {
     }
     ["PLAN", family, strategies, seconds, megabytes] =>
       :plan(parse_name(family), parse_plan(strategies, seconds, megabytes))
-    ["NEXT", worker] => :next(parse_name(worker), none)
-    ["NEXT", worker, family] => :next(parse_name(worker), parse_name(family))
+    ["NEXT", worker] => :next(parse_name(worker), none, none)
+    ["NEXT", worker, memory] if is_memory(memory) =>
+      :next(parse_name(worker), none, parse_memory(memory))
+    ["NEXT", worker, family] => :next(parse_name(worker), parse_name(family), none)
+    ["NEXT", worker, family, memory] if is_memory(memory) =>
+      :next(parse_name(worker), parse_name(family), parse_memory(memory))
     ["ALIVE", id] => :alive(id)
     ["REPORT", id, outcome, ..] => :report(id, parse_outcome(outcome), parse_note(words[3..]))
     ["WITHDRAW", id, word, _, ..] => {
@@ -151,6 +155,18 @@ fn parse_strategies(word: Str) -> List<Name> {
 fn parse_allowance(word: Str, unit: Str) -> Allowance? {
   (first, most) = try parse_range(try word.strip_suffix(unit))
   Allowance { first: try Amount.of(first), most: try Amount.of(most) }
+}
+
+// ## A worker's memory
+
+// A name has no '=', so this can't be taken for a family.
+fn is_memory(word: Str) -> Bool { word.starts_with("memory=") }
+
+// Reads a word such as "memory=12000MB".
+fn parse_memory(word: Str) -> Amount {
+  number =
+    word.strip_prefix("memory=")?.strip_suffix("MB")?.parse_digits(10) else fail Rejection.memory
+  Amount.of(number) else fail Rejection.memory
 }
 
 // ## Parameters

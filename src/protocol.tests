@@ -34,6 +34,21 @@ test "a plan has different strategies, and budgets with their units" {
   expect parse_plan("a", "1s", "1s") fails :budget
 }
 
+test "a worker's memory is one amount, and the last word of a NEXT" {
+  expect parse("NEXT w memory=1MB") is :command(:next("w", none, some(1)))
+  expect parse("NEXT w memory memory=1000000000MB")
+    is :command(:next("w", some("memory"), some(1_000_000_000)))
+
+  for amount in [
+    "512..512MB", "+1MB", "-1MB", "1.5MB", "1mb", "MB", "1MBMB", "18446744073709551617MB",
+  ] {
+    expect parse("NEXT w f memory={amount}") fails :memory
+  }
+
+  expect parse(each("NEXT w f g", "NEXT w memory=1MB f")) fails :arguments
+  expect parse(each("NEXT memory=1MB", "NEXT w Memory=1MB")) fails :bad_name
+}
+
 test "a note keeps each character that's safe to print, and has U+FFFD for any other" {
   for code in 0..=0x10ffff {
     c = Char.of(u32(code)) else continue

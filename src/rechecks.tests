@@ -153,3 +153,19 @@ test "rechecking a boundary counts each case once, and leaves out those already 
   expect server.rows("RECHECKS f")
     == ["recheck waiting n=1", "recheck waiting n=2", "recheck waiting n=3"]
 }
+
+test "a recheck's memory is lowered too, and a small worker gets no strategy that's held back" {
+  var server = session_after(["QUEUE f monotone a,b 1..8s 512..8192MB n=1..7"])
+  server.report(server.next(), "success")
+  expect server.send("RECHECK f n=4") == "OK 1"
+  expect server.task_for("NEXT w memory=600MB") == "f b 1 512 n=4"
+  expect server.send("REPORT 2 out_of_memory") == "OK"
+
+  var other = copy server
+  expect other.task_for("NEXT w memory=512MB") == "f a 1 512 n=6"
+  expect other.rows("RECHECKS f") == ["recheck waiting n=4"]
+
+  expect server.task_for("NEXT w memory=700MB") == "f b 1 700 n=4"
+  expect server.send("REPORT 3 success") == "OK"
+  expect server.rows("RECHECKS f").is_empty()
+}

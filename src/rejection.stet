@@ -8,6 +8,7 @@ pub table Rejection | explanation: Str {
   exists            | "a family already has that name"
   strategies        | "give 1 to 16 different strategies, as in groebner,resultant"
   budget            | "give the first and largest budgets, from 1 to 1000000000, as in 1..3600s 512..8192MB"
+  memory            | "give one amount of memory, from 1 to 1000000000, as in memory=12000MB"
   missing           | "there is no such family, case or attempt"
   outcome           | "an outcome is success, failure, out_of_time, out_of_memory or crashed"
   not_a_verdict     | "only a success or a failure can be withdrawn"
@@ -19,6 +20,7 @@ pub table Rejection | explanation: Str {
 
 pub fn Rejection.code(self) -> Str {
   match self {
+    :memory => "budget"
     :not_a_verdict => "outcome"
     :unreported => "missing"
     else => @name

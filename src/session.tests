@@ -65,6 +65,9 @@ pub fn Session.try_next(edit self, request: Str = "NEXT w") -> Job? {
 
 pub fn Session.next(edit self) -> Job { @try_next() else panic("no case is waiting") }
 
+// Returns what the request's worker is given, or "none".
+pub fn Session.task_for(edit self, request: Str) -> Text { @try_next(request)?.task else "none" }
+
 pub fn Session.report(edit self, job: Job, outcome: Str) {
   expect @send("REPORT {job.id} {outcome}") == "OK"
 }

@@ -5,7 +5,7 @@ import server/saved_state
 import server/store
 import ./attempts { Advice, Attempt, CaseKey, Outcome, Report, Withdrawal, lease_period }
 import ./cases { Case, Evidence, Status }
-import ./escalation { Plan, Progress, Setback }
+import ./escalation { Amount, Plan, Progress, Setback }
 import ./grid { Grid, Parameter, Point }
 import ./inference { Result, Rule, Verdict, is_below }
 import ./names { AttemptId, Name }
@@ -252,7 +252,8 @@ fn State.update_case(edit self, key: CaseKey, make_edit: fn(edit Case)) {
   if case != stored { @cases.put(key, case) }
 }
 
-fn State.first_in_queue(self, family: Name?) -> CaseKey? {
+// Passes over the cases that need more than the worker's memory.
+fn State.first_in_queue(self, family: Name?, memory: Amount?) -> CaseKey? {
   claim fails == (family is some(name) and not @families.has(name))
   claim if succeeds and result is some(key) {
     @is_waiting(key) and (family is none or family == key.0)
@@ -271,9 +272,21 @@ fn State.first_in_queue(self, family: Name?) -> CaseKey? {
     }
   }
 
-  name = family else return @cases.all_by(it => it.queue).limit(1).keys().first()
+  name = family
+    else return @cases.all_by(it => it.queue).first_where(row => @fits(row.key(), memory))?.key()
+
   if not @families.has(name) { fail Rejection.missing }
-  @cases.all_by(it => it.family_queue).under(name).limit(1).keys().first()
+  @cases
+    .all_by(it => it.family_queue)
+    .under(name)
+    .first_where(row => @fits(row.key(), memory))
+    ?.key()
+}
+
+// Whether a worker with this much memory can be given the waiting case.
+fn State.fits(self, key: CaseKey, memory: Amount?) -> Bool {
+  memory is none
+    or @case(key).progress.next_step(@plan_for(key), @held_back(key), memory) is not none
 }
 
 // The case holds the verdict, if the result implies it.
@@ -365,12 +378,14 @@ fn State.put_attempt(edit self, id: AttemptId, attempt: Attempt) {
   @attempts.put(id, attempt)
 }
 
-// Gives a worker the next case, from one family or from any. Returns none if no case is waiting.
+// Gives a worker the next case, from one family or from any. Returns none if no case is waiting
+// that it has the memory for.
 pub fn State.start_attempt(
   edit self,
   id: AttemptId,
   worker: Name,
   family: Name?,
+  memory: Amount?,
   now: Moment,
 ) -> Attempt? {
   claim if succeeds and (old self).is_valid() { @is_valid() }
@@ -385,7 +400,8 @@ pub fn State.start_attempt(
       and (old @cases).row(attempt.case) is some(case)
       and case.is_queued()
       and (old @families).row(attempt.case.0) is some(stored)
-      and case.progress.next_step(stored.plan, (old self).held_back(attempt.case)) == attempt.step
+      and case.progress.next_step(stored.plan, (old self).held_back(attempt.case), memory)
+        == attempt.step
   }
 
   // A settled case is only handed out for a recheck.
@@ -418,12 +434,12 @@ pub fn State.start_attempt(
     }
   }
 
-  key = try @first_in_queue(family)
+  key = try @first_in_queue(family, memory)
   proof no_leases_means_unleased(self, key)
   var case = @case(key)
 
   // allow(slow-guard): checking that the case is waiting only loops over the two verdicts.
-  attempt = Attempt(key, worker, case.start(@family(key.0).plan, @held_back(key)), now)
+  attempt = Attempt(key, worker, case.start(@family(key.0).plan, @held_back(key), memory), now)
   @cases.put(key, case)
   @attempts.insert(id, attempt)
   attempt
