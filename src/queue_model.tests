@@ -148,26 +148,34 @@ fn Case.next_budget(self, plan: Plan, strategy: Str) -> (Int, Int)? {
   (min(seconds, plan.seconds.1), min(megabytes, plan.megabytes.1))
 }
 
-// Returns the strategy whose turn it is, and its budgets.
-fn Case.next_turn(self, plan: Plan) -> (Text, Int, Int)? {
+// Returns the strategy whose turn it is, and its budgets, for a worker with this much memory.
+fn Case.next_turn(self, plan: Plan, memory: Int?) -> (Text, Int, Int)? {
   if @has_recheck {
     fresh = plan.strategies.filter(
       name => not @jobs.any(
         job => job.strategy == name and job.outcomes.any(outcome => verdicts.has(outcome))
       )
     )
-    if @turn_among(plan, fresh) is some(turn) { return turn }
+    if fresh.any(name => @next_budget(plan, name) is not none) {
+      return @turn_among(plan, fresh, memory)
+    }
   }
 
-  @turn_among(plan, plan.strategies)
+  @turn_among(plan, plan.strategies, memory)
 }
 
-fn Case.turn_among(self, plan: Plan, strategies: [Text]) -> (Text, Int, Int)? {
+fn Case.turn_among(self, plan: Plan, strategies: [Text], memory: Int?) -> (Text, Int, Int)? {
   var turn: (Text, Int, Int)? = none, fewest = Int.max_value()
   for strategy in strategies {
     tries = @jobs.count(job => job.strategy == strategy)
     if tries >= fewest { continue }
-    (seconds, megabytes) = @next_budget(plan, strategy) else continue
+    (seconds, due) = @next_budget(plan, strategy) else continue
+    megabytes = min(due, memory else due)
+    is_repeat = @jobs.any(job => {
+      job.strategy == strategy and job.outcomes.has("out_of_memory") and job.megabytes >= megabytes
+    })
+
+    if megabytes < plan.megabytes.0 or is_repeat { continue }
     turn = (strategy, seconds, megabytes)
     fewest = tries
   }
@@ -308,13 +316,14 @@ fn Model.recheck(edit self, edit server: any Server, index: Int, cell: Cell?, is
   family.compare_rechecks(edit server)
 }
 
-// Returns the place that each waiting case's next job would have. If any rechecks are waiting, it
-// has only those.
-fn Model.waiting(self, only: Int?) -> List<Place> {
+// Returns the place that each waiting case's next job would have, if the worker has the memory for
+// it. If any of those are rechecks, it has only them.
+fn Model.waiting(self, only: Int?, memory: Int?) -> List<Place> {
   var places = List<Place>(), rechecks = List<Place>()
   for i, family in @families {
     if only is not none and only != i { continue }
     for j, case in family.cases {
+      if memory is not none and case.next_turn(family.plan, memory) is none { continue }
       place = Place { family: i, case: j, job: case.jobs.size }
       if family.status(case) == "waiting" { places.push(place) }
       if case.has_recheck and family.work_on(case) == "waiting" { rechecks.push(place) }
@@ -324,10 +333,12 @@ fn Model.waiting(self, only: Int?) -> List<Place> {
   if rechecks.is_empty() { places } else { rechecks }
 }
 
-fn Model.ask(edit self, edit server: any Server, only: Int?) {
-  waiting = @waiting(only)
+fn Model.ask(edit self, edit server: any Server, only: Int?, memory: Int? = none) {
+  waiting = @waiting(only, memory)
   now = server.time()
-  request = if only is some(index) { "NEXT w {@families[index].name}" } else { "NEXT w" }
+  var request = "NEXT w"
+  if only is some(index) { request.add(" {@families[index].name}") }
+  if memory is some(amount) { request.add(" memory={amount}MB") }
   reply = server.command(request)
   ["OK", id, name, _, _, _, x, y] = reply.words().list()[..] else {
     expect reply == "OK none" and waiting.is_empty()
@@ -344,7 +355,8 @@ fn Model.ask(edit self, edit server: any Server, only: Int?) {
 
   edit family = @families[place.family]
   edit case = family.cases[place.case]
-  (strategy, seconds, megabytes) = case.next_turn(family.plan) else panic("the plan was spent")
+  (strategy, seconds, megabytes) =
+    case.next_turn(family.plan, memory) else panic("the plan was spent")
   expect reply == "OK {id} {name} {strategy} {seconds} {megabytes} {point}"
   case.jobs.push(Given { id, strategy, seconds, megabytes, started: now, last_heard: now })
   @places.push(place)
@@ -440,7 +452,8 @@ pub fn play(edit server: any Server, steps: Int, answer_odds: Int) {
   for _ in 0..steps {
     action = Sim.below(31)
     if action < 10 or model.places.is_empty() {
-      model.ask(edit server, if action < 5 { none } else { min(Sim.below(4), 1) })
+      memory: Int? = if Sim.below(2) == 0 { none } else { 1 + Sim.below(12) }
+      model.ask(edit server, if action < 5 { none } else { min(Sim.below(4), 1) }, memory)
       continue
     }
 
@@ -500,6 +513,29 @@ pub fn play_silent_workers(edit server: any Server, steps: Int) {
   }
 }
 
+// Plays a few cases that mostly run out of memory, with workers that seldom have all that's due.
+fn play_small_workers(edit server: any Server, steps: Int) {
+  var model = Model {}
+  model.queue(edit server, "f", 1, 2)
+  model.queue(edit server, "ff", 1, 1)
+  model.ask(edit server, none)
+
+  for _ in 0..steps {
+    place = model.some_job()
+    match Sim.below(20) {
+      0..=7 => model.ask(edit server, none, 1 + Sim.below(12))
+      8 => model.ask(edit server, place.family, 1 + Sim.below(12))
+      9..=13 => model.report(edit server, place, "out_of_memory")
+      14 | 15 => model.report(edit server, place, sim.one_of(setbacks))
+      16 => model.report(edit server, place, sim.one_of(verdicts))
+      17 | 18 => model.recheck(edit server, place.family, none, is_open: true)
+      else => model.replan(edit server, place.family, sim.one_of(plans))
+    }
+  }
+
+  model.compare(edit server)
+}
+
 fn play_in_memory(answer_odds: Int) {
   var server = Session {}
   simulate(() => play(edit server, 120, answer_odds))
@@ -524,4 +560,10 @@ test "the server agrees with the model, where workers often go silent" {
   set_time_limit(120s)
   var server = Session {}
   simulate(() => play_silent_workers(edit server, 200))
+}
+
+test "the server agrees with the model, where workers are short of memory" {
+  set_time_limit(120s)
+  var server = Session {}
+  simulate(() => play_small_workers(edit server, 120))
 }
