@@ -64,10 +64,16 @@ fn Plan.has_room_for(self, track: Track) -> Bool {
     and track.crashes < max_crashes - track.lapses.size
 }
 
-// Whether a worker with this much memory has the plan's first amount, and more than has run out.
+// Whether a worker with this much memory has the plan's first amount.
+pub fn Plan.starts_within(self, memory: Amount?) -> Bool {
+  amount = memory else return true
+  amount >= @megabytes.first
+}
+
+// Whether it also has more than the strategy has run out of.
 fn Plan.can_lower_to(self, memory: Amount?, track: Track) -> Bool {
   amount = memory else return true
-  amount >= @megabytes.first and amount > track.megabytes
+  @starts_within(memory) and amount > track.megabytes
 }
 
 // Each strategy has run out of the most that the plan allows, or has crashed or lapsed three times.

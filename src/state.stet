@@ -1,5 +1,5 @@
 // The stored data, and the rules that every change to it has to follow.
-part withdrawals, rechecks, changes, validity, promises
+part queue, withdrawals, rechecks, changes, validity, promises
 
 import server/saved_state
 import server/store
@@ -250,43 +250,6 @@ fn State.update_case(edit self, key: CaseKey, make_edit: fn(edit Case)) {
   var case = copy stored
   make_edit(edit case)
   if case != stored { @cases.put(key, case) }
-}
-
-// Passes over the cases that need more than the worker's memory.
-fn State.first_in_queue(self, family: Name?, memory: Amount?) -> CaseKey? {
-  claim fails == (family is some(name) and not @families.has(name))
-  claim if succeeds and result is some(key) {
-    @is_waiting(key) and (family is none or family == key.0)
-  }
-
-  claim if succeeds and result is none {
-    every key: CaseKey {
-      if family is none or family == key.0 { not @is_waiting(key) }
-    }
-  }
-
-  // No case goes ahead of a recheck that's waiting.
-  claim if succeeds and result is some(first) and not @has_recheck(first) {
-    every key: CaseKey {
-      if (family is none or family == key.0) and @has_recheck(key) { not @is_waiting(key) }
-    }
-  }
-
-  name = family
-    else return @cases.all_by(it => it.queue).first_where(row => @fits(row.key(), memory))?.key()
-
-  if not @families.has(name) { fail Rejection.missing }
-  @cases
-    .all_by(it => it.family_queue)
-    .under(name)
-    .first_where(row => @fits(row.key(), memory))
-    ?.key()
-}
-
-// Whether a worker with this much memory can be given the waiting case.
-fn State.fits(self, key: CaseKey, memory: Amount?) -> Bool {
-  memory is none
-    or @case(key).progress.next_step(@plan_for(key), @held_back(key), memory) is not none
 }
 
 // The case holds the verdict, if the result implies it.

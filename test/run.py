@@ -115,6 +115,21 @@ def check_full_server(cases):
     assert [row[3] for row in client.ask(f"BOUNDARY more-{cases}")[0]] == [attempt]
 
 
+def check_small_worker(family):
+    """Nearly a million cases are too large for it, and passing over them mustn't hold up others."""
+    client = Client()
+    for _, name, *_ in client.ask("FAMILIES")[0]:
+        if name != family:
+            client.ask(f"PLAN {name} a 1s 2MB")
+    assert client.ask("NEXT w memory=1MB")[1][1] == family
+    client.ask(f"PLAN {family} a 1s 2MB")
+
+    started = time.monotonic()
+    for _ in range(100):
+        assert client.ask("NEXT w memory=1MB")[1] == ["none"]
+    assert time.monotonic() - started < 10
+
+
 def check_longest_reports():
     """Each escape takes three bytes once it's stored, so this makes the largest attempt."""
     client = Client()
@@ -138,6 +153,8 @@ def check_most_families():
     client = Client()
     assert client.refusal("QUEUE extra independent a 1s 1MB n=1") == "full"
     assert len(client.ask("FAMILIES")[0]) == 10_000
+    client.ask("PLAN f0 a 1s 2MB")
+    assert client.ask("NEXT w memory=1MB")[1][1] == "f1"
 
 
 with running_server("long-notes"):
@@ -162,6 +179,7 @@ with running_server() as server:  # The first one was killed.
     wide = " ".join(f"{i:x>64}={top - size + 1}..{top}" for i, size in enumerate(sizes))
     check_largest_family("w" * 64, wide, 100_000)
     check_full_server(201_600)
+    check_small_worker("more-901600")
 
     server.terminate()
     assert server.wait(30) == 0
