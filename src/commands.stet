@@ -28,6 +28,11 @@ pub fn run(edit state: State, command: Command, now: Moment, new_id: fn() -> Att
     state.keeps_cases(old state) and state.has_same_withdrawals(old state)
   }
 
+  // The attempt that a NEXT stores has no more memory than the worker named.
+  claim if succeeds and command is :next(_, _, some(memory)) and result.leased is some(id) {
+    state.gives_at_most(id, memory)
+  }
+
   claim if succeeds and (old state).is_valid() { state.is_valid() }
 
   match command {

@@ -76,12 +76,27 @@ fn Plan.can_lower_to(self, memory: Amount?, track: Track) -> Bool {
   @starts_within(memory) and amount > track.megabytes
 }
 
-// Each strategy has run out of the most that the plan allows, or has crashed or lapsed three times.
+// The strategy has run out of the most that the plan allows, or has crashed or lapsed three times.
+spec fn Progress.has_spent(self, plan: Plan, name: Name) -> Bool {
+  @track(name).seconds >= plan.seconds.most
+    or @track(name).megabytes >= plan.megabytes.most
+    or @track(name).crashes + @track(name).lapses.size >= 3
+}
+
 pub spec fn Progress.is_spent(self, plan: Plan) -> Bool {
-  every name in plan.strategies {
-    @track(name).seconds >= plan.seconds.most
-      or @track(name).megabytes >= plan.megabytes.most
-      or @track(name).crashes + @track(name).lapses.size >= 3
+  every name in plan.strategies { @has_spent(plan, name) }
+}
+
+// The worker has the plan's first amount, and more than has run out for some strategy that may go.
+pub spec fn Progress.has_step_within(self, plan: Plan, held_back: [Name], memory: Amount) -> Bool {
+  only_held_back_are_left = every name in plan.strategies {
+    held_back.has(name) or @has_spent(plan, name)
+  }
+
+  memory >= plan.megabytes.first and any name in plan.strategies {
+    not @has_spent(plan, name)
+      and @track(name).megabytes < memory
+      and (only_held_back_are_left or not held_back.has(name))
   }
 }
 
@@ -99,6 +114,12 @@ pub fn Progress.next_step(
 ) -> Step? {
   // A case is given up only when every strategy is spent.
   claim if memory is none { (result is none) == @is_spent(plan) }
+
+  // A worker is refused only for want of memory, and never gets more than it has.
+  claim if memory is some(amount) {
+    (result is not none) == @has_step_within(plan, held_back, amount)
+      and if result is some(step) { step.megabytes <= amount }
+  }
 
   // A strategy that's held back goes only when each of the others is spent.
   claim if result is some(step) and held_back.has(step.strategy) {

@@ -181,6 +181,10 @@ pub spec fn State.is_escalation(self, next: Attempt) -> Bool {
   }
 }
 
+pub spec fn State.gives_at_most(self, id: AttemptId, megabytes: Int) -> Bool {
+  @attempts.row(id) is some(attempt) and attempt.step.megabytes <= megabytes
+}
+
 // ## The boundary
 
 // A standing result at the case's point has this verdict, and none at another point implies that.

@@ -367,6 +367,16 @@ pub fn State.start_attempt(
         == attempt.step
   }
 
+  // The worker gets no more memory than it has, and no less than the family's first amount.
+  claim if succeeds and result is some(attempt) {
+    (if memory is some(amount) { attempt.step.megabytes <= amount })
+      and (old @families).row(attempt.case.0) is some(stored)
+      and attempt.step.megabytes >= stored.plan.megabytes.first
+  }
+
+  // Turning a worker away changes nothing.
+  claim if succeeds and result is none { identical(self, old self) }
+
   // A settled case is only handed out for a recheck.
   claim if succeeds and result is some(attempt) and (old @cases).row(attempt.case) is some(case) {
     case.has_recheck or case.status() is :waiting
@@ -376,7 +386,7 @@ pub fn State.start_attempt(
   claim if succeeds and result is some(attempt) and not (old self).has_recheck(attempt.case) {
     every key: CaseKey {
       if (family is none or family == key.0) and (old self).has_recheck(key) {
-        not (old self).is_waiting(key)
+        not (old self).is_waiting_for(key, memory)
       }
     }
   }
@@ -393,7 +403,7 @@ pub fn State.start_attempt(
 
   claim if succeeds and result is none {
     every key: CaseKey {
-      if family is none or family == key.0 { not (old self).is_waiting(key) }
+      if family is none or family == key.0 { not (old self).is_waiting_for(key, memory) }
     }
   }
 
