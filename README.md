@@ -71,7 +71,7 @@ Cases carry on from the budgets that they've already tried, so use it to revive 
 ### Working
 | Request | Reply |
 |-|-|
-| `NEXT worker [family]` | `OK id family strategy seconds megabytes point`, or `OK none` if no case is waiting now |
+| `NEXT worker [family] [memory=12000MB]` | `OK id family strategy seconds megabytes point`, or `OK none` if no case that it can be given is waiting now |
 | `ALIVE id` | `OK continue`, or `OK stop` and the reason: `settled`, `overdue` or `reported` |
 | `REPORT id outcome [note]` | `OK`. The outcome is `success`, `failure`, `out_of_time`, `out_of_memory` or `crashed` |
 
@@ -79,6 +79,13 @@ A worker enforces its own budgets, and the seconds are by the wall clock. It sho
 once a minute, on any connection. After five minutes of silence, its lease on the case lapses.
 `settled` means that the answer is no longer needed. `overdue` means that it's five minutes past its
 budget, and should report `out_of_time`. A report is accepted however late it is.
+
+`memory=` says how much the worker has, for that request alone. It's a whole number from 1 to
+1000000000 and then `MB`, and anything else gets `ERR budget`. A larger memory budget is lowered to
+that amount, which is then the attempt's budget, and is what's doubled if it runs out. The worker gets
+no case of a family whose first amount is larger, and no strategy that has already run out of that much
+on the case. It gets another of the case's strategies if one may go, or else the next case in the
+queue. The case that it passed over stays `waiting` for a larger worker. Rechecks work the same way.
 
 A lapse counts as one crash of that strategy on that case, since the case may have killed its worker.
 It changes no budget and adds no report, and the case goes back in the queue unless it's now
@@ -147,6 +154,10 @@ about 40 ms, or a few seconds if it settles most of them, and other writes wait 
 Withdrawing one takes up to about 2 s there, with 3,000 other results, which slow/withdraw.py times.
 Opening or cancelling 100,000 rechecks takes about as long.
 
+A NEXT with `memory=` passes over a family that's too large all at once, and takes up to about 50 ms
+with 10,000 families. It passes over the cases that have run out of that much one by one, which takes
+about 70 ms for each 100,000, or 300 ms if they're rechecks, and other writes wait meanwhile.
+
 The queue goes from the middle of a family outward by halving, so that early results settle many
 cases. That saves little where parameters have only two values. With twelve of those, and success
 wherever at most ten are 1, all 4,096 cases are computed, though far fewer would imply the rest.
@@ -187,18 +198,22 @@ so. Most of the promises below follow from that (src/promises.stet).
   report. So it's never counted beside that attempt's reported crash.
 - An unsettled case that nobody holds a lease on is exhausted if its family's current plan has no
   step left for it, and is waiting otherwise.
-- NEXT picks a case whenever a case or a recheck is waiting in the families that were asked for. That
-  case is unsettled or has an open recheck, and nobody else holds a lease on it.
+- NEXT picks a case whenever a case or a recheck is waiting in the families that were asked for, and
+  the worker has the memory for it or named none. That case is unsettled or has an open recheck, and
+  nobody else holds a lease on it. If it picks none, it changes nothing.
 - An attempt's budgets are within the current plan, and larger than any that's been reported to run
   out for that strategy and case. Each is double the largest that the case records as too small, as
-  far as the plan allows.
+  far as the plan and the worker's memory allow.
+- An attempt has no more memory than its worker named. Reading that amount from the line is only
+  tested.
 - ALIVE decides `settled` exactly when the attempt hasn't reported and its case is computed or
   skipped, with no open recheck. If it decides `continue`, the lease is set to end five minutes later.
 
 **Proved about rechecks:**
 - Opening or cancelling one changes nothing else about any case.
 - An open one is in the queue exactly when nobody holds its case and the plan has a step left for it.
-  NEXT then picks no case without a recheck, if it was asked for that family or for any.
+  NEXT then picks no case without a recheck, if it was asked for that family or for any, unless the
+  worker lacks the memory for the recheck.
 - A strategy that has answered the case, even if that was withdrawn, goes only when each that hasn't
   is spent.
 - A new success or failure ends its own case's recheck and no other. No other report ends one.
@@ -232,5 +247,5 @@ is a standing result that implies it, and each case's count of workers follows i
 - The limits on families and cases, and that confirmed writes survive crashes and power failures.
 
 The tests include workers that act at the same time, and a plain model of two families whose plans
-change, and whose results are rechecked and withdrawn. The model is also played against the whole
-program, with kills and power failures.
+change, whose workers may be short of memory, and whose results are rechecked and withdrawn. The model
+is also played against the whole program, with kills and power failures.
