@@ -164,7 +164,9 @@ wherever at most ten are 1, all 4,096 cases are computed, though far fewer would
 
 ## What's proved, and what isn't
 A new server's state is proved to be valid (src/validity.stet), and every change is proved to keep it
-so. Most of the promises below follow from that (src/promises.stet).
+so. Most of the promises below follow from that (src/promises.stet). They're about the code that
+carries out a request. Reading the request, passing it to that code and writing the reply are only
+tested, except where a promise says otherwise.
 
 **Proved about results:**
 - A case is skipped only when a standing result in its family implies its outcome under the declared
@@ -174,67 +176,70 @@ so. Most of the promises below follow from that (src/promises.stet).
   CANCEL never do.
 - A REPORT's words are parsed as the attempt and the outcome that they name, whatever words follow.
   Reading the line, shortening it and cleaning its note are only tested.
-- Recording a report on a known attempt keeps its outcome, even if it's late or contradicts another,
-  and adds no other. No change alters or removes a stored report or withdrawal, a case's point, its
-  evidence from standing results, or a family's rule.
-- A standing result is evidence for its own case under either rule, and in a monotone family, for
-  every case that it implies. A withdrawn one is evidence for none.
+- A report on a known attempt stores its outcome and no other, even if it's late or contradicts another.
+- A standing result always counts at its own case, and in a monotone family, at every case that it
+  implies. A withdrawn one counts nowhere.
+- A stored report or withdrawal, a case's point and a family's rule are never changed or removed.
 - Any result can be withdrawn, only by WITHDRAW, which withdraws no other. That changes no case's
   tries, budgets, crashes, workers or recheck. Repeating it, or the report, changes nothing.
 - If two standing results are opposite at one case, or by the monotone rule, both of their cases are
   flagged. A case is flagged only if standing results imply both verdicts for it.
-- The lookups behind CONFLICTS find exactly the flagged cases, and pair every standing result at each
-  with one that implies the opposite. The one behind a monotone BOUNDARY finds exactly the cases with
-  the largest standing successes and the smallest standing failures. Writing their rows is only tested.
+- CONFLICTS finds exactly the flagged cases, and pairs every standing result at each with one that
+  implies the opposite.
+- A monotone BOUNDARY finds exactly the cases with the largest standing successes and the smallest
+  standing failures.
 
 **Proved about unfinished cases:**
-- A reported setback is recorded on its own case, once, and changes no other. A PLAN reaches every
-  case in its family, forgives their crashes and lapses, and keeps the budgets that they ran out of.
+- A report of `out_of_time`, `out_of_memory` or `crashed` counts once, on its own case and no other.
+- A PLAN reaches every case in its family, forgives their crashes and lapses, and remembers the budgets
+  that they ran out of.
 - Ending silent workers' leases counts a lapse for just the attempts that lose them. ALIVE counts
   none. Neither changes any case's budgets or reported crashes.
 - `OK continue` or a new report takes back that attempt's lapse, and no other's. Any other reply to
   ALIVE takes back none.
 - A lapse counts once, on its own case and strategy, and only while its attempt has no lease and no
   report. So it's never counted beside that attempt's reported crash.
-- An unsettled case that nobody holds a lease on is exhausted if its family's current plan has no
-  step left for it, and is waiting otherwise.
-- NEXT picks a case whenever a case or a recheck is waiting in the families that were asked for, and
-  the worker has the memory for it or named none. That case is unsettled or has an open recheck, and
-  nobody else holds a lease on it. If it picks none, it changes nothing.
+- An unsettled case that nobody holds a lease on is exhausted if its family's current plan has nothing
+  left to try, and is waiting otherwise.
+- NEXT picks a case whenever a case or a recheck that fits the worker is waiting in the families that
+  were asked for. If it picks none, it changes nothing. Every case fits a worker that names no memory.
+  Otherwise the worker needs the family's first amount, and more than has run out on the case for
+  some strategy that hasn't been dropped, and that no recheck holds back.
+- The case that NEXT picks is unsettled or has an open recheck, and nobody else holds a lease on it.
 - An attempt's budgets are within the current plan, and larger than any that's been reported to run
   out for that strategy and case. Each is double the largest that the case records as too small, as
   far as the plan and the worker's memory allow.
-- An attempt has no more memory than its worker named. Reading that amount from the line is only
-  tested.
+- An attempt has no more memory than its worker named.
 - ALIVE decides `settled` exactly when the attempt hasn't reported and its case is computed or
   skipped, with no open recheck. If it decides `continue`, the lease is set to end five minutes later.
 
 **Proved about rechecks:**
 - Opening or cancelling one changes nothing else about any case.
-- An open one is in the queue exactly when nobody holds its case and the plan has a step left for it.
-  NEXT then picks no case without a recheck, if it was asked for that family or for any, unless the
-  worker lacks the memory for the recheck.
-- A strategy that has answered the case, even if that was withdrawn, goes only when each that hasn't
-  is spent.
+- An open one is waiting exactly when nobody holds its case and the plan has something left to try.
+- Among the waiting cases that fit the worker, in the families that it asked for, rechecks go first.
+- While one is open, it holds back each strategy that has answered the case, even if that was
+  withdrawn, until the others have nothing left to try.
 - A new success or failure ends its own case's recheck and no other. No other report ends one.
 
 It's also proved that with TOKENS set, on any address, no request is run before the connection has
-passed the check of its token. That check itself, and reading the tokens, are only tested.
+passed the check of its token. That check itself, and reading the tokens, are only tested. An empty
+TOKENS counts as not set, so a server on the loopback address then asks nobody for a token.
 
-**Where the proofs stop.** They take the store's word for how its tables behave, and say nothing of
-a request that panics, which saves nothing. They don't check the data that's read from disk, so they
-assume that this program wrote it. They take each case's point as given. The store refuses to start
-on a damaged file, but it takes one that's been cut short for a crash, logs that, and carries on
-without the results that were cut off.
+**Where the proofs stop:**
+- They say nothing of a request that panics or runs out of memory, which saves nothing. On a small
+  server, that can happen to a report or a withdrawal in a large family, even within the advice under
+  Limits (see REVIEWS.md).
+- They assume that the store's tables work, that each case was given the right point, and that the
+  data on disk is what this program wrote.
+- The server refuses to start on a damaged file, with one exception. If it didn't stop cleanly and the
+  file has been cut short, it carries on without the results that were cut off.
 
-**Checked on every change as well,** which isn't saved if the check fails: no report,
-withdrawal, case or standing evidence is lost, no family's rule changes, each changed case's evidence
-is a standing result that implies it, and each case's count of workers follows its leases.
+**Checked on every change as well.** A change isn't saved unless:
+- It loses no report, withdrawal or case, and changes no family's rule.
+- Each case that it changes keeps the verdicts that standing results gave it, and gains none without one.
+- Each case's count of workers matches its leases.
 
 **Only tested:**
-- Parsing, apart from a report's attempt and outcome, and the text of every reply and listing.
-- That each request is passed to the proved code that carries it out. For REPORT, it's proved that
-  the outcome is stored.
 - That a family has each combination of its parameters once, and an independent one's BOUNDARY.
 - The order of the queue and whose turn it is among the strategies, except as above.
 - That the result which takes a withdrawn one's place is the first that arrived.
