@@ -63,3 +63,64 @@ README.md or NOTES.md names or implies each of these. I saw them all, and they c
   second server on the same data through a link.
 - A data folder that's removed or swapped while in use. Writes get `ERR down`, though one that was sent
   at once after a swap was confirmed, and went to the folder that had been moved away.
+
+## 2027-01-07, a second review, at 2c8154e
+The code is as it was for the review above, so its findings stand. This one looked elsewhere.
+
+### Bug
+**Withdrawing a batch of results from a large independent family takes minutes.** Send:
+
+    QUEUE f independent a 99999s 1MB n=1..400 d=1..250
+    NEXT w                      100,000 times
+    REPORT ID success           for each of them
+    WITHDRAW ID success bug     for every hundredth, one after another, as after finding a bad worker
+
+- Right answer: the 1,000 withdrawals take seconds at most. Each changes just one case, since the
+  family is independent, and storing the last 1,000 results took 0.26 s. README.md gives a cost for
+  withdrawals only in monotone families.
+- What it did: they took 386 s, with two other servers busy on the machine's four cores. On a quiet
+  machine each took 0.27 s, which is 4.5 minutes for the batch. The answers were right. Meanwhile
+  another worker's ALIVE took up to 0.6 s.
+- Each takes 8 ms in a finished family of 5,000 cases, and 50 ms in one of 20,000. Sending them at
+  once doesn't help: 100 connections took 34 s for 100.
+
+### For the owner to decide
+I saw each of these, and they could hurt, but none breaks a stated rule.
+- **A clock that's briefly ahead can exhaust a case.** Queue `f independent a 3600s 1MB n=1`, and set
+  the clock forward two hours, a minute into the attempt. ALIVE gets `OK stop overdue`, so the worker
+  reports `out_of_time`, and the whole hour counts as too little. Putting the clock right and repeating
+  the PLAN leaves the case `exhausted`. Only a larger budget revived it. NOTES.md names the early stop,
+  but not that it uses up the budget.
+- **Setting the clock back lets a hung worker keep its case.** An attempt with a budget of 1 s began
+  while the clock was 30 days ahead. Once that was put right, it still got `OK continue` 29 days later.
+- **A worker that keeps getting `ERR busy` loses its case.** With `STET_MEMORY=256MB`, 838 open
+  connections filled the server. A worker that connected for an ALIVE every 55 s was refused each time,
+  and after five minutes its case went to another. With a hard limit of 1,024 open files, a 1 GB server
+  takes only 448 connections, where README.md says about 3,000. Its log does say why.
+- **Attempts can fill a server, and README.md gives no size for them.** Each took about 220 bytes. With
+  `STET_MEMORY=128MB` and only 10,000 cases, NEXT began to get `ERR down` after 364,000 attempts. That
+  reply says to try later, and only the log says that memory is full. A restart made some room.
+- **One withdrawal in a monotone family can take 12 s,** and other writes wait for it. README.md's 2 s
+  is for 3,000 results. I queued `p0=0..2` and 15 parameters of `0..1`, with success wherever the sum
+  is at most 9, which took 81,470 results. Withdrawing a wrong success at the largest point then took
+  8.7 s, and 12.5 s after rechecking the boundary's successes twice.
+- **A script that sends many reads without waiting holds up everyone.** 100,000 `CASE` lines, or 600
+  `BOUNDARY` lines, on a family of 100,000 cases kept another caller's CASE waiting for 5 s.
+
+### What I tried, and found right
+- Upgrades: 60 random histories through the builds at 056675e, 53cc2f3 and 554c4d4, and then this one,
+  with kills between. The listings carried over, and withdrawing old results gave the right verdicts.
+  Going back, the first two refuse the data. The third opens it correctly, though NOTES.md says that an
+  older server can't.
+- The clock, on the simulated one: set back by 30 s to 20 years, with and without a restart, a lease
+  lapsed within the stated times. Nothing panicked with it 100 years ahead.
+- 40 kills and stops during or just after a report or a withdrawal that changes much of a family of
+  100,000. Each was saved whole or not at all, and no confirmed one was lost.
+- 25 copies of the data folder made while it was in use. Each started, with at least as many results as
+  had been confirmed. Two servers started from one copy gave different ids.
+- 100,000 leases lapsing together in real time, and 6,000 on a server whose memory was full.
+- Notes that look like HTTP in a connection's first line, and callers that hang up as soon as they've
+  sent a report. Odd forms of TOKENS, `--listen`, `--data`, numbers and names. 1,000 strangers holding
+  connections didn't keep out a caller with a token.
+- A caller that stops reading a long listing, or stops partway through a line, is disconnected well
+  before ten minutes. NOTES.md doesn't list those two closings, but a cut listing has no `OK`.
