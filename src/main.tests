@@ -238,6 +238,16 @@ test "with tokens, nothing is run until a client has given one, wherever the ser
   })
 }
 
+// This is what `TOKENS=$(cat tokens)` gives when the file is missing.
+test "an empty TOKENS is refused, wherever the server would listen" {
+  address = each("127.0.0.1:8090", "localhost:8090", "0.0.0.0:8090")
+  scenarios.run(main, autostart: false, () => {
+    ended = scenarios.run_command("TOKENS= --listen {address}")
+    expect ended.exit_code == 2 and ended.stderr.contains("TOKENS")
+    expect ended.stdout.is_empty()
+  })
+}
+
 // This runs many times, each with a different fault inside `simulate`: a crash, a power loss, a
 // full disk or a failed sync, at each write and sync in turn.
 test "whatever fails, a result and its skips are saved together, and a confirmed one is kept" {
