@@ -3,8 +3,7 @@
 // A queue that hands algebra computations to workers. README.md describes its protocol.
 import cli
 import net
-import settings
-import system
+import system { Env }
 import tasks
 import server/config { Tokens }
 import server/listener
@@ -48,8 +47,8 @@ fn main() {
   }
 }
 
-// With TOKENS set, every connection is handled with tokens, wherever the server listens. A caller
-// on the loopback address may have come through a tunnel.
+// If TOKENS is in the environment at all, every connection is handled with tokens, wherever the
+// server listens. A caller on the loopback address may have come through a tunnel.
 claim before talk.handle_connection(_, tokens) {
-  tokens is not none or settings.has("TOKENS") returned false
+  tokens is not none or any Env.names() returned names { not names.has("TOKENS") }
 }
