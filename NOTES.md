@@ -19,7 +19,7 @@
 7. Within the limit on its line, a report's note never decides whether its outcome is stored, or
    which outcome that is.
 8. Silence never uses up a budget, and one attempt never counts as more than one crash at a time.
-9. With TOKENS set, nothing runs without a valid token, on any address.
+9. If TOKENS is set at all, nothing runs without a valid token, on any address.
 10. A withdrawn result stays on record, and never settles, skips or contradicts anything again. Every
     standing result still counts in full.
 11. Only WITHDRAW stops a result from counting, and only the result that it names.

@@ -13,7 +13,8 @@ To serve other machines, set `TOKENS=name:token,…` in its environment, with 16
 in each token, and no spaces. It won't listen beyond this machine without them. With TOKENS set, each
 connection has to begin with `AUTH token`, wherever the server listens. Any token allows every
 command, and nothing is encrypted, so use a network that you trust or a tunnel. Set TOKENS behind a
-tunnel too, since its callers arrive on the loopback address.
+tunnel too, since its callers arrive on the loopback address. If TOKENS is empty or can't be read, the
+server refuses to start, with exit code 2.
 
 ## An example
 Connect with any line-based client, such as `nc`. The server's lines are indented here, and `ID1`
@@ -221,9 +222,8 @@ tested, except where a promise says otherwise.
   withdrawn, until the others have nothing left to try.
 - A new success or failure ends its own case's recheck and no other. No other report ends one.
 
-It's also proved that with TOKENS set, on any address, no request is run before the connection has
-passed the check of its token. That check itself, and reading the tokens, are only tested. An empty
-TOKENS counts as not set, so a server on the loopback address then asks nobody for a token.
+It's also proved that if TOKENS is set at all, on any address, no request is run before the connection
+has passed the check of its token. That check itself, and reading the tokens, are only tested.
 
 **Where the proofs stop:**
 - They say nothing of a request that panics or runs out of memory, which saves nothing. On a small

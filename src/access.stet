@@ -2,12 +2,16 @@
 import addr
 import net
 import settings
+import system { Env }
 import server/auth_throttle
 import server/config { Tokens }
 
 // Returns none if no token is needed, which is only allowed where other machines can't connect.
 pub fn tokens_for(host: Str) -> Tokens? {
   if settings.has("TOKENS") { return config.tokens_from_env("TOKENS") }
+
+  // `settings` takes an empty variable for one that isn't set.
+  if Env.names().has("TOKENS") { fail config.exit_error(2, "TOKENS is set, but it's empty") }
   if not is_local(host) {
     fail config.exit_error(2, "set TOKENS to listen where other machines can connect")
   }
