@@ -689,6 +689,68 @@ test "a NEXT with a bad amount of memory changes nothing, and leaves the connect
   })
 }
 
+// Queues the family f, whose one case then runs out of 512 MB, and may be given 64 GB.
+fn with_large_case(seconds: Str, scenario: fn()) {
+  with_server(() => {
+    expect call("QUEUE f independent a {seconds} 512..65536MB n=1") == "OK 1"
+    expect call("REPORT {take_job("w")} out_of_memory") == "OK"
+    scenario()
+  })
+}
+
+// Takes the one case, which has to come with this step, and returns the attempt's id.
+fn take_step(request: Str, step: Str) -> Text {
+  (id, task) = call(request).trim_prefix("OK ").cut(' ')
+  expect task == "f {step} n=1"
+  id
+}
+
+fn crash(request: Str, step: Str) {
+  expect call("REPORT {take_step(request, step)} crashed") == "OK"
+}
+
+const laptop = "NEXT laptop memory=600MB"
+
+test "a case that crashes on a laptop waits for a worker with the memory that it's due" {
+  with_large_case("1s", () => {
+    for _ in 0..3 { crash(laptop, "a 1 600") }
+    power_loss()
+    start([])
+    expect_case("case waiting unknown 4 n=1")
+    expect call("NEXT laptop memory=1023MB") == "OK none"
+
+    for _ in 0..3 { crash("NEXT big memory=1024MB", "a 1 1024") }
+    expect_case("case exhausted unknown 7 n=1")
+    expect call("PLAN f a 1s 512..65536MB") == "OK"
+    _ = take_step(laptop, "a 1 600")
+  })
+}
+
+test "any three crashes end lowered budgets, and only three in full end the strategy" {
+  with_large_case("1s", () => {
+    for _ in 0..2 { crash("NEXT big", "a 1 1024") }
+    crash(laptop, "a 1 600")
+    expect call(laptop) == "OK none"
+    crash("NEXT big", "a 1 1024")
+    expect_case("case exhausted unknown 5 n=1")
+  })
+}
+
+test "a laptop's lapses count as its crashes do, and can be taken back" {
+  with_large_case("9999..99999s", () => {
+    ids = List.filled_by(3, _ => {
+      id = take_step(laptop, "a 9999 600")
+      wait(310s)
+      id
+    })
+
+    expect_case("case waiting unknown 4 n=1")
+    expect call(laptop) == "OK none"
+    expect call("REPORT {ids[2]} out_of_time") == "OK"
+    _ = take_step(laptop, "a 19998 600")
+  })
+}
+
 // Each start of the program needs a new connection.
 type Program { starts: Int = 1 }
 
