@@ -245,6 +245,24 @@ test "however a case kills its workers, it gets just three for each strategy" (d
   expect server.rows("CASES f") == ["case exhausted unknown 6 n=1"]
 }
 
+type Memory = Int where 500 <= it <= 1_100
+
+test "only workers with all that's due can use up a case, and smaller ones get just three tries" (
+  workers: List<(Memory, Bool)>,
+) {
+  var server = session_after(["QUEUE f monotone a 9999s 512..65536MB n=1"])
+  server.report(server.next(), "out_of_memory")
+  var in_full = 0, lowered = 0
+  for (memory, goes_silent) in workers {
+    job = server.try_next("NEXT w memory={memory}MB") else continue
+    if memory >= 1_024 { in_full += 1 } else { lowered += 1 }
+    if goes_silent { server.wait(6m) } else { server.report(job, "crashed") }
+  }
+
+  expect lowered <= 3
+  expect in_full + server.drain(_ => "crashed").size == 3
+}
+
 test "no number of network outages condemns a case whose workers come back" {
   var server = session_after(["QUEUE f monotone a 9999s 1..64MB n=1"])
   for megabytes in [1, 2, 4, 8, 16, 32, 64] {

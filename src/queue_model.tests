@@ -61,6 +61,7 @@ type Given {
   strategy: Text,
   seconds: Int,
   megabytes: Int,
+  is_lowered: Bool,  // Its worker's memory made its budget less than was due.
   started: Moment,
   last_heard: Moment?,  // This is none once it no longer holds its case.
   outcomes: List<Text> = [],
@@ -127,12 +128,18 @@ fn Family.is_on_boundary(self, answer: Answer) -> Bool {
 
 // ## What still needs a worker
 
+fn Case.crashes(self, strategy: Str) -> List<Given> {
+  @jobs.filter(job => {
+    has_crashed = job.is_missing or (job.outcomes.has("crashed") and not job.is_forgiven)
+    job.strategy == strategy and has_crashed
+  })
+}
+
 // Returns none if the strategy is spent.
 fn Case.next_budget(self, plan: Plan, strategy: Str) -> (Int, Int)? {
-  var seconds = plan.seconds.0, megabytes = plan.megabytes.0, crashes = 0
+  var seconds = plan.seconds.0, megabytes = plan.megabytes.0
   for job in @jobs {
     if job.strategy != strategy { continue }
-    if job.is_missing or (job.outcomes.has("crashed") and not job.is_forgiven) { crashes += 1 }
     if job.outcomes.has("out_of_time") {
       if job.seconds >= plan.seconds.1 { return none }
       seconds = max(seconds, job.seconds * 2)
@@ -144,7 +151,7 @@ fn Case.next_budget(self, plan: Plan, strategy: Str) -> (Int, Int)? {
     }
   }
 
-  if crashes >= 3 { return none }
+  if @crashes(strategy).count(job => not job.is_lowered) >= 3 { return none }
   (min(seconds, plan.seconds.1), min(megabytes, plan.megabytes.1))
 }
 
@@ -176,6 +183,7 @@ fn Case.turn_among(self, plan: Plan, strategies: [Text], memory: Int?) -> (Text,
     })
 
     if megabytes < plan.megabytes.0 or is_repeat { continue }
+    if megabytes < due and @crashes(strategy).size >= 3 { continue }
     turn = (strategy, seconds, megabytes)
     fewest = tries
   }
@@ -358,7 +366,17 @@ fn Model.ask(edit self, edit server: any Server, only: Int?, memory: Int? = none
   (strategy, seconds, megabytes) =
     case.next_turn(family.plan, memory) else panic("the plan was spent")
   expect reply == "OK {id} {name} {strategy} {seconds} {megabytes} {point}"
-  case.jobs.push(Given { id, strategy, seconds, megabytes, started: now, last_heard: now })
+  is_lowered = case.next_budget(family.plan, strategy)?.1 != megabytes
+  case.jobs.push(Given {
+    id,
+    strategy,
+    seconds,
+    megabytes,
+    is_lowered,
+    started: now,
+    last_heard: now,
+  })
+
   @places.push(place)
 }
 
@@ -536,6 +554,42 @@ fn play_small_workers(edit server: any Server, steps: Int) {
   model.compare(edit server)
 }
 
+// Doubling soon takes these past what most workers have, and seldom to their largest amounts.
+const plans_for_crashes: List<Plan> = [
+  Plan { strategies: ["a"], seconds: (9_999, 9_999_999), megabytes: (4, 999) },
+  Plan { strategies: ["a", "b"], seconds: (9_999, 9_999_999), megabytes: (4, 14) },
+]
+
+// Plays a few cases whose workers mostly crash or go silent, and seldom have all that's due.
+pub fn play_crashing_workers(edit server: any Server, steps: Int) {
+  var model = Model {}
+  model.queue(edit server, "f", 1, 2)
+  model.replan(edit server, 0, sim.one_of(plans_for_crashes))
+  for _ in 0..4 {
+    model.ask(edit server, none)
+    model.report(edit server, model.places[model.places.size - 1], "out_of_memory")
+  }
+
+  for _ in 0..steps {
+    place = model.some_job()
+    match Sim.below(40) {
+      0..=15 => model.ask(edit server, none, 4 + Sim.below(14))
+      16..=25 => model.report(edit server, place, "crashed")
+      26..=32 => model.wait(edit server)
+      33 | 34 => model.call_in(edit server, place)
+      35 => model.report(edit server, place, sim.one_of(setbacks))
+      36 => model.report(edit server, place, sim.one_of(verdicts))
+      37 => model.recheck(edit server, 0, sim.one_of(model.families[0].cases).cell, is_open: true)
+      38 => model.replan(edit server, 0, sim.one_of(plans_for_crashes))
+      else => if server.restart() { model.restarted = server.time() }
+    }
+
+    model.families[0].compare_cases(edit server)
+  }
+
+  model.compare(edit server)
+}
+
 fn play_in_memory(answer_odds: Int) {
   var server = Session {}
   simulate(() => play(edit server, 120, answer_odds))
@@ -566,4 +620,10 @@ test "the server agrees with the model, where workers are short of memory" {
   set_time_limit(120s)
   var server = Session {}
   simulate(() => play_small_workers(edit server, 120))
+}
+
+test "the server agrees with the model, where workers that are short of memory crash" {
+  set_time_limit(120s)
+  var server = Session {}
+  simulate(() => play_crashing_workers(edit server, 120))
 }
