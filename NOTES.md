@@ -1,9 +1,7 @@
 # Notes
 
 ## Open questions about the spec
-- Should a strategy be tried again with no more memory than it has already run out of? The ticket for
-  `memory=` lowers any budget to the worker's amount, but rule 5 forbids such a repeat, and was kept.
-  That worker gets another of the case's strategies, or another case, or `OK none`.
+None.
 
 ## Rules that must always hold
 1. Running out of time or memory, crashing or going silent is never recorded as a success or a
@@ -26,6 +24,8 @@
 12. A recheck that runs out of budget, crashes, goes silent or is cancelled changes no verdict.
 13. No worker is given a memory budget larger than it said it has.
 14. A NEXT that names no memory is limited by none, whatever was named before.
+15. A case is never exhausted by crashes on less memory than it was due, and never goes round small
+    workers forever.
 
 ## Other rules that a user would notice
 - A point is smaller than another if none of its parameters is larger, so `n=2 d=5` and `n=5 d=2` say
@@ -38,11 +38,13 @@
   many cases.
 - Among a case's strategies, the one with the fewest tries goes next, and ties go by the plan's order.
   Only an open recheck holds back those that have answered. A withdrawal alone doesn't.
-- A worker's memory passes over each strategy that has run out of that much or more on the case, so
-  another may go out of turn. It never lets a strategy that a recheck holds back go early.
+- A worker's memory passes over each strategy that it's too small for on the case, so another may go
+  out of turn. It never lets a strategy that a recheck holds back go early.
 - A case that no worker has the memory for stays `waiting`, and holds up no other, even if it's a
   recheck. A family's first amount is that of its current plan.
-- A crash or a lapse counts as usual when the attempt's memory was lowered.
+- Whether an attempt was lowered is fixed when it's handed out, whatever is due later. One that was
+  saved by a server which didn't record that counts as not lowered.
+- A lowered attempt that runs out of time uses up that budget as usual.
 - A worker that holds a case when its recheck opens carries on, and the recheck is `running`. Any new
   answer at that case ends the recheck, even from an attempt that began before it. An answer that only
   implies the case doesn't, and nor does a repeated report.

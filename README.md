@@ -63,7 +63,8 @@ parameters' values, and replies with the number of cases.
 - The **strategies** are names that your workers understand. They take turns on each case.
 - The **budgets** give the first amount and the largest, as in `1..3600s 512..8192MB`. When a
   strategy runs out of one on a case, its next attempt gets twice as much. It's dropped for that
-  case when it runs out of the largest, or has crashed three times, counting lapsed leases.
+  case when it runs out of the largest, or has crashed three times with all the memory that it was
+  due, counting lapsed leases.
 - A **parameter** has rising whole numbers, as in `n=1..40` or `p=2,3,5..7`.
 
 `PLAN family strategies seconds megabytes` replaces those three, and forgives crashes and lapses.
@@ -87,6 +88,10 @@ that amount, which is then the attempt's budget, and is what's doubled if it run
 no case of a family whose first amount is larger, and no strategy that has already run out of that much
 on the case. It gets another of the case's strategies if one may go, or else the next case in the
 queue. The case that it passed over stays `waiting` for a larger worker. Rechecks work the same way.
+
+An attempt is *lowered* if its worker's memory made its budget less than was due. A crash on one never
+counts toward dropping its strategy. But once a strategy has three crashes on a case, lowered or not,
+it gets no more lowered budgets there, and waits for a worker with the amount due.
 
 A lapse counts as one crash of that strategy on that case, since the case may have killed its worker.
 It changes no budget and adds no report, and the case goes back in the queue unless it's now

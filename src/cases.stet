@@ -200,8 +200,8 @@ pub spec fn Case.differs_only_in_progress(self, other: Case) -> Bool {
   identical(self, Case { ..other, progress: @progress, is_exhausted: @is_exhausted })
 }
 
-pub fn Case.set_lapsed(edit self, plan: Plan, strategy: Name, id: AttemptId, is_lapsed: Bool) {
-  @progress.set_lapsed(strategy, id, is_lapsed)
+pub fn Case.set_lapsed(edit self, plan: Plan, step: Step, id: AttemptId, is_lapsed: Bool) {
+  @progress.set_lapsed(step, id, is_lapsed)
   @is_exhausted = @progress.next_step(plan) is none
 }
 

@@ -118,7 +118,7 @@ spec fn State.changes_only_progress(self, earlier: State, key: CaseKey) -> Bool 
 // Whether this attempt's silence counts as a crash.
 spec fn State.counts_lapse(self, id: AttemptId) -> Bool {
   @attempts.row(id) is some(attempt)
-    and @progress_at(attempt.case).has_lapse(attempt.step.strategy, id)
+    and @progress_at(attempt.case).has_lapse(attempt.step.strategy, attempt.step.is_lowered, id)
 }
 
 // Every case has the tries, spent budgets and reported crashes that it had in the earlier state.

@@ -3,8 +3,9 @@
 import server/store
 import ./names { AttemptId, Name }
 
-// A strategy is dropped for a case once it has crashed on it this many times. A lapsed lease counts
-// as a crash, since a worker that the system has killed can't report.
+// Once a strategy has crashed on a case this many times, its budget is no longer lowered there.
+// It's dropped once it has done so with all the memory that it was due. A lapsed lease counts as a
+// crash, since a worker that the system has killed can't report.
 const max_crashes = 3
 
 // Seconds or megabytes. The limit is over 30 years, or a petabyte.
@@ -24,7 +25,12 @@ pub fn Plan.describe(self) -> Text {
 }
 
 // What one attempt is given.
-pub data Step { strategy: Name, seconds: Amount, megabytes: Amount }
+pub data Step {
+  strategy: Name,
+  seconds: Amount,
+  megabytes: Amount,
+  is_lowered: Bool = false,  // Its worker had less memory than was due.
+}
 
 pub fn Step.describe(self) -> Text { "{@strategy} {@seconds} {@megabytes}" }
 
@@ -38,6 +44,14 @@ data Track {
   megabytes: Exceeded = 0,
   crashes: Int = 0,                // those that were reported
   lapses: Set<AttemptId> = Set(),  // the attempts whose silence counts as a crash
+
+  // Attempts that were lowered are counted here instead.
+  lowered_crashes: Int = 0,
+  lowered_lapses: Set<AttemptId> = Set(),
+}
+
+fn Track.may_be_lowered(self) -> Bool {
+  @crashes + @lapses.size + @lowered_crashes + @lowered_lapses.size < max_crashes
 }
 
 // How all the strategies have done on one case.
@@ -70,13 +84,28 @@ pub fn Plan.starts_within(self, memory: Amount?) -> Bool {
   amount >= @megabytes.first
 }
 
-// Whether it also has more than the strategy has run out of.
+// Whether it also has more than the strategy has run out of, and all that's due if that can't be
+// lowered.
 fn Plan.can_lower_to(self, memory: Amount?, track: Track) -> Bool {
   amount = memory else return true
-  @starts_within(memory) and amount > track.megabytes
+  @starts_within(memory)
+    and amount > track.megabytes
+    and (track.may_be_lowered() or amount >= @megabytes.after(track.megabytes))
 }
 
-// The strategy has run out of the most that the plan allows, or has crashed or lapsed three times.
+// The memory that a worker with plenty would be given.
+spec fn Progress.due(self, plan: Plan, name: Name) -> Int {
+  (2 * @track(name).megabytes).clamp(plan.megabytes.first, plan.megabytes.most)
+}
+
+// Reported or lapsed, and lowered or not.
+spec fn Progress.all_crashes(self, name: Name) -> Int {
+  track = @track(name)
+  track.crashes + track.lowered_crashes + track.lapses.size + track.lowered_lapses.size
+}
+
+// The strategy has run out of the most that the plan allows, or has crashed or lapsed three times
+// on attempts that weren't lowered.
 spec fn Progress.has_spent(self, plan: Plan, name: Name) -> Bool {
   @track(name).seconds >= plan.seconds.most
     or @track(name).megabytes >= plan.megabytes.most
@@ -87,7 +116,8 @@ pub spec fn Progress.is_spent(self, plan: Plan) -> Bool {
   every name in plan.strategies { @has_spent(plan, name) }
 }
 
-// The worker has the plan's first amount, and more than has run out for some strategy that may go.
+// The worker has the plan's first amount, and enough for some strategy that may go. That's more
+// than has run out, and after three crashes, all that's due.
 pub spec fn Progress.has_step_within(self, plan: Plan, held_back: [Name], memory: Amount) -> Bool {
   only_held_back_are_left = every name in plan.strategies {
     held_back.has(name) or @has_spent(plan, name)
@@ -96,6 +126,7 @@ pub spec fn Progress.has_step_within(self, plan: Plan, held_back: [Name], memory
   memory >= plan.megabytes.first and any name in plan.strategies {
     not @has_spent(plan, name)
       and @track(name).megabytes < memory
+      and (@all_crashes(name) < 3 or memory >= @due(plan, name))
       and (only_held_back_are_left or not held_back.has(name))
   }
 }
@@ -142,10 +173,13 @@ pub fn Progress.next_step(
   // Each budget is double the one that ran out, as far as the plan and the worker's memory allow.
   claim if result is some(step) {
     step.seconds == (2 * @track(step.strategy).seconds).clamp(plan.seconds.first, plan.seconds.most)
-      and step.megabytes == min(
-        (2 * @track(step.strategy).megabytes).clamp(plan.megabytes.first, plan.megabytes.most),
-        memory else plan.megabytes.most,
-      )
+      and step.megabytes == min(@due(plan, step.strategy), memory else plan.megabytes.most)
+  }
+
+  // A step that gets less than is due says so, and none does after three crashes.
+  claim if result is some(step) {
+    step.is_lowered == (step.megabytes < @due(plan, step.strategy))
+      and if step.is_lowered { @all_crashes(step.strategy) < 3 }
   }
 
   usable = plan.strategies.filter(name => plan.has_room_for(@track(name)))
@@ -156,10 +190,12 @@ pub fn Progress.next_step(
   track = @track(strategy)
   if not plan.can_lower_to(memory, track) { return none }
   due = plan.megabytes.after(track.megabytes)
+  megabytes = min(due, memory else due)
   Step {
     strategy,
     seconds: plan.seconds.after(track.seconds),
-    megabytes: min(due, memory else due),
+    megabytes,
+    is_lowered: megabytes < due,
   }
 }
 
@@ -176,7 +212,7 @@ pub spec fn Progress.remembers(self, step: Step, setback: Setback) -> Bool {
 
 // Whether the two have the same tries, spent budgets and reported crashes.
 spec fn Track.differs_only_in_lapses(self, other: Track) -> Bool {
-  identical(self, Track { ..other, lapses: @lapses })
+  identical(self, Track { ..other, lapses: @lapses, lowered_lapses: @lowered_lapses })
 }
 
 pub spec fn Progress.differs_only_in_lapses(self, other: Progress) -> Bool {
@@ -184,7 +220,10 @@ pub spec fn Progress.differs_only_in_lapses(self, other: Progress) -> Bool {
 }
 
 pub spec fn Progress.has_same_lapses(self, other: Progress) -> Bool {
-  every name: Name { identical(@track(name).lapses, other.track(name).lapses) }
+  every name: Name {
+    identical(@track(name).lapses, other.track(name).lapses)
+      and identical(@track(name).lowered_lapses, other.track(name).lowered_lapses)
+  }
 }
 
 // Whether this differs from `earlier` by just this setback, leaving lapses aside.
@@ -199,10 +238,20 @@ pub spec fn Progress.adds(self, earlier: Progress, step: Step, setback: Setback)
       } else {
         was.megabytes
       })
-    and now.crashes == (if setback is :crashed { was.crashes + 1 } else { was.crashes })
+    and now.crashes
+      == was.crashes + (if setback is :crashed and not step.is_lowered { 1 } else { 0 })
+    and now.lowered_crashes
+      == was.lowered_crashes + (if setback is :crashed and step.is_lowered { 1 } else { 0 })
     and every other: Name {
       other == step.strategy or @track(other).differs_only_in_lapses(earlier.track(other))
     }
+}
+
+// Under any plan, the two have dropped the same strategies.
+spec fn Progress.spends_same_as(self, other: Progress) -> Bool {
+  every plan: Plan {
+    every name: Name { @has_spent(plan, name) == other.has_spent(plan, name) }
+  }
 }
 
 pub fn Progress.count_try(edit self, strategy: Name) {
@@ -218,6 +267,9 @@ pub fn Progress.record(edit self, step: Step, setback: Setback) {
   claim if setback is :out_of_time { @track(step.strategy).seconds >= step.seconds }
   claim if setback is :out_of_memory { @track(step.strategy).megabytes >= step.megabytes }
 
+  // A crash on less memory than was due never uses up a strategy.
+  claim if setback is :crashed and step.is_lowered { @spends_same_as(old self) }
+
   // A late report of a smaller budget doesn't undo what's been learned.
   claim every name: Name {
     @track(name).seconds >= (old self).track(name).seconds
@@ -228,42 +280,59 @@ pub fn Progress.record(edit self, step: Step, setback: Setback) {
   match setback {
     :out_of_time => track.seconds = max(track.seconds, step.seconds)
     :out_of_memory => track.megabytes = max(track.megabytes, step.megabytes)
+    :crashed if step.is_lowered => track.lowered_crashes += 1
     :crashed => track.crashes += 1
   }
 }
 
-pub spec fn Progress.has_lapse(self, strategy: Name, id: AttemptId) -> Bool {
-  @track(strategy).lapses.has(id)
+pub spec fn Progress.has_lapse(self, strategy: Name, is_lowered: Bool, id: AttemptId) -> Bool {
+  if is_lowered { @track(strategy).lowered_lapses.has(id) } else { @track(strategy).lapses.has(id) }
 }
 
 // Whether this is `earlier` with one lapse counted or not, and nothing else changed.
 pub spec fn Progress.sets_lapse(
   self,
   earlier: Progress,
-  strategy: Name,
+  step: Step,
   id: AttemptId,
   is_lapsed: Bool,
 ) -> Bool {
   @differs_only_in_lapses(earlier) and every name: Name {
-    every other: AttemptId {
-      @has_lapse(name, other)
-        == if name == strategy and other == id { is_lapsed } else { earlier.has_lapse(name, other) }
+    every is_lowered: Bool {
+      every other: AttemptId {
+        @has_lapse(name, is_lowered, other)
+          == if name == step.strategy and is_lowered == step.is_lowered and other == id {
+            is_lapsed
+          } else {
+            earlier.has_lapse(name, is_lowered, other)
+          }
+      }
     }
   }
 }
 
 // Counts an attempt's silence as a crash, or takes that back if it's still counted.
-pub fn Progress.set_lapsed(edit self, strategy: Name, id: AttemptId, is_lapsed: Bool) {
-  claim @sets_lapse(old self, strategy, id, is_lapsed)
+pub fn Progress.set_lapsed(edit self, step: Step, id: AttemptId, is_lapsed: Bool) {
+  claim @sets_lapse(old self, step, id, is_lapsed)
 
-  edit track = @tracks.get_or_insert(strategy, Track {})
-  if is_lapsed { track.lapses.add(id) } else { track.lapses.swap_remove(id) }
+  // Silence on less memory than was due never uses up a strategy.
+  claim if step.is_lowered { @spends_same_as(old self) }
+
+  edit track = @tracks.get_or_insert(step.strategy, Track {})
+  edit lapses = if step.is_lowered { track.lowered_lapses } else { track.lapses }
+  if is_lapsed { lapses.add(id) } else { lapses.swap_remove(id) }
 }
 
 // Whether this is `earlier` with its crashes and lapses forgotten, and nothing else.
 pub spec fn Progress.forgives(self, earlier: Progress) -> Bool {
   every name: Name {
-    @track(name) == Track { ..earlier.track(name), crashes: 0, lapses: Set() }
+    @track(name) == Track {
+      ..earlier.track(name),
+      crashes: 0,
+      lapses: Set(),
+      lowered_crashes: 0,
+      lowered_lapses: Set(),
+    }
   }
 }
 
@@ -273,5 +342,7 @@ pub fn Progress.forgive_crashes(edit self) {
   for _, edit track in @tracks {
     track.crashes = 0
     track.lapses = Set()
+    track.lowered_crashes = 0
+    track.lowered_lapses = Set()
   }
 }

@@ -525,10 +525,10 @@ fn State.record_setback(edit self, attempt: Attempt, setback: Setback) {
 fn State.set_lapsed(edit self, id: AttemptId, attempt: Attempt, is_lapsed: Bool) {
   claim @changes_only_progress(old self, attempt.case)
   claim @progress_at(attempt.case)
-    .sets_lapse((old self).progress_at(attempt.case), attempt.step.strategy, id, is_lapsed)
+    .sets_lapse((old self).progress_at(attempt.case), attempt.step, id, is_lapsed)
 
   plan = @plan_for(attempt.case)
-  @update_case(attempt.case, case => case.set_lapsed(plan, attempt.step.strategy, id, is_lapsed))
+  @update_case(attempt.case, case => case.set_lapsed(plan, attempt.step, id, is_lapsed))
 }
 
 pub fn State.renew_lease(edit self, id: AttemptId, now: Moment) -> Advice {

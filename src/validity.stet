@@ -119,8 +119,9 @@ spec fn State.remembers_setbacks(self) -> Bool {
   }
 }
 
-// A lapse only counts on its attempt's own case and strategy, while that attempt has no lease and
-// no report. So it's never counted beside a reported crash, or against a worker that has come back.
+// A lapse only counts on its attempt's own case and strategy, as lowered only if that attempt was,
+// and while it has no lease and no report. So it's never counted beside a reported crash, or
+// against a worker that has come back.
 spec fn State.counts_crashes_once(self) -> Bool {
   reports_end_leases = every id: AttemptId {
     if @attempts.row(id) is some(attempt) and attempt.is_running() { attempt.reports.is_empty() }
@@ -128,19 +129,28 @@ spec fn State.counts_crashes_once(self) -> Bool {
 
   reports_end_leases and every key: CaseKey {
     every strategy: Name {
-      every id: AttemptId {
-        if @cases.row(key) is some(case) and case.progress.has_lapse(strategy, id) {
-          @is_missing(id, key, strategy)
+      every is_lowered: Bool {
+        every id: AttemptId {
+          if @cases.row(key) is some(case) and case.progress.has_lapse(strategy, is_lowered, id) {
+            @is_missing(id, key, strategy, is_lowered)
+          }
         }
       }
     }
   }
 }
 
-spec fn State.is_missing(self, id: AttemptId, key: CaseKey, strategy: Name) -> Bool {
+spec fn State.is_missing(
+  self,
+  id: AttemptId,
+  key: CaseKey,
+  strategy: Name,
+  is_lowered: Bool,
+) -> Bool {
   @attempts.row(id) is some(attempt)
     and attempt.case == key
     and attempt.step.strategy == strategy
+    and attempt.step.is_lowered == is_lowered
     and not attempt.is_running()
     and attempt.reports.is_empty()
 }
