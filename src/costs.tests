@@ -1,0 +1,47 @@
+// How a request's work grows with its family. Reading a row allocates, so the bytes that a request
+// allocates are a measure of its work that doesn't depend on the machine.
+import sim
+import ./commands
+import ./protocol
+import ./state { State }
+
+// This leaves out the store's rules, which in a test go through every row.
+fn run(edit state: State, request: Str, new_id: Str = "new") -> Text {
+  :command(command) =
+    protocol.parse(request) catch _ { panic("it's malformed") } else panic("it's a query")
+  commands.run(edit state, command, Moment.epoch(), () => new_id).line catch _ {
+    panic("it's rejected")
+  }
+}
+
+// Every case of the independent family f has had one attempt, which reported this outcome. Their
+// ids count from 0.
+fn tried_once(side: Int, outcome: Str) -> State {
+  var state = State.new()
+  _ = run(edit state, "QUEUE f independent a 1..8s 512..8192MB n=1..{side} d=1..{side}")
+  for id in 0..side * side { _ = run(edit state, "NEXT w", "{id}") }
+  for id in 0..side * side { _ = run(edit state, "REPORT {id} {outcome}") }
+  state
+}
+
+fn work_for(edit state: State, request: Str) -> Int {
+  sim.bytes_allocated(() => { _ = run(edit state, request) })
+}
+
+test "a request about one case does little more work in a far larger independent family" {
+  verdict = each("success", "failure")
+  var small = tried_once(8, verdict), large = tried_once(32, verdict)
+  for request in [
+    "WITHDRAW 1 {verdict} typo",
+    "NEXT w f",
+    "ALIVE new",
+    "REPORT new crashed",
+    "REPORT new success",
+    "REPORT new failure",
+    "WITHDRAW new {verdict} typo",
+    "RECHECK f n=1 d=1",
+    "CANCEL f n=1 d=1",
+  ] {
+    expect work_for(edit large, request) < 4 * work_for(edit small, request)
+  }
+}
