@@ -158,7 +158,8 @@ so a server with 1 GB takes about 3,000 at once. A caller that there's no room f
 Recording a result in a monotone family takes about 5 ms with 5,000 cases. With 100,000 it takes
 about 40 ms, or a few seconds if it settles most of them, and other writes wait meanwhile.
 Withdrawing one takes up to about 2 s there, with 3,000 other results, which slow/withdraw.py times.
-Opening or cancelling 100,000 rechecks takes about as long.
+Opening or cancelling 100,000 rechecks takes about as long. In an independent family of any size,
+storing or withdrawing a result takes under a millisecond, besides the wait for the disk.
 
 A NEXT with `memory=` passes over a family that's too large all at once, and takes up to about 50 ms
 with 10,000 families. It passes over the cases that have run out of that much one by one, which takes

@@ -30,7 +30,9 @@ fn work_for(edit state: State, request: Str) -> Int {
 
 test "a request about one case does little more work in a far larger independent family" {
   verdict = each("success", "failure")
-  var small = tried_once(8, verdict), large = tried_once(32, verdict)
+
+  // With a power of two, the next attempt would make its table double in size.
+  var small = tried_once(7, verdict), large = tried_once(31, verdict)
   for request in [
     "WITHDRAW 1 {verdict} typo",
     "NEXT w f",

@@ -24,7 +24,23 @@ pub fn State.withdraw(edit self, id: AttemptId, withdrawal: Withdrawal) {
   if not attempt.has_reported(:answered(withdrawal.verdict)) { fail Rejection.unreported }
   if not attempt.withdraw(withdrawal) { return }
   @attempts.put(id, attempt)
-  @replace_evidence(attempt.case.0, id, withdrawal.verdict)
+  match @families.read(attempt.case.0, family => family.rule) else fail Rejection.missing {
+    :monotone => @replace_evidence(attempt.case.0, id, withdrawal.verdict)
+    :independent => @replace_own_result(attempt.case, id, withdrawal.verdict)
+  }
+}
+
+// In an independent family, no other case can name the result.
+fn State.replace_own_result(edit self, key: CaseKey, withdrawn: AttemptId, verdict: Verdict) {
+  claim @only_replaces(old self, withdrawn, verdict)
+
+  var case = @case(key)
+  var evidence = case.evidence(verdict)
+  if evidence.computed != withdrawn { return }
+  standing = @attempts_at(key).filter(row => row.1.stands_by(verdict))
+  evidence.computed = standing.min_by(row => @arrival(row.0, verdict))?.0
+  case.set_evidence(verdict, evidence)
+  @cases.put(key, case)
 }
 
 // A case names the first result that gave it a reason, so only those that name this one change.

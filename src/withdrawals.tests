@@ -88,6 +88,26 @@ test "the first result that arrived takes a withdrawn one's place, whatever the 
   expect server.rows("CASE f n=1")[1] == "implied_by success {jobs[second].id} {second}"
 }
 
+test "of a case's own results, the first that arrived takes a withdrawn one's place" {
+  var server = session_after(["QUEUE f {each("monotone", "independent")} a,b 1s 1MB n=1"])
+  jobs = List.filled_by(4, _ => {
+    server.wait(6m)
+    server.next()
+  })
+
+  for i in [1, 3, 0, 2] {
+    server.now -= 1s
+    server.report(jobs[i], "success")
+  }
+
+  server.report(jobs[0], "failure")
+  for (withdrawn, next) in [(1, 3), (0, 3), (3, 2)] {
+    server.withdraw(jobs[withdrawn], "success")
+    expect server.rows("CONFLICTS f")
+      .has("conflict failure {jobs[0].id} n=1 against success {jobs[next].id} n=1")
+  }
+}
+
 test "results from an older server come before new ones, in the order of their times" {
   var server = session_after(["QUEUE f monotone a 1s 1MB n=1..5"])
   jobs = server.take_all()
