@@ -2,6 +2,7 @@
 // allocates are a measure of its work that doesn't depend on the machine.
 import sim
 import ./commands
+import ./escalation { Setback }
 import ./protocol
 import ./state { State }
 
@@ -45,5 +46,34 @@ test "a request about one case does little more work in a far larger independent
     "CANCEL f n=1 d=1",
   ] {
     expect work_for(edit large, request) < 4 * work_for(edit small, request)
+  }
+}
+
+type Memory = Int where 4 <= it <= 20
+
+// Each case of the family f goes through as much of this history as it can. Its strategies end up
+// out of time, out of memory or crashing, in any mix.
+fn after_history(cases: Int, history: [(Memory, Setback)]) -> State {
+  var state = State.new()
+  _ = run(edit state, "QUEUE f independent a,b 1s 4..99MB n=1..{cases}")
+  for round, (memory, setback) in history {
+    ids = List.filled_by(cases, i => "{round}-{i}")
+    taken = ids.filter(id => run(edit state, "NEXT w memory={memory}MB", id) != "OK none")
+    for id in taken { _ = run(edit state, "REPORT {id} {setback.name}") }
+  }
+
+  state
+}
+
+test "whatever makes cases too large for a worker, turning it away doesn't go through them" (
+  history: [(Memory, Setback); 8],
+) {
+  set_time_limit(120s)
+  var few = after_history(2, history), many = after_history(24, history)
+  for memory in 4..=20 {
+    for request in ["NEXT w memory={memory}MB", "NEXT w f memory={memory}MB"] {
+      if run(edit few, request) != "OK none" { return }
+      expect work_for(edit many, request) < 2 * work_for(edit few, request)
+    }
   }
 }
