@@ -162,8 +162,9 @@ Opening or cancelling 100,000 rechecks takes about as long. In an independent fa
 storing or withdrawing a result takes under a millisecond, besides the wait for the disk.
 
 A NEXT with `memory=` passes over a family that's too large all at once, and takes up to about 50 ms
-with 10,000 families. It passes over the cases that have run out of that much one by one, which takes
-about 100 ms for each 100,000, or 300 ms if they're rechecks, and other writes wait meanwhile.
+with 10,000 families. It does the same for the cases that need more than it has, however many there
+are. But it passes over rechecks one by one, which takes about 300 ms for each 100,000, and other
+writes wait meanwhile.
 
 The queue goes from the middle of a family outward by halving, so that early results settle many
 cases. That saves little where parameters have only two values. With twelve of those, and success

@@ -1,6 +1,6 @@
 // One case: what's known about it, and whether it needs a worker.
 import server/store
-import ./escalation { Amount, Plan, Progress, Setback, Step }
+import ./escalation { Amount, Exceeded, Plan, Progress, Setback, Step }
 import ./grid { Point }
 import ./inference { Result, Rule, Verdict }
 import ./names { AttemptId, Name }
@@ -37,6 +37,9 @@ pub type Case {
   pub readonly workers: Size = 0,  // How many attempts at it are running.
   is_exhausted: Bool = false,
   pub readonly has_recheck: Bool = false,  // The team wants a new answer, even if it's settled.
+
+  // Only a worker with more memory than this can be given it. Older servers didn't save it.
+  pub readonly too_little: Exceeded = 0,
 }
 
 pub Case is store.Row, Equal
@@ -72,6 +75,11 @@ pub fn Case.is_queued(self) -> Bool {
   claim result == (@status() is :waiting or (@has_recheck and @workers == 0 and not @is_exhausted))
 
   @needs_answer() and @stage() is :waiting
+}
+
+// The queue has these parts, in this order: rechecks, cases that haven't been tried, and the rest.
+pub fn Case.lane(self) -> Int {
+  if @has_recheck { 0 } else if @tries == 0 { 1 } else { 2 }
 }
 
 pub spec fn Case.with_recheck(self, is_open: Bool) -> Case { Case { ..self, has_recheck: is_open } }
@@ -166,8 +174,20 @@ pub fn Case.set_evidence(edit self, verdict: Verdict, take evidence: Evidence) {
 
 // ## Attempts
 
-// Whether it's marked as exhausted exactly when this plan has no step left for it.
-pub spec fn Case.agrees_with(self, plan: Plan) -> Bool { @is_exhausted == @progress.is_spent(plan) }
+// Whether it's marked as exhausted exactly when this plan has no step left for it, and asks for no
+// more memory than it needs.
+pub spec fn Case.agrees_with(self, plan: Plan) -> Bool {
+  @is_exhausted == @progress.is_spent(plan) and @progress.needs_more_than(plan, @too_little)
+}
+
+// Works out what the indexes need to know about its progress, since they can't see the plan.
+pub fn Case.assess(edit self, plan: Plan) {
+  claim @agrees_with(plan) and @differs_only_in_progress(old self)
+  claim identical(@progress, old @progress)
+
+  @is_exhausted = @progress.next_step(plan) is none
+  @too_little = @progress.too_little(plan)
+}
 
 // Whether the two are the same, apart from how many workers they have.
 pub spec fn Case.differs_only_in_workers(self, other: Case) -> Bool {
@@ -192,21 +212,26 @@ pub fn Case.remove_worker(edit self) { @workers -= 1 }
 
 pub fn Case.record_setback(edit self, plan: Plan, step: Step, setback: Setback) {
   @progress.record(step, setback)
-  @is_exhausted = @progress.next_step(plan) is none
+  @assess(plan)
 }
 
-// Whether the two are the same, apart from their progress and whether it has exhausted them.
+// Whether the two are the same, apart from their progress and what follows from it.
 pub spec fn Case.differs_only_in_progress(self, other: Case) -> Bool {
-  identical(self, Case { ..other, progress: @progress, is_exhausted: @is_exhausted })
+  identical(self, Case {
+    ..other,
+    progress: @progress,
+    is_exhausted: @is_exhausted,
+    too_little: @too_little,
+  })
 }
 
 pub fn Case.set_lapsed(edit self, plan: Plan, step: Step, id: AttemptId, is_lapsed: Bool) {
   @progress.set_lapsed(step, id, is_lapsed)
-  @is_exhausted = @progress.next_step(plan) is none
+  @assess(plan)
 }
 
-// Whether this is `earlier` under a new plan, which changes only its crashes and whether it's
-// spent.
+// Whether this is `earlier` under a new plan, which changes only its crashes and what it
+// still needs.
 pub spec fn Case.has_followed(self, earlier: Case, plan: Plan) -> Bool {
   @differs_only_in_progress(earlier) and @progress.forgives(earlier.progress) and @agrees_with(plan)
 }
@@ -216,5 +241,5 @@ pub fn Case.follow(edit self, plan: Plan) {
   claim @has_followed(old self, plan)
 
   @progress.forgive_crashes()
-  @is_exhausted = @progress.next_step(plan) is none
+  @assess(plan)
 }

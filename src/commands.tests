@@ -87,6 +87,29 @@ test "the cases that a worker has the memory for come in the usual order" {
   expect server.send("NEXT w memory=2MB") == "OK none"
 }
 
+type SmallMemory = Int where 8 <= it <= 16
+
+test "whatever memory they've run out of, the cases that fit a worker keep their order" (
+  history: [(SmallMemory, Bool); 24],
+  memory: SmallMemory,
+) {
+  var server = session_after(["QUEUE f independent a 1..999999999s 8..99MB n=1..9"])
+  var ran_out_of = Map<Text, Int>()
+  for (amount, needs_more) in history {
+    job = server.try_next("NEXT w memory={amount}MB") else continue
+    server.report(job, if needs_more { "out_of_memory" } else { "out_of_time" })
+    if needs_more {
+      ran_out_of[job.point()] = job.task.words().get(3)?.to_int() else panic("it has no budget")
+    }
+  }
+
+  var usual = copy server
+  fitting = usual.take_all().keys().filter(point => (ran_out_of.get(point) else 0) < memory)
+  request = "NEXT w {each("", "f")} memory={memory}MB"
+  for point in fitting { expect server.try_next(request)?.point() == point }
+  expect server.try_next(request) is none
+}
+
 test "every case gets a small budget before any gets a large one" {
   var server =
     session_after(["QUEUE f monotone a,b 1..2s 1MB n=1", "QUEUE g monotone a 5..99s 1..2MB n=1"])

@@ -12,7 +12,7 @@ const max_crashes = 3
 pub type Amount = Int where 1 <= it <= 1_000_000_000
 
 // The most of a resource that turned out to be too little, or 0 if it has never run out.
-type Exceeded = Int where 0 <= it <= 1_000_000_000
+pub type Exceeded = Int where 0 <= it <= 1_000_000_000
 
 // How much of a resource the first attempt gets, and the most that any may get.
 pub data Allowance { first: Amount, most: Amount } where first <= most
@@ -84,13 +84,14 @@ pub fn Plan.starts_within(self, memory: Amount?) -> Bool {
   amount >= @megabytes.first
 }
 
-// Whether it also has more than the strategy has run out of, and all that's due if that can't be
-// lowered.
+// A worker needs more than the strategy has run out of, or all that's due if that can't be lowered.
+fn Plan.too_little_for(self, track: Track) -> Exceeded {
+  if track.may_be_lowered() { track.megabytes } else { @megabytes.after(track.megabytes) - 1 }
+}
+
 fn Plan.can_lower_to(self, memory: Amount?, track: Track) -> Bool {
   amount = memory else return true
-  @starts_within(memory)
-    and amount > track.megabytes
-    and (track.may_be_lowered() or amount >= @megabytes.after(track.megabytes))
+  @starts_within(memory) and amount > @too_little_for(track)
 }
 
 // The memory that a worker with plenty would be given.
@@ -129,6 +130,24 @@ pub spec fn Progress.has_step_within(self, plan: Plan, held_back: [Name], memory
       and (@all_crashes(name) < 3 or memory >= @due(plan, name))
       and (only_held_back_are_left or not held_back.has(name))
   }
+}
+
+// No strategy that's left can go to a worker with this much memory, or less.
+pub spec fn Progress.needs_more_than(self, plan: Plan, memory: Int) -> Bool {
+  every name in plan.strategies {
+    @has_spent(plan, name)
+      or @track(name).megabytes >= memory
+      or (@all_crashes(name) >= 3 and @due(plan, name) > memory)
+  }
+}
+
+// The most memory that's too little for every strategy that's left, whatever the plan's first
+// amount.
+pub fn Progress.too_little(self, plan: Plan) -> Exceeded {
+  claim @needs_more_than(plan, result)
+
+  usable = plan.strategies.filter(name => plan.has_room_for(@track(name)))
+  usable.map(name => plan.too_little_for(@track(name))).min() else 0
 }
 
 // Returns none if the case has used all that the plan allows. Among the strategies that have had

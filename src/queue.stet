@@ -58,10 +58,39 @@ fn State.first_in_family(self, name: Name, memory: Amount?) -> CaseKey? {
 
   plan = @families.read(name, family => family.plan) else panic("a family is never removed")
   if not plan.starts_within(memory) { return none }
-  @first_in_lane(name, 0, plan, memory) else @first_in_lane(name, 1, plan, memory)
+  @first_in_lane(name, 0, plan, memory)
+    else @first_in_lane(name, 1, plan, memory)
+    else @first_tried(name, plan, memory)
 }
 
-// Lane 0 has the rechecks, and lane 1 the other cases.
+// Finds the first that fits in lane 2, where any number of cases may be too large for the worker.
+fn State.first_tried(self, name: Name, plan: Plan, memory: Amount?) -> CaseKey? {
+  head = try @cases.all_by(it => it.family_queue).under((name, 2)).limit(1).keys().first()
+  amount = memory else return head
+  if @fits(head, @case(head), plan, amount) { return head }
+
+  // Each group that the worker has enough for is in the queue's order, so compare their firsts.
+  var first = try @first_needing(name, 0, plan, amount)
+  var latest = copy first
+  while @first_needing(name, @case(latest).too_little + 1, plan, amount) is some(key) {
+    if (@place_in_queue(key), key) < (@place_in_queue(first), first) { first = key }
+    latest = key
+  }
+
+  first
+}
+
+// The first case in `by_memory` that fits the worker, from the group `least` on.
+fn State.first_needing(self, name: Name, least: Int, plan: Plan, memory: Amount) -> CaseKey? {
+  for row in @cases.all_by(it => it.by_memory).from((name, least)).before((name, memory)) {
+    key = row.key()
+    if row.read(case => @fits(key, case, plan, memory)) { return key }
+  }
+
+  none
+}
+
+// See Case.lane.
 fn State.first_in_lane(self, name: Name, lane: Int, plan: Plan, memory: Amount?) -> CaseKey? {
   proved require @families.row(name) is some(family) and identical(family.plan, plan)
   proved require 0 <= lane <= 1
@@ -109,7 +138,7 @@ fn State.fits(self, key: CaseKey, case: Case, plan: Plan, memory: Amount?) -> Bo
 }
 
 // Sorts cases as CaseIndexes.queue does.
-fn State.place_in_queue(self, key: CaseKey) -> (Bool, Int, Int) {
+fn State.place_in_queue(self, key: CaseKey) -> (Int, Int, Int) {
   case = @case(key)
-  (not case.has_recheck, case.tries, case.depth)
+  (case.lane(), case.tries, case.depth)
 }

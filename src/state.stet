@@ -24,6 +24,10 @@ data CaseIndexes {
   // large budgets, and then by depth, which makes each round a binary search.
   queue: store.Index<(Int, Int, Int)>,
   family_queue: store.Index<(Name, Int, Int, Int)>,
+
+  // The last lane of a family's queue again, grouped by Case.too_little, so that a small worker can
+  // pass over the cases that are too large for it without reading them.
+  by_memory: store.Index<(Name, Int, Int, Int)>,
   status: store.Index<(Name, Text)>,
   contradicted: store.Index<Name>,
   rechecks: store.Index<Name>,
@@ -35,9 +39,12 @@ CaseIndexes is store.Indexes<CaseKey, Case> {
     if case.is_contradicted() { @contradicted.add(key.0) }
     if case.has_recheck { @rechecks.add(key.0) }
     if case.is_queued() {
-      lane = if case.has_recheck { 0 } else { 1 }
+      lane = case.lane()
       @queue.add((lane, case.tries, case.depth))
       @family_queue.add((key.0, lane, case.tries, case.depth))
+      if lane == 2 {
+        @by_memory.add((key.0, case.too_little, case.tries, case.depth))
+      }
     }
   }
 }

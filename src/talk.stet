@@ -20,6 +20,9 @@ pub const options: listener.Options = listener.Options {
   request_read_timeout: 30s,
   shutdown_timeout: 4s,
   memory_per_connection: 160_000,  // The longest REPORT takes about 150,000 bytes while it arrives.
+
+  // Writes already take turns. After a busy spell, this would also space new callers 5 ms apart.
+  queues_new_callers: false,
 }
 
 pub fn handle_connection(edit connection: listener.Connection, tokens: Tokens?) {
