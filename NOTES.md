@@ -59,7 +59,9 @@ None.
 - After a PLAN has forgiven a lapse, its attempt counts again if it reports `crashed`, or renews its
   lease and lapses again.
 - A lapse that was saved by a server which didn't count them still doesn't count.
-- An older server can't open the data that this one saves, so going back to it takes a backup.
+- An older server may refuse the data that this one saves, so going back to it takes a backup.
+- The first start on an older server's data takes a second or two longer for each 100,000 cases that
+  have run out of memory. If it has no room to save what they need, small workers' NEXTs are slower.
 - A lease lapses only after the server has listened for five minutes without hearing from its worker.
   An ALIVE or a REPORT that gets `ERR down` counts as hearing from it, but `OK stop overdue` doesn't.
   Time doesn't count while the server is frozen or waiting for a stuck disk, and a restart begins the

@@ -12,6 +12,7 @@ import ./access
 import ./leases { CallLog, Calls }
 import ./state { database }
 import ./talk
+import ./upgrade
 
 data Options is cli.Cli {
   listen: net.Address,  // where clients connect
@@ -23,6 +24,7 @@ data Options is cli.Cli {
 const store_options = saved_state.Options { max_change_bytes: system.no_limit }
 
 fn serve(address: net.Address, tokens: Tokens?) {
+  upgrade.run()
   has_listened = listener.serve(
     address.host,
     address.port,

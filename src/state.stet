@@ -248,6 +248,33 @@ pub fn State.contradicted_cases(self, family: Name) -> List<CaseKey> {
   @cases.all_with_key(it => it.contradicted, family).keys()
 }
 
+// Up to `count` of the cases that an older server saved without Case.too_little, and that need it.
+pub fn State.unassessed_cases(self, after: CaseKey?, count: Int) -> List<CaseKey> {
+  var keys = List<CaseKey>()
+  for row in @cases.all().after(after) {
+    if keys.size == count { break }
+    key = row.key()
+    if row.read(
+      case => case.tries > 0 and case.too_little != case.progress.too_little(@plan_for(key))
+    ) {
+      keys.push(key)
+    }
+  }
+
+  keys
+}
+
+pub fn State.assess_cases(edit self, keys: [CaseKey]) {
+  claim if (old self).is_valid() { @is_valid() }
+  claim @knows_same_as(old self)
+  claim @keeps_cases(old self)
+
+  for key in keys {
+    plan = @plan_for(key)
+    @update_case(key, case => case.assess(plan))
+  }
+}
+
 fn State.plan_for(self, key: CaseKey) -> Plan {
   @families.read(key.0, family => family.plan) else panic("a family is never removed")
 }
