@@ -10,9 +10,10 @@ PORT = int(os.environ["PORT"])
 
 
 @contextmanager
-def running_server(data="data"):
+def running_server(data="data", memory=None):
     command = [os.environ["PROGRAM"], "--listen", f"127.0.0.1:{PORT}", "--data", data]
-    with subprocess.Popen(command, stdout=subprocess.PIPE) as server:
+    env = {**os.environ, "STET_MEMORY": memory} if memory else None
+    with subprocess.Popen(command, stdout=subprocess.PIPE, env=env) as server:
         try:
             assert server.stdout.readline().startswith(b"listening on")
             yield server
@@ -31,6 +32,13 @@ class Client:
 
     def read_line(self):
         return self.stream.readline().rstrip()
+
+    def reply_to(self, request):
+        """Returns the reply's last line, which has to come."""
+        self.send(request)
+        while not (line := self.read_line()).startswith(("OK", "ERR")):
+            assert line, request
+        return line
 
     def refusal(self, request):
         """Returns the code after the reply's ERR."""
