@@ -1,0 +1,127 @@
+#!/usr/bin/env python3
+"""Fills small servers in several ways, and checks what they still owe their callers.
+
+They have 64 MB, unless an argument gives another number.
+"""
+import itertools
+import sys
+
+from driver import Client, report_on_all, running_server, send_all
+
+MEMORY = int(sys.argv[1]) if sys.argv[1:] else 64
+LONG_NAME = "w" * 64
+
+
+def narrow(cases):
+    return f"n=1..{cases}"
+
+
+def wide(cases):
+    """The most parameters and the largest values make the largest rows."""
+    return " ".join([f"n=1..{cases}"] + [f"{i:x>64}={2**63 - 1}" for i in range(15)])
+
+
+def is_taken(client, request):
+    reply = client.reply_to(request)
+    assert reply.startswith(("OK ", "ERR full ")), reply
+    return reply.startswith("OK ")
+
+
+def queue_largest(client, name, plan, parameters, cases=100_000):
+    """Returns the size of the largest such family that the server takes, to within 5%."""
+    while not is_taken(client, f"QUEUE {name} monotone {plan} {parameters(cases)}"):
+        cases = cases * 19 // 20
+    return cases
+
+
+def queue_until_full(client):
+    names = (f"pad{i}" for i in itertools.count())
+    for cases in [10_000, 1_000, 100]:
+        while is_taken(client, f"QUEUE {next(names)} independent a 1s 1MB n=1..{cases}"):
+            pass
+
+
+def take_ends(name, count):
+    """Takes that many cases, and returns the attempts at the smallest and the largest of them."""
+    jobs = [reply.split() for reply in send_all([f"NEXT w {name}"] * count)]
+    jobs.sort(key=lambda job: int(job[6].removeprefix("n=")))
+    return jobs[0][1], jobs[-1][1]
+
+
+def check_room_for_results(name, parameters, tries):
+    """However many families it takes, it can still change nearly every case of the largest."""
+    client = Client()
+    strategies = ",".join(f"{i:x>64}" for i in range(tries + 1))
+    most = min(MEMORY * 50 if tries else 100_000, 100_000)  # The attempts need room too.
+    cases = queue_largest(client, name, f"{strategies} 99999s 1MB", parameters, most)
+    for _ in range(tries):
+        report_on_all(name, cases, "out_of_time")
+    smallest, largest = take_ends(name, 127)
+    queue_until_full(client)
+
+    client.ask(f"REPORT {largest} success")
+    client.ask(f"REPORT {smallest} failure")
+    client.ask(f"WITHDRAW {largest} success bug")
+    assert client.ask("CASES " + name)[0][-1][1:3] == ["skipped", "failure"]
+
+
+def check_every_request_is_answered(client, attempt):
+    """Each request either works, or is told that memory is full and changes nothing."""
+    for request in [
+        "QUEUE g monotone a 1s 1MB n=1..100000",
+        "QUEUE h independent a 1s 1MB n=1",
+        "NEXT w",
+        f"ALIVE {attempt}",
+        f"REPORT {attempt} success {'x' * 9_000}",
+        f"WITHDRAW {attempt} success bug",
+        "PLAN f a,b 1..99s 1MB",
+        "RECHECK f",
+        "CANCEL f",
+        "FAMILIES",
+        "CASES f",
+        "CASE f n=1",
+        "CASE notes n=1",
+        "BOUNDARY f",
+        "CONFLICTS f",
+        "RECHECKS f",
+    ]:
+        before = client.ask("FAMILIES")
+        reply = client.reply_to(request)
+        if reply.startswith("OK"):
+            continue
+        if request.startswith("QUEUE"):
+            assert reply.startswith("ERR full "), reply
+        elif not (request.startswith("WITHDRAW") and reply.startswith("ERR missing ")):
+            assert reply.startswith("ERR down ") and "memory" in reply, (request, reply)
+        assert client.ask("FAMILIES") == before
+
+
+def fill_with_attempts():
+    """Long notes fill it fastest. Returns a running attempt that can settle half of the family f."""
+    client = Client()
+    queue_largest(client, "f", "a 99999s 1MB", narrow, MEMORY * 150)
+    attempt = client.ask("NEXT w f")[1][0]
+    client.ask("QUEUE notes independent a 99999s 1MB n=1")
+    while True:
+        reply = client.reply_to("NEXT w notes")
+        if reply.startswith("OK"):
+            job = reply.split()[1]
+            reply = client.reply_to(f"REPORT {job} success ".ljust(8_192, "\x1b"))
+        if reply.startswith("OK"):
+            reply = client.reply_to("RECHECK notes n=1")
+        if not reply.startswith("OK"):
+            assert reply.startswith("ERR down ") and "memory" in reply, reply
+            return attempt
+
+
+families = [("f", narrow, 0), (LONG_NAME, narrow, 0), (LONG_NAME, wide, 0), (LONG_NAME, wide, 3)]
+for number, family in enumerate(families):
+    with running_server(f"results-{number}", f"{MEMORY}MB"):
+        check_room_for_results(*family)
+
+with running_server(memory=f"{MEMORY}MB"):
+    attempt = fill_with_attempts()
+    check_every_request_is_answered(Client(), attempt)
+
+with running_server(memory=f"{MEMORY * 9 // 10}MB"):
+    check_every_request_is_answered(Client(), attempt)
