@@ -26,6 +26,7 @@ None.
 14. A NEXT that names no memory is limited by none, whatever was named before.
 15. A case is never exhausted by crashes on less memory than it was due, and never goes round small
     workers forever.
+16. A request that the server has no memory for is told so, and changes nothing.
 
 ## Other rules that a user would notice
 - A point is smaller than another if none of its parameters is larger, so `n=2 d=5` and `n=5 d=2` say
@@ -80,5 +81,7 @@ None.
 - With TOKENS, a first line of over 8,192 bytes gets `ERR too_long`, even if it's a REPORT.
 - A PLAN doesn't affect the attempts that are already running.
 - Nothing is ever deleted, and a family's cases can't be changed.
+- A listing that runs out of memory may have sent some of its rows before its `ERR down`.
 - The server closes a connection after a line that isn't a command or is too long, after a refused
-  token, and after ten minutes of silence. With no TOKENS, AUTH isn't a command.
+  token, and after ten minutes of silence. It also does if the caller stops partway through a line or
+  stops reading, or if there's no memory even to read its line. With no TOKENS, AUTH isn't a command.

@@ -37,15 +37,18 @@ pub fn CallLog.is_silent(self, id: AttemptId) -> Bool {
 pub fn watch() {
   while tasks.sleep(check_interval) is :woke {
     Calls.count_interval()
-    silent = Set.of(database.state().lapsed_leases(Clock.now()).filter(id => Calls.is_silent(id)))
 
-    // With no lease to end, this saves nothing. It still waits for earlier changes, so the time
-    // that callers spend waiting for a stuck disk isn't counted as silence.
-    database.change(
-      rules.no_caller(),
-      (state, tx) => state.end_lapsed_leases(silent, tx.now),
-    ) catch e {
+    // If this runs out of memory, the next check tries again.
+    tasks.isolated(() => end_silent_leases()) catch e {
       Log.line("can't end the leases that have lapsed: {e}")
     }
   }
+}
+
+fn end_silent_leases() {
+  silent = Set.of(database.state().lapsed_leases(Clock.now()).filter(id => Calls.is_silent(id)))
+
+  // With no lease to end, this saves nothing. It still waits for earlier changes, so the time that
+  // callers spend waiting for a stuck disk isn't counted as silence.
+  database.change(rules.no_caller(), (state, tx) => state.end_lapsed_leases(silent, tx.now))
 }

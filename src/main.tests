@@ -1,4 +1,5 @@
 // These tests run the real main on a simulated network, disk and clock.
+import runtime
 import sim
 import tasks
 import server/scenarios { close, kill, power_loss, set_disk_fault, start, wait, write_bytes }
@@ -101,6 +102,37 @@ test "a worker that calls in while the disk is full keeps its case" {
     set_disk_fault(:ok)
     wait(30s)
     expect send("second", "NEXT second") == "OK none"
+  })
+}
+
+test "a request that there's no memory for is told so, and changes nothing" {
+  with_one_case(() => {
+    id = take_job("first")
+    expect send("w", "QUEUE g independent a 1s 1MB n=1") == "OK 1"
+    families = send("w", "FAMILIES")
+    runtime.simulate_memory_shortage(true)
+    expect send("w", "QUEUE h independent a 1s 1MB n=1").starts_with("ERR full ")
+    expect send("w", "QUEUE g independent a 1s 1MB n=1").starts_with("ERR exists ")
+    expect send("w", "NEXT w").starts_with("ERR down the server's memory is full")
+
+    // The worker keeps its case for as long as it keeps trying.
+    for _ in 0..6 {
+      expect send("w", "REPORT {id} success").starts_with("ERR down the server's memory is full")
+      wait(1m)
+    }
+
+    runtime.simulate_memory_shortage(false)
+    wait(1m)
+    expect send("w", "FAMILIES") == families
+    expect send("w", "REPORT {id} success") == "OK"
+  })
+}
+
+test "a full disk isn't taken for full memory" {
+  with_server(() => {
+    set_disk_fault(:full)
+    reply = send("team", "QUEUE f monotone a 1s 1MB n=1")
+    expect reply.starts_with("ERR down ") and not reply.contains("memory")
   })
 }
 

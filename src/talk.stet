@@ -2,6 +2,8 @@
 // only what's on disk.
 import error
 import net
+import queue
+import tasks
 import server/config { Tokens }
 import server/listener
 import server/rules
@@ -14,6 +16,7 @@ import ./rejection { Rejection }
 import ./state { database }
 
 const batch_size = 16_384  // A listing is sent in pieces of about this many bytes.
+const memory_is_full = "ERR down the server's memory is full, so send it again once there's more"
 
 pub const options: listener.Options = listener.Options {
   idle_timeout: 10m,
@@ -48,10 +51,6 @@ pub fn handle_connection(edit connection: listener.Connection, tokens: Tokens?) 
         Rejection(:unknown) => return connection.send("{refusal(:unknown)}\n")
         Rejection(reason) => refusal(reason)
         listener.EndReason(reason) => fail reason
-        error.Error(failure) => {
-          Log.line("can't save a change: {failure}")
-          "ERR down the request may not have been saved, so send it again later"
-        }
       }
     }
 
@@ -67,11 +66,45 @@ fn read_request(edit connection: listener.Connection) -> List<u8> {
   }
 }
 
-// Returns the reply's last line.
+// Returns the reply's last line. The request runs in a task of its own, so that running out of
+// memory stops just that, and the connection is left to say so.
 fn respond(edit connection: listener.Connection, line: [u8]) -> Text {
-  match protocol.parse(line) {
-    :query(query) => "OK {send_rows(edit connection, query)}"
+  queue.Queue<Text>.new(1).with_handle(batches => {
+    (_, reply) = tasks.all(
+      () => {
+        while queue.pop(batches) is :ok(batch) { connection.send(batch) }
+      },
+      () => {
+        last_line = try_request(line, batch => {
+          if not queue.put(batches, batch) { fail listener.EndReason.aborted }
+        })
+
+        queue.close(batches)
+        last_line
+      },
+    )
+    reply
+  })
+}
+
+fn try_request(line: [u8], send: concurrent fn(Text) fails listener.EndReason) -> Text {
+  tasks.isolated(() => match protocol.parse(line) {
+    :query(query) => "OK {send_rows(query, send)}"
     :command(command) => run_command(command)
+  }) catch e {
+    match e {
+      Rejection(reason) => fail reason
+      listener.EndReason(reason) => fail reason
+      error.Error(failure) => {
+        Log.line("can't save a change: {failure}")
+        give_up(line, failure.cause is :no_memory, failure.had_no_effect())
+      }
+      tasks.StopReport(stop) => {
+        if stop.reason is :panic | :cpu { fail listener.EndReason.aborted }
+        Log.line("can't finish a request: {stop}")
+        give_up(line, stop.reason is :memory, not stop.had_side_effect)
+      }
+    }
   }
 }
 
@@ -79,30 +112,39 @@ fn run_command(command: Command) -> Text {
   reply = database.change(rules.no_caller(), (state, tx) => {
     now = tx.now
     commands.run(edit state, command, now, () => tx.new_id())
-  }) catch error.Error(failure) {
-    // The worker has called in, even though that couldn't be saved.
-    if command is :alive(id) | :report(id, _, _) { Calls.hear(id) }
-    fail failure
-  }
+  })
 
   if reply.leased is some(id) { Calls.hear(id) }
   reply.line
 }
 
 // Returns the number of rows. They all come from one moment, though other clients carry on.
-fn send_rows(edit connection: listener.Connection, query: Query) -> Int {
+fn send_rows(query: Query, send: fn(Text) fails listener.EndReason) -> Int {
   var batch = "", count = 0
   queries.run(database.state(), query, row => {
     batch.add("{row}\n")
     count += 1
-    if batch.size >= batch_size {
-      connection.send(batch)
-      batch.clear()
-    }
+    if batch.size >= batch_size { send(replace(edit batch, "")) }
   })
 
-  connection.send(batch)
+  send(batch)
   count
+}
+
+// The reply to a request that the server couldn't carry out.
+fn give_up(line: [u8], is_memory_full: Bool, had_no_effect: Bool) -> Text {
+  text = line.utf8_lossy()
+  command = text.words().first()
+
+  // The worker has called in, even though that couldn't be saved.
+  if command is some("ALIVE" | "REPORT") and text.words().get(1) is some(id) { Calls.hear(id) }
+
+  if not is_memory_full {
+    return "ERR down the request may not have been saved, so send it again later"
+  }
+
+  if command == "QUEUE" and had_no_effect { return refusal(:full) }
+  memory_is_full
 }
 
 fn refusal(reason: Rejection) -> Text { "ERR {reason.code()} {reason.explanation}" }
@@ -112,6 +154,7 @@ pub fn send_goodbye(socket: net.Conn, reason: listener.EndReason) {
   match reason {
     :full => _ = Net.write(socket, "ERR busy the server is overloaded, so try again later\n")
     :too_long => _ = Net.write(socket, "ERR too_long a line has at most {max_line_size} bytes\n")
+    :stopped(:memory) => _ = Net.write(socket, "{memory_is_full}\n")  // even for reading a line
     :draining | :idle | :stopped(_) | :closed | :aborted => {}
   }
 }
