@@ -81,6 +81,8 @@ None.
 - With TOKENS, a first line of over 8,192 bytes gets `ERR too_long`, even if it's a REPORT.
 - A PLAN doesn't affect the attempts that are already running.
 - Nothing is ever deleted, and a family's cases can't be changed.
+- A QUEUE of a name that's taken gets `ERR exists` even if there's no room for it, so long as there's
+  the memory to read its parameters.
 - A listing that runs out of memory may have sent some of its rows before its `ERR down`.
 - The server closes a connection after a line that isn't a command or is too long, after a refused
   token, and after ten minutes of silence. It also does if the caller stops partway through a line or

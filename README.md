@@ -147,13 +147,25 @@ the results next to a case that isn't known to have the same verdict, as one wit
 
 ### Limits
 A family has up to 100,000 cases, 16 parameters and 16 strategies, and the server holds up to 10,000
-families and a million cases. A name has up to 64 bytes, and any line but a REPORT 8,192. A million
-cases take about 400 MB, or 550 MB with 16 parameters, before their attempts, which are kept in memory
-too. Keep that under half of the server's memory, since it reserves none, and one that's nearly full
-can't save a large change.
+families and a million cases. A name has up to 64 bytes, and any line but a REPORT 8,192.
 
-The other half is for connections. Each is allowed 160 KB, since it may be sending the longest REPORT,
-so a server with 1 GB takes about 3,000 at once. A caller that there's no room for gets `ERR busy`.
+Everything is kept in memory. The server has the machine's or its container's, unless `STET_MEMORY`
+gives an amount, as in `STET_MEMORY=1GB`.
+- **A case** counts as 350 bytes, plus 3 for each byte of its family's name and 8 for each parameter.
+- **An attempt** takes about 220 bytes, plus its notes. A strategy's first on a case takes about 300
+  more.
+- **A QUEUE gets `ERR full`** unless the memory in use, its new cases and a reserve fit in 70% of the
+  server's memory. The reserve is for one change to every case of a family, as a report or a
+  withdrawal may make. That's 4 MB, six times the family's cases and 1,000 bytes for each of its
+  attempts, for whichever needs most among the new family and the monotone ones. So 1 GB holds ten
+  families of 100,000 cases, 512 MB holds three or four, and 256 MB none.
+- **Any other request that runs out of memory** gets an `ERR down` that says memory is full. That can
+  happen once attempts have used up the reserve, or after a restart with less memory, and to most
+  writes once three quarters of it is in use. Restart the server with more, and send it again.
+
+Each connection is allowed 160 KB, since it may be sending the longest REPORT, and together they may
+have half of the memory. So a server with 1 GB takes about 3,000 at once. The reserve doesn't allow for
+that many long reports. A caller that there's no room for gets `ERR busy`.
 
 Recording a result in a monotone family takes about 5 ms with 5,000 cases. With 100,000 it takes
 about 40 ms, or a few seconds if it settles most of them, and other writes wait meanwhile.

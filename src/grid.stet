@@ -44,6 +44,8 @@ fn is_rising(values: [Whole]) -> Bool {
   not values.is_empty()
 }
 
+pub fn Grid.parameter_count(self) -> Int { @parameters.size }
+
 // The number of cases.
 pub fn Grid.size(self) -> Int {
   var size = 1

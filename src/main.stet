@@ -3,6 +3,7 @@
 // A queue that hands algebra computations to workers. README.md describes its protocol.
 import cli
 import net
+import semaphore
 import system { Env }
 import tasks
 import server/config { Tokens }
@@ -11,7 +12,7 @@ import server/saved_state
 import ./access
 import ./leases { CallLog, Calls }
 import ./state { database }
-import ./talk
+import ./talk { QueueTurn }
 import ./upgrade
 
 data Options is cli.Cli {
@@ -44,7 +45,9 @@ fn main() {
   options = cli.read<Options>("algebra-queue")
   tokens = access.tokens_for(options.listen.host)
   data: Path = options.data?.path() else "data"
-  with saved_state.Store = database.open_in(data, store_options), Calls = CallLog.new() {
+  with saved_state.Store = database.open_in(data, store_options),
+      Calls = CallLog.new(),
+      QueueTurn = semaphore.Semaphore.new(1) {
     database.upkeep().run(() => serve(options.listen, tokens))
   }
 }

@@ -1,5 +1,5 @@
 // The stored data, and the rules that every change to it has to follow.
-part queue, withdrawals, rechecks, changes, validity, promises
+part queue, room, withdrawals, rechecks, changes, validity, promises
 
 import server/saved_state
 import server/store
@@ -17,6 +17,17 @@ const max_total_cases = 1_000_000
 const max_lapses_per_change = 5_000
 
 pub data Family { rule: Rule, plan: Plan, grid: Grid }
+
+// Only in a monotone family can one report or withdrawal change every case.
+data FamilyIndexes {
+  monotone: store.Index<Int>,  // by the memory that such a change takes
+}
+
+FamilyIndexes is store.Indexes<Name, Family> {
+  fn add_keys(edit self, name: Name, family: Family) {
+    if family.rule is :monotone { @monotone.add(family.change_bytes(name)) }
+  }
+}
 
 data CaseIndexes {
   // The queue is a view of the cases that are waiting, so it can't disagree with them. Rechecks go
@@ -65,7 +76,7 @@ AttemptIndexes is store.Indexes<AttemptId, Attempt> {
 }
 
 pub type State {
-  families: store.Table<Name, Family> = store.Table(),
+  families: store.Table<Name, Family, store.InMemory, FamilyIndexes> = store.Table(),
   cases: store.Table<CaseKey, Case, store.InMemory, CaseIndexes> = store.Table(),
   attempts: store.Table<AttemptId, Attempt, store.InMemory, AttemptIndexes> = store.Table(),
 }
@@ -167,6 +178,8 @@ fn State.standing_result(self, id: AttemptId, family: Name, verdict: Verdict) ->
 // ## Families
 
 pub fn State.family(self, name: Name) -> Family { @families.get(name) else fail Rejection.missing }
+
+pub fn State.has_family(self, name: Name) -> Bool { @families.has(name) }
 
 pub fn State.all_families(self) -> store.Iter<Name, Family> { @families.all() }
 

@@ -3,6 +3,7 @@
 import error
 import net
 import queue
+import semaphore
 import tasks
 import server/config { Tokens }
 import server/listener
@@ -10,13 +11,17 @@ import server/rules
 import ./access
 import ./commands
 import ./leases { Calls }
+import ./names { Name }
 import ./protocol { Command, Query, max_line_size, max_report_size }
 import ./queries
 import ./rejection { Rejection }
-import ./state { database }
+import ./state { Family, database }
 
 const batch_size = 16_384  // A listing is sent in pieces of about this many bytes.
 const memory_is_full = "ERR down the server's memory is full, so send it again once there's more"
+
+// QUEUEs go one at a time, so that two can't both count on the same free memory.
+pub shared port QueueTurn = semaphore.Semaphore
 
 pub const options: listener.Options = listener.Options {
   idle_timeout: 10m,
@@ -90,11 +95,13 @@ fn respond(edit connection: listener.Connection, line: [u8]) -> Text {
 fn try_request(line: [u8], send: concurrent fn(Text) fails listener.EndReason) -> Text {
   tasks.isolated(() => match protocol.parse(line) {
     :query(query) => "OK {send_rows(query, send)}"
+    :command(:queue(name, family)) => run_queue(name, family)
     :command(command) => run_command(command)
   }) catch e {
     match e {
       Rejection(reason) => fail reason
       listener.EndReason(reason) => fail reason
+      tasks.CancelReason(_) => give_up(line, is_memory_full: false, had_no_effect: true)
       error.Error(failure) => {
         Log.line("can't save a change: {failure}")
         give_up(line, failure.cause is :no_memory, failure.had_no_effect())
@@ -106,6 +113,21 @@ fn try_request(line: [u8], send: concurrent fn(Text) fails listener.EndReason) -
       }
     }
   }
+}
+
+// A change can't ask how much memory is free, so that's checked first.
+fn run_queue(name: Name, family: Family) -> Text {
+  semaphore.with_permit(QueueTurn, () => {
+    if not database.state().has_family(name) and not has_room_for(name, family) {
+      fail Rejection.full
+    }
+
+    run_command(:queue(name, family))
+  })
+}
+
+fn has_room_for(name: Name, family: Family) -> Bool {
+  database.state().has_room_for(name, family, bytes => config.has_memory_for_growth(bytes))
 }
 
 fn run_command(command: Command) -> Text {

@@ -29,6 +29,7 @@ def is_taken(client, request):
 
 def queue_largest(client, name, plan, parameters, cases=100_000):
     """Returns the size of the largest such family that the server takes, to within 5%."""
+    cases = min(cases, 100_000)
     while not is_taken(client, f"QUEUE {name} monotone {plan} {parameters(cases)}"):
         cases = cases * 19 // 20
     return cases
@@ -52,7 +53,7 @@ def check_room_for_results(name, parameters, tries):
     """However many families it takes, it can still change nearly every case of the largest."""
     client = Client()
     strategies = ",".join(f"{i:x>64}" for i in range(tries + 1))
-    most = min(MEMORY * 50 if tries else 100_000, 100_000)  # The attempts need room too.
+    most = MEMORY * 50 if tries else 100_000  # The attempts need room too.
     cases = queue_largest(client, name, f"{strategies} 99999s 1MB", parameters, most)
     for _ in range(tries):
         report_on_all(name, cases, "out_of_time")
@@ -63,6 +64,18 @@ def check_room_for_results(name, parameters, tries):
     client.ask(f"REPORT {smallest} failure")
     client.ask(f"WITHDRAW {largest} success bug")
     assert client.ask("CASES " + name)[0][-1][1:3] == ["skipped", "failure"]
+
+
+def check_queues_at_once():
+    """They mustn't all count on the same free memory, and leave no room for a result."""
+    cases = queue_largest(Client(), "f", "a 99999s 1MB", narrow, MEMORY * 150)
+    _, largest = take_ends("f", 127)
+    clients = [Client() for _ in range(40)]
+    for number, client in enumerate(clients):
+        client.send(f"QUEUE g{number} independent a 1s 1MB n=1..{cases // 2}")
+    replies = {" ".join(client.read_line().split()[:2]) for client in clients}
+    assert replies == {f"OK {cases // 2}", "ERR full"}
+    Client().ask(f"REPORT {largest} success")
 
 
 def check_every_request_is_answered(client, attempt):
@@ -80,7 +93,6 @@ def check_every_request_is_answered(client, attempt):
         "FAMILIES",
         "CASES f",
         "CASE f n=1",
-        "CASE notes n=1",
         "BOUNDARY f",
         "CONFLICTS f",
         "RECHECKS f",
@@ -101,14 +113,12 @@ def fill_with_attempts():
     client = Client()
     queue_largest(client, "f", "a 99999s 1MB", narrow, MEMORY * 150)
     attempt = client.ask("NEXT w f")[1][0]
-    client.ask("QUEUE notes independent a 99999s 1MB n=1")
+    client.ask(f"QUEUE notes independent a 99999s 1MB n=1..{MEMORY * 50}")
     while True:
         reply = client.reply_to("NEXT w notes")
         if reply.startswith("OK"):
             job = reply.split()[1]
             reply = client.reply_to(f"REPORT {job} success ".ljust(8_192, "\x1b"))
-        if reply.startswith("OK"):
-            reply = client.reply_to("RECHECK notes n=1")
         if not reply.startswith("OK"):
             assert reply.startswith("ERR down ") and "memory" in reply, reply
             return attempt
@@ -118,6 +128,9 @@ families = [("f", narrow, 0), (LONG_NAME, narrow, 0), (LONG_NAME, wide, 0), (LON
 for number, family in enumerate(families):
     with running_server(f"results-{number}", f"{MEMORY}MB"):
         check_room_for_results(*family)
+
+with running_server("at-once", f"{MEMORY}MB"):
+    check_queues_at_once()
 
 with running_server(memory=f"{MEMORY}MB"):
     attempt = fill_with_attempts()
