@@ -134,6 +134,8 @@ pub spec fn Progress.has_step_within(self, plan: Plan, held_back: [Name], memory
 
 // No strategy that's left can go to a worker with this much memory, or less.
 pub spec fn Progress.needs_more_than(self, plan: Plan, memory: Int) -> Bool {
+  opaque
+
   every name in plan.strategies {
     @has_spent(plan, name)
       or @track(name).megabytes >= memory

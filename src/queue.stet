@@ -9,16 +9,27 @@ spec fn State.is_waiting_for(self, key: CaseKey, memory: Amount?) -> Bool {
     and @progress_at(key).has_step_within(family.plan, @held_back(key), amount)
 }
 
-// A case is found if any is waiting for this worker, and none goes ahead of a recheck that is.
+// A case is found if any is waiting for this worker, and none goes ahead of a recheck that is. For
+// the cases that aren't rechecks, that relies on their Case.too_little.
 spec fn State.is_first(self, found: CaseKey?, family: Name?, memory: Amount?) -> Bool {
   (if found is some(first) {
     @is_waiting_for(first, memory) and (family is none or family == first.0)
   })
     and every key: CaseKey {
       if (family is none or family == key.0) and @is_waiting_for(key, memory) {
-        found is some(first) and (@has_recheck(first) or not @has_recheck(key))
+        @stands_in_for(found, key)
       }
     }
+}
+
+spec fn State.stands_in_for(self, found: CaseKey?, key: CaseKey) -> Bool {
+  if @has_recheck(key) { return found is some(first) and @has_recheck(first) }
+  found is not none or not @follows_plans()
+}
+
+// See Case.lane.
+spec fn State.is_in_lane(self, key: CaseKey, family: Name, lane: Int) -> Bool {
+  key.0 == family and @cases.row(key)?.lane() == lane
 }
 
 // Passes over the cases that need more than the worker's memory.
@@ -40,9 +51,7 @@ fn State.first_in_queue(self, family: Name?, memory: Amount?) -> CaseKey? {
   for done, name in names {
     invariant if first is some(key) { @is_waiting_for(key, memory) }
     invariant every key: CaseKey {
-      if names[..done].has(key.0) and @is_waiting_for(key, memory) {
-        first is some(found) and (@has_recheck(found) or not @has_recheck(key))
-      }
+      if names[..done].has(key.0) and @is_waiting_for(key, memory) { @stands_in_for(first, key) }
     }
 
     key = @first_in_family(name, memory) else continue
@@ -65,49 +74,85 @@ fn State.first_in_family(self, name: Name, memory: Amount?) -> CaseKey? {
 
 // Finds the first that fits in lane 2, where any number of cases may be too large for the worker.
 fn State.first_tried(self, name: Name, plan: Plan, memory: Amount?) -> CaseKey? {
+  proved require @families.row(name) is some(family) and identical(family.plan, plan)
+
+  claim if result is some(key) { @is_in_lane(key, name, 2) and @is_waiting_for(key, memory) }
+  claim if result is none and @follows_plans() {
+    every key: CaseKey {
+      if @is_in_lane(key, name, 2) { not @is_waiting_for(key, memory) }
+    }
+  }
+
   head = try @cases.all_by(it => it.family_queue).under((name, 2)).limit(1).keys().first()
+  prove head.0 == name
+  prove @is_in_lane(head, name, 2)
+  prove @is_waiting(head)
   amount = memory else return head
   if @fits(head, @case(head), plan, amount) { return head }
 
-  // Each group that the worker has enough for is in the queue's order, so compare their firsts.
-  var first = try @first_needing(name, 0, plan, amount)
-  var latest = copy first
-  while @first_needing(name, @case(latest).too_little + 1, plan, amount) is some(key) {
+  // One that an older server saved may need more than it says.
+  first = try @first_by_memory(name, amount)
+  if @fits(first, @case(first), plan, amount) { return first }
+  @first_in_lane(name, 2, plan, amount)
+}
+
+// The first case in lane 2 whose Case.too_little is less than the worker's memory.
+fn State.first_by_memory(self, name: Name, memory: Amount) -> CaseKey? {
+  claim if result is some(key) { @is_in_lane(key, name, 2) and @is_waiting(key) }
+  claim if result is none {
+    every key: CaseKey {
+      if @is_in_lane(key, name, 2) and @cases.row(key) is some(case) and case.is_queued() {
+        case.too_little >= memory
+      }
+    }
+  }
+
+  var first = try @least_demanding(name)
+  var group = @case(first).too_little
+  if group >= memory { return none }
+
+  // Each group is in the queue's order, so only their first cases have to be compared.
+  while @cases.all_by(it => it.by_memory).after((name, group)).limit(1).keys().first()
+      is some(key) {
+    invariant @is_in_lane(first, name, 2) and @is_waiting(first)
+
+    group = @case(key).too_little
+    if key.0 != name or group >= memory { break }
     if (@place_in_queue(key), key) < (@place_in_queue(first), first) { first = key }
-    latest = key
   }
 
   first
 }
 
-// The first case in `by_memory` that fits the worker, from the group `least` on.
-fn State.first_needing(self, name: Name, least: Int, plan: Plan, memory: Amount) -> CaseKey? {
-  for row in @cases.all_by(it => it.by_memory).from((name, least)).before((name, memory)) {
-    key = row.key()
-    if row.read(case => @fits(key, case, plan, memory)) { return key }
+fn State.least_demanding(self, name: Name) -> CaseKey? {
+  claim if result is some(key) { @is_in_lane(key, name, 2) and @is_waiting(key) }
+  claim every key: CaseKey {
+    if key.0 == name and @cases.row(key) is some(case) and case.is_queued() and case.lane() == 2 {
+      result is some(first)
+        and @cases.row(first) is some(least)
+        and least.too_little <= case.too_little
+    }
   }
 
-  none
+  @cases.all_by(it => it.by_memory).under(name).limit(1).keys().first()
 }
 
-// See Case.lane.
 fn State.first_in_lane(self, name: Name, lane: Int, plan: Plan, memory: Amount?) -> CaseKey? {
   proved require @families.row(name) is some(family) and identical(family.plan, plan)
-  proved require 0 <= lane <= 1
 
   claim if result is some(key) {
-    key.0 == name and @is_waiting_for(key, memory) and @has_recheck(key) == (lane == 0)
+    @is_in_lane(key, name, lane) and @is_waiting_for(key, memory)
   }
 
   claim if result is none {
     every key: CaseKey {
-      if key.0 == name and @has_recheck(key) == (lane == 0) { not @is_waiting_for(key, memory) }
+      if @is_in_lane(key, name, lane) { not @is_waiting_for(key, memory) }
     }
   }
 
   for row in @cases.all_by(it => it.family_queue).under((name, lane)) {
     invariant every key: CaseKey {
-      if key.0 == name and @has_recheck(key) == (lane == 0) and @is_waiting_for(key, memory) {
+      if @is_in_lane(key, name, lane) and @is_waiting_for(key, memory) {
         _rest.rows_left().has(key)
       }
     }
@@ -115,7 +160,7 @@ fn State.first_in_lane(self, name: Name, lane: Int, plan: Plan, memory: Amount?)
     key = row.key()
     prove key.0 == name
     prove @is_waiting(key)
-    prove @has_recheck(key) == (lane == 0)
+    prove @is_in_lane(key, name, lane)
     prove identical(@cases.row(key), some(row.value()))
     if row.read(case => @fits(key, case, plan, memory)) { return key }
   }

@@ -233,8 +233,15 @@ pub fn State.set_plan(edit self, name: Name, plan: Plan) {
       }
     }
 
-    @update_case(key, case => case.follow(plan))
+    @follow_plan(key, plan)
   }
+}
+
+fn State.follow_plan(edit self, key: CaseKey, plan: Plan) {
+  claim @cases.differs_only_at(old @cases, key)
+  claim has_followed(@cases.row(key), (old @cases).row(key), plan)
+
+  @update_case(key, case => case.follow(plan))
 }
 
 // ## Cases
@@ -448,7 +455,7 @@ pub fn State.start_attempt(
     family is some(name) and not (old @families).has(name)
   }
 
-  claim if succeeds and result is none {
+  claim if succeeds and result is none and (old self).is_valid() {
     every key: CaseKey {
       if family is none or family == key.0 { not (old self).is_waiting_for(key, memory) }
     }
@@ -539,6 +546,10 @@ pub fn State.report(edit self, id: AttemptId, report: Report) {
   if not attempt.add_report(report) { return }
   @put_attempt(id, attempt)
   @set_lapsed(id, attempt, false)
+  prove if (old self).is_valid() { @counts_crashes_once() }
+  prove every other: AttemptId {
+    @counts_lapse(other) == (other != id and (old self).counts_lapse(other))
+  }
 
   match report.outcome {
     :answered(verdict) => {
@@ -561,6 +572,8 @@ fn State.record_setback(edit self, attempt: Attempt, setback: Setback) {
   claim @changes_only_progress(old self, attempt.case)
   claim @progress_at(attempt.case).adds((old self).progress_at(attempt.case), attempt.step, setback)
   claim @progress_at(attempt.case).has_same_lapses((old self).progress_at(attempt.case))
+  claim if (old self).counts_crashes_once() { @counts_crashes_once() }
+  claim every id: AttemptId { @counts_lapse(id) == (old self).counts_lapse(id) }
 
   plan = @plan_for(attempt.case)
   @update_case(attempt.case, case => case.record_setback(plan, attempt.step, setback))

@@ -6,6 +6,7 @@ pub spec fn State.is_valid(self) -> Bool {
   @is_linked()
     and @is_sound()
     and @is_complete()
+    and @keeps_results_apart()
     and @follows_plans()
     and @remembers_setbacks()
     and @counts_workers()
@@ -79,6 +80,17 @@ spec fn State.is_sound(self) -> Bool {
   }
 }
 
+// In an independent family, a case only names the results of its own attempts.
+spec fn State.keeps_results_apart(self) -> Bool {
+  every key: CaseKey {
+    every verdict: Verdict {
+      if not @is_monotone(key.0) and @cases.row(key)?.evidence(verdict).computed is some(id) {
+        @attempts.row(id)?.case == key
+      }
+    }
+  }
+}
+
 // Each standing result has reached its own case, and every case that the rule carries it to.
 spec fn State.is_complete(self) -> Bool {
   every id: AttemptId {
@@ -97,7 +109,8 @@ spec fn State.has_reached(self, id: AttemptId, verdict: Verdict, key: CaseKey) -
     and if @carries(key.0, verdict, source, case.point) { evidence.implied is not none }
 }
 
-// A case is marked as exhausted exactly when its family's current plan has no step left for it.
+// A case is marked as exhausted exactly when its family's current plan has no step left for it, and
+// asks for no more memory than it needs.
 spec fn State.follows_plans(self) -> Bool {
   every key: CaseKey {
     if @cases.row(key) is some(case) and @families.row(key.0) is some(family) {

@@ -33,6 +33,13 @@ pub fn State.withdraw(edit self, id: AttemptId, withdrawal: Withdrawal) {
 // In an independent family, no other case can name the result.
 fn State.replace_own_result(edit self, key: CaseKey, withdrawn: AttemptId, verdict: Verdict) {
   claim @only_replaces(old self, withdrawn, verdict)
+  claim @cases.differs_only_at(old @cases, key)
+  claim (old @cases).row(key) is some(stored)
+    and @cases.row(key) is some(case)
+    and case.evidence(verdict).implied == stored.evidence(verdict).implied
+    and if stored.evidence(verdict).computed == withdrawn {
+      (old self).is_own_answer(case.evidence(verdict).computed, key, verdict)
+    }
 
   var case = @case(key)
   var evidence = case.evidence(verdict)
@@ -41,6 +48,12 @@ fn State.replace_own_result(edit self, key: CaseKey, withdrawn: AttemptId, verdi
   evidence.computed = standing.min_by(row => @arrival(row.0, verdict))?.0
   case.set_evidence(verdict, evidence)
   @cases.put(key, case)
+}
+
+// `found` is an attempt at this case that stands by the verdict, if there's one.
+spec fn State.is_own_answer(self, found: AttemptId?, key: CaseKey, verdict: Verdict) -> Bool {
+  if found is some(id) { return @has_answered(id, verdict, key) }
+  every id: AttemptId { not @has_answered(id, verdict, key) }
 }
 
 // A case names the first result that gave it a reason, so only those that name this one change.
