@@ -163,6 +163,7 @@ fn State.standing_results(self, family: Name, verdict: Verdict) -> List<Result> 
       @answer_point(known.attempt, family, verdict) == known.point
     }
 
+    // No standing result has been left out so far.
     invariant every other: AttemptId {
       if ids[..done].has(other) and @answer_point(other, family, verdict) is some(point) {
         results.any(known => known.attempt == other and known.point == point)
