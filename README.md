@@ -158,7 +158,7 @@ gives an amount, as in `STET_MEMORY=1GB`.
   server's memory. The reserve is for one change to every case of a family, as a report or a
   withdrawal may make. That's 4 MB, six times the family's cases and 1,000 bytes for each of its
   attempts, for whichever needs most among the new family and the monotone ones. So 1 GB holds ten
-  families of 100,000 cases, 512 MB holds three or four, and 256 MB none.
+  families of 100,000 cases, 512 MB holds four, and 256 MB none.
 - **Any other request that runs out of memory** gets an `ERR down` that says memory is full. That can
   happen once attempts have used up the reserve, or after a restart with less memory, and to most
   writes once three quarters of it is in use. Restart the server with more, and send it again.
@@ -223,13 +223,16 @@ tested, except where a promise says otherwise.
   left to try, and is waiting otherwise.
 - NEXT picks a case whenever a case or a recheck that fits the worker is waiting in the families that
   were asked for. If it picks none, it changes nothing. Every case fits a worker that names no memory.
-  Otherwise the worker needs the family's first amount, and more than has run out on the case for
-  some strategy that hasn't been dropped, and that no recheck holds back.
+  Otherwise the worker needs the family's first amount, and enough for some strategy that hasn't been
+  dropped, and that no recheck holds back. That's more than has run out on the case, and after three
+  crashes, all that's due.
 - The case that NEXT picks is unsettled or has an open recheck, and nobody else holds a lease on it.
 - An attempt's budgets are within the current plan, and larger than any that's been reported to run
   out for that strategy and case. Each is double the largest that the case records as too small, as
   far as the plan and the worker's memory allow.
 - An attempt has no more memory than its worker named.
+- An attempt is recorded as lowered exactly when it gets less than is due, and none is lowered while
+  its strategy has three crashes on the case. A crash or a lapse on one never drops a strategy.
 - ALIVE decides `settled` exactly when the attempt hasn't reported and its case is computed or
   skipped, with no open recheck. If it decides `continue`, the lease is set to end five minutes later.
 
@@ -245,9 +248,7 @@ It's also proved that if TOKENS is set at all, on any address, no request is run
 has passed the check of its token. That check itself, and reading the tokens, are only tested.
 
 **Where the proofs stop:**
-- They say nothing of a request that panics or runs out of memory, which saves nothing. On a small
-  server, that can happen to a report or a withdrawal in a large family, even within the advice under
-  Limits (see REVIEWS.md).
+- They say nothing of a request that panics or runs out of memory.
 - They assume that the store's tables work, that each case was given the right point, and that the
   data on disk is what this program wrote.
 - The server refuses to start on a damaged file, with one exception. If it didn't stop cleanly and the
@@ -268,6 +269,10 @@ has passed the check of its token. That check itself, and reading the tokens, ar
   as above.
 - When leases lapse, and so that a worker which keeps calling in keeps its case. That's tested with
   disk faults, a frozen server, restarts and changes of the clock.
+- That a request which runs out of memory is told so and changes nothing, and that a QUEUE leaves room
+  for a result. Those are tested on the built program, with small servers filled in several ways. One
+  that's restarted with little more memory than its data takes may not answer at all.
+- How long anything takes, and that a case never goes round small workers forever.
 - The limits on families and cases, and that confirmed writes survive crashes and power failures.
 
 The tests include workers that act at the same time, and a plain model of two families whose plans
