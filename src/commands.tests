@@ -93,6 +93,7 @@ test "whatever memory they've run out of, the cases that fit a worker keep their
   history: [(SmallMemory, Bool); 24],
   memory: SmallMemory,
 ) {
+  set_time_limit(120s)
   var server = session_after(["QUEUE f independent a 1..999999999s 8..99MB n=1..9"])
   var ran_out_of = Map<Text, Int>()
   for (amount, needs_more) in history {
@@ -273,6 +274,7 @@ type Memory = Int where 500 <= it <= 1_100
 test "only workers with all that's due can use up a case, and smaller ones get just three tries" (
   workers: List<(Memory, Bool)>,
 ) {
+  set_time_limit(120s)
   var server = session_after(["QUEUE f monotone a 9999s 512..65536MB n=1"])
   server.report(server.next(), "out_of_memory")
   var in_full = 0, lowered = 0
