@@ -655,9 +655,28 @@ pub fn State.end_lapsed_leases(edit self, silent: Set<AttemptId>, now: Moment) {
   }
 
   for id in @lapsed_leases(now).filter(id => silent.has(id)).first_items(max_lapses_per_change) {
-    var attempt = @attempt(id)
-    attempt.end_lease()
-    @put_attempt(id, attempt)
-    @set_lapsed(id, attempt, true)
+    @lapse(id)
   }
+}
+
+fn State.lapse(edit self, id: AttemptId) {
+  claim if succeeds
+      and (old self).is_valid()
+      and ((old self).holds_lease(id) or (old self).counts_lapse(id)) {
+    @is_valid()
+  }
+
+  claim @knows_same_as(old self) and @keeps_cases(old self) and @has_same_setbacks(old self)
+  claim @attempts.differs_only_at(old @attempts, id)
+  claim if fails { identical(self, old self) } else { not @holds_lease(id) }
+  claim if succeeds {
+    every other: AttemptId {
+      @counts_lapse(other) == (other == id or (old self).counts_lapse(other))
+    }
+  }
+
+  var attempt = @attempt(id)
+  attempt.end_lease()
+  @put_attempt(id, attempt)
+  @set_lapsed(id, attempt, true)
 }
