@@ -50,9 +50,13 @@ and the like stand for the ids that it makes up.
 ## The protocol
 A request is one line of words. Its reply ends with a line that begins with `OK`, or with
 `ERR code explanation`. A listing has its rows first, and ends with `OK` and their number. A
-rejected request changes nothing. After `ERR down`, or no reply, send the request again later:
-that's safe for every command, though a QUEUE that did get through then gets `ERR exists`, and a
-RECHECK opens another recheck if its first has been answered meanwhile.
+rejected request changes nothing.
+
+After `ERR down`, or no reply, the request may or may not have been saved, so send it again later.
+If the first one did get through, then:
+- A QUEUE gets `ERR exists`.
+- A NEXT gets another attempt. The one whose reply was lost lapses, which costs its case a crash.
+- A RECHECK opens another recheck if its first has been answered meanwhile.
 
 ### Queuing
 `QUEUE family rule strategies seconds megabytes parameter…` queues every combination of the
@@ -82,12 +86,16 @@ once a minute, on any connection. After five minutes of silence, its lease on th
 `settled` means that the answer is no longer needed. `overdue` means that it's five minutes past its
 budget, and should report `out_of_time`. A report is accepted however late it is.
 
+`overdue` goes by the server's clock. A clock that jumps ahead can make an attempt overdue, which uses
+up its budget once it reports. One that's set back lets a hung worker carry on for that much longer.
+
 `memory=` says how much the worker has, for that request alone. It's a whole number from 1 to
 1000000000 and then `MB`, and anything else gets `ERR budget`. A larger memory budget is lowered to
 that amount, which is then the attempt's budget, and is what's doubled if it runs out. The worker gets
 no case of a family whose first amount is larger, and no strategy that has already run out of that much
 on the case. It gets another of the case's strategies if one may go, or else the next case in the
-queue. The case that it passed over stays `waiting` for a larger worker. Rechecks work the same way.
+queue. The case that it passed over stays `waiting`, and no listing shows that it's waiting for a
+larger worker. Rechecks work the same way.
 
 An attempt is *lowered* if its worker's memory made its budget less than was due. A crash on one never
 counts toward dropping its strategy. But once a strategy has three crashes on a case, lowered or not,
@@ -165,12 +173,14 @@ gives an amount, as in `STET_MEMORY=1GB`.
 
 Each connection is allowed 160 KB, since it may be sending the longest REPORT, and together they may
 have half of the memory. So a server with 1 GB takes about 3,000 at once. The reserve doesn't allow for
-that many long reports. A caller that there's no room for gets `ERR busy`.
+that many long reports. A low limit on open files lowers the number of connections too. A caller that
+there's no room for gets `ERR busy`, and a worker that gets that for five minutes loses its lease.
 
 Recording a result in a monotone family takes about 5 ms with 5,000 cases. With 100,000 it takes
 about 40 ms, or a few seconds if it settles most of them, and other writes wait meanwhile.
 Withdrawing one takes up to about 2 s there, with 3,000 other results, which slow/withdraw.py times.
-Opening or cancelling 100,000 rechecks takes about as long. In an independent family of any size,
+With 16 parameters and about 80,000 results it can take 12 s, and other writes wait for it.
+Opening or cancelling 100,000 rechecks takes up to about 2 s. In an independent family of any size,
 storing or withdrawing a result takes under a millisecond, besides the wait for the disk.
 
 A NEXT with `memory=` passes over a family that's too large all at once, and takes up to about 50 ms
