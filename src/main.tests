@@ -5,6 +5,7 @@ import tasks
 import server/scenarios { close, kill, power_loss, set_disk_fault, start, wait, write_bytes }
 import ./attempts { Outcome }
 import ./queue_model { Server }
+import ./session { job_in }
 
 with scenarios
 
@@ -60,9 +61,14 @@ test "a long listing arrives whole, and ends with its count" {
 
 // Asks for a case, and returns the attempt's id.
 fn take_job(worker: Str) -> Text {
-  ["OK", id, _, ..] =
-    send(worker, "NEXT {worker}").words().list()[..] else panic("no case is waiting")
-  id
+  job_in(send(worker, "NEXT {worker}"))?.id else panic("no case is waiting")
+}
+
+// Checks that a NEXT's reply hands out this task, and returns the attempt's id.
+fn expect_job(reply: Str, task: Str) -> Text {
+  job = job_in(reply) else panic("no case is waiting")
+  expect job.task == task
+  job.id
 }
 
 test "a case comes back when its worker has been silent for five minutes" {
@@ -471,9 +477,8 @@ test "a line that's cut off by a disconnection isn't run" {
 
 // Takes the one case, which has to come with this step, and lets its lease lapse. Returns the
 // attempt's id.
-fn lapse(step: Str = "a 9999 512") -> Text {
-  (id, task) = call("NEXT w").trim_prefix("OK ").cut(' ')
-  expect task == "f {step} n=1"
+fn lapse(step: Str = "a 9999 512", request: Str = "NEXT w") -> Text {
+  id = take_step(request, step)
   wait(310s)
   id
 }
@@ -606,8 +611,7 @@ test "a recheck survives a restart, and its worker is stopped once it's cancelle
   with_server(() => {
     _ = two_successes()
     expect call("RECHECK f n=2") == "OK 1"
-    (id, task) = call("NEXT w").trim_prefix("OK ").cut(' ')
-    expect task == "f a 1 512 n=2"
+    id = expect_job(call("NEXT w"), "f a 1 512 n=2")
     power_loss()
     start([])
     expect call("ALIVE {id}") == "OK continue"
@@ -658,19 +662,19 @@ test "rechecks, withdrawals and reports that arrive at once each count once" {
   })
 }
 
-// Queues the family f, whose one case then runs out of 512 MB.
-fn with_case_due_1024(scenario: fn()) {
+// Queues the family f, whose one case then runs out of 512 MB, and may be given 64 GB.
+fn with_case_due_1024(seconds: Str, scenario: fn()) {
+  rule = each("monotone", "independent")
   with_server(() => {
-    expect call("QUEUE f monotone a 1..8s 512..8192MB n=1") == "OK 1"
+    expect call("QUEUE f {rule} a {seconds} 512..65536MB n=1") == "OK 1"
     expect call("REPORT {take_job("first")} out_of_memory") == "OK"
     scenario()
   })
 }
 
 test "a lowered budget survives a restart, and is the one that's doubled" {
-  with_case_due_1024(() => {
-    (id, task) = call("NEXT w f memory=800MB").trim_prefix("OK ").cut(' ')
-    expect task == "f a 1 800 n=1"
+  with_case_due_1024("1..8s", () => {
+    id = take_step("NEXT w f memory=800MB", "a 1 800")
     power_loss()
     start([])
     expect call("CASE f n=1").contains("\nattempt {id} running w a 1 800 ")
@@ -680,16 +684,15 @@ test "a lowered budget survives a restart, and is the one that's doubled" {
 }
 
 test "a worker's memory isn't remembered for it or its connection" {
-  with_case_due_1024(() => {
-    (id, task) = send("w", "NEXT w memory=800MB").trim_prefix("OK ").cut(' ')
-    expect task == "f a 1 800 n=1"
+  with_case_due_1024("1..8s", () => {
+    id = expect_job(send("w", "NEXT w memory=800MB"), "f a 1 800 n=1")
     expect send("w", "REPORT {id} out_of_time") == "OK"
     expect send("w", "NEXT w").ends_with(" f a 2 1024 n=1")
   })
 }
 
 test "workers that call at once are each held to their own memory" {
-  with_case_due_1024(() => {
+  with_case_due_1024("1..8s", () => {
     amounts = [512, 600, 700]
     replies = simulate(
       only: [],
@@ -721,21 +724,8 @@ test "a NEXT with a bad amount of memory changes nothing, and leaves the connect
   })
 }
 
-// Queues the family f, whose one case then runs out of 512 MB, and may be given 64 GB.
-fn with_large_case(seconds: Str, scenario: fn()) {
-  with_server(() => {
-    expect call("QUEUE f independent a {seconds} 512..65536MB n=1") == "OK 1"
-    expect call("REPORT {take_job("w")} out_of_memory") == "OK"
-    scenario()
-  })
-}
-
 // Takes the one case, which has to come with this step, and returns the attempt's id.
-fn take_step(request: Str, step: Str) -> Text {
-  (id, task) = call(request).trim_prefix("OK ").cut(' ')
-  expect task == "f {step} n=1"
-  id
-}
+fn take_step(request: Str, step: Str) -> Text { expect_job(call(request), "f {step} n=1") }
 
 fn crash(request: Str, step: Str) {
   expect call("REPORT {take_step(request, step)} crashed") == "OK"
@@ -744,7 +734,7 @@ fn crash(request: Str, step: Str) {
 const laptop = "NEXT laptop memory=600MB"
 
 test "a case that crashes on a laptop waits for a worker with the memory that it's due" {
-  with_large_case("1s", () => {
+  with_case_due_1024("1s", () => {
     for _ in 0..3 { crash(laptop, "a 1 600") }
     power_loss()
     start([])
@@ -759,7 +749,7 @@ test "a case that crashes on a laptop waits for a worker with the memory that it
 }
 
 test "any three crashes end lowered budgets, and only three in full end the strategy" {
-  with_large_case("1s", () => {
+  with_case_due_1024("1s", () => {
     for _ in 0..2 { crash("NEXT big", "a 1 1024") }
     crash(laptop, "a 1 600")
     expect call(laptop) == "OK none"
@@ -769,13 +759,8 @@ test "any three crashes end lowered budgets, and only three in full end the stra
 }
 
 test "a laptop's lapses count as its crashes do, and can be taken back" {
-  with_large_case("9999..99999s", () => {
-    ids = List.filled_by(3, _ => {
-      id = take_step(laptop, "a 9999 600")
-      wait(310s)
-      id
-    })
-
+  with_case_due_1024("9999..99999s", () => {
+    ids = List.filled_by(3, _ => lapse("a 9999 600", laptop))
     expect_case("case waiting unknown 4 n=1")
     expect call(laptop) == "OK none"
     expect call("REPORT {ids[2]} out_of_time") == "OK"

@@ -15,13 +15,23 @@ pub type Session {
 // A job as a worker sees it. `task` is all that follows the attempt's id.
 pub data Job { id: Text, task: Text }
 
+// Takes a NEXT's reply apart. Returns none for "OK none".
+pub fn job_in(reply: Str) -> Job? {
+  expect reply.starts_with("OK ")
+  (id, task) = reply[3..].cut(' ')
+  Job { id, task: try task }
+}
+
+pub fn Job.point(self) -> Text { @task.words().list()[4..].join(" ") }
+
 pub fn session_after(lines: [Str]) -> Session {
   var session = Session {}
   for line in lines { expect session.send(line).starts_with("OK") }
   session
 }
 
-// Handles a request as talk.stet does, but leaves the explanation out of a rejection.
+// Parses a request and runs it. Unlike talk.stet, it never checks whether a QUEUE fits in memory,
+// and it leaves out a listing's count and a rejection's explanation.
 pub fn Session.send(edit self, line: Str) -> Text {
   @respond(line) catch e { "ERR {e.code()}" }
 }
@@ -56,11 +66,9 @@ pub fn Session.rows(edit self, query: Str) -> List<Text> {
 }
 
 pub fn Session.try_next(edit self, request: Str = "NEXT w") -> Job? {
-  reply = @send(request)
-  expect reply.starts_with("OK ")
-  (id, task) = reply[3..].cut(' ')
-  if task is not none { @attempts += 1 }
-  Job { id, task: try task }
+  job = try job_in(@send(request))
+  @attempts += 1
+  job
 }
 
 pub fn Session.next(edit self) -> Job { @try_next() else panic("no case is waiting") }
@@ -89,8 +97,6 @@ pub fn Session.take_all(edit self) -> Map<Text, Job> {
   while @try_next() is some(job) { jobs[job.point()] = job }
   jobs
 }
-
-pub fn Job.point(self) -> Text { @task.words().list()[4..].join(" ") }
 
 // Lets time pass, and does what leases.watch would do at the end of it, with no calls meanwhile.
 pub fn Session.wait(edit self, time: Duration) {
