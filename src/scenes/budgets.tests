@@ -33,6 +33,22 @@ test "a setback and a larger plan that arrive at once both reach the case" {
   })
 }
 
+test "a new plan leaves a running attempt alone, and remembers a strategy that it left out" {
+  with_server(() => {
+    expect call("QUEUE f independent a 1..8s 1MB n=1") == "OK 1"
+    first = take_job("w")
+    expect call("PLAN f b 1s 1MB") == "OK"
+    expect call("ALIVE {first}") == "OK continue"
+    expect call("REPORT {first} out_of_time") == "OK"
+    expect call("REPORT {take_step("NEXT w", "b 1 1")} out_of_time") == "OK"
+    expect call("NEXT w") == "OK none"
+
+    expect call("PLAN f b,a 1..8s 1MB") == "OK"
+    crash("NEXT w", "b 2 1")
+    _ = take_step("NEXT w", "a 2 1")
+  })
+}
+
 // ## A worker's memory
 
 test "a lowered budget survives a restart, and is the one that's doubled" {
@@ -121,5 +137,15 @@ test "a laptop's lapses count as its crashes do, and can be taken back" {
     expect call(laptop) == "OK none"
     expect call("REPORT {ids[2]} out_of_time") == "OK"
     _ = take_step(laptop, "a 19998 600")
+  })
+}
+
+test "an attempt still counts as lowered after a plan has made its budget all that's due" {
+  with_case_due_1024("1s", () => {
+    id = take_step(laptop, "a 1 600")
+    expect call("PLAN f a 1s 512..600MB") == "OK"
+    expect call("REPORT {id} crashed") == "OK"
+    for _ in 0..3 { crash(laptop, "a 1 600") }
+    expect_case("case exhausted unknown 5 n=1")
   })
 }

@@ -1,7 +1,7 @@
 // When a worker loses its case, and what that costs the case.
 import tasks
 import server/scenarios { kill, power_loss, set_disk_fault, start, wait }
-import ./harness { call, expect_case, lapse, send, take_job, with_one_case, with_server }
+import ./harness { call, expect_case, lapse, send, take_job, take_step, with_one_case, with_server }
 
 with scenarios
 
@@ -168,6 +168,22 @@ test "workers keep their cases while the server is down" {
     wait(1m)
     expect send("second", "NEXT second") == "OK none"
     expect send("first again", "ALIVE {id}") == "OK continue"
+  })
+}
+
+test "a clock that jumps ahead makes an attempt overdue, and its report uses up the budget" {
+  with_server(() => {
+    expect call("QUEUE f independent a 3600s 1MB n=1") == "OK 1"
+    id = take_job("w")
+    scenarios.move_clock(2h)
+    expect call("ALIVE {id}") == "OK stop overdue"
+    expect call("REPORT {id} out_of_time") == "OK"
+
+    scenarios.move_clock(-2h)
+    expect call("PLAN f a 3600s 1MB") == "OK"
+    expect_case("case exhausted unknown 1 n=1")
+    expect call("PLAN f a 3600..9000s 1MB") == "OK"
+    _ = take_step("NEXT w", "a 7200 1")
   })
 }
 
