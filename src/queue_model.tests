@@ -454,11 +454,34 @@ fn Model.wait(edit self, edit server: any Server) {
   }
 }
 
+fn Model.restart(edit self, edit server: any Server) {
+  if server.restart() { @restarted = server.time() }
+}
+
 // Usually picks one of the latest jobs, which are likely to be running.
 fn Model.some_job(self) -> Place {
   recent = if Sim.below(4) == 0 { @places.size } else { min(@places.size, 3) }
   @places[@places.size - 1 - Sim.below(recent)]
 }
+
+// ## Games
+
+// What `play` may do at each step, and how often.
+table Action | weight: Size {
+  ask_any    | 5
+  ask_family | 5
+  replan     | 1
+  wait       | 2
+  call_in    | 2
+  restart    | 1
+  report     | 10
+  withdraw   | 2
+  recheck    | 2
+  cancel     | 1
+}
+
+const weighted_actions: List<Action> =
+  Action.all.flat_map(action => List.filled(action.weight, action))
 
 // One report in `answer_odds` is a success or a failure.
 pub fn play(edit server: any Server, steps: Int, answer_odds: Int) {
@@ -468,36 +491,42 @@ pub fn play(edit server: any Server, steps: Int, answer_odds: Int) {
   model.queue(edit server, "ff", 1, 2)
 
   for _ in 0..steps {
-    action = Sim.below(31)
-    if action < 10 or model.places.is_empty() {
+    action = sim.one_of(weighted_actions)
+    if action is :ask_any | :ask_family or model.places.is_empty() {
       memory: Int? = if Sim.below(2) == 0 { none } else { 1 + Sim.below(12) }
-      model.ask(edit server, if action < 5 { none } else { min(Sim.below(4), 1) }, memory)
+      model.ask(edit server, if action is :ask_any { none } else { min(Sim.below(4), 1) }, memory)
       continue
     }
 
-    (place, verdict) = if action is 26 | 27 { model.some_answer() } else { (model.some_job(), "") }
+    (place, verdict) = if action is :withdraw {
+      model.some_answer()
+    } else {
+      (model.some_job(), "")
+    }
+
     outcome = if Sim.below(answer_odds) == 0 { sim.one_of(verdicts) } else { sim.one_of(setbacks) }
     match action {
-      10 => model.replan(edit server, place.family, sim.one_of(plans))
-      11 | 12 => model.wait(edit server)
-      13 | 14 => model.call_in(edit server, place)
-      15 => if server.restart() { model.restarted = server.time() }
-      16..=25 => model.report(edit server, place, outcome)
-      26 | 27 => model.withdraw(edit server, place, verdict)
-      else => {
+      :ask_any | :ask_family => panic("these were played above")
+      :replan => model.replan(edit server, place.family, sim.one_of(plans))
+      :wait => model.wait(edit server)
+      :call_in => model.call_in(edit server, place)
+      :restart => model.restart(edit server)
+      :report => model.report(edit server, place, outcome)
+      :withdraw => model.withdraw(edit server, place, verdict)
+      :recheck | :cancel => {
         cell = sim.one_of(model.families[place.family].cases).cell
         model.recheck(
           edit server,
           place.family,
           if Sim.below(3) == 0 { none } else { cell },
-          is_open: action < 30,
+          is_open: action is :recheck,
         )
       }
     }
 
     // A simulation's runs share a limit on their work, so most steps only get one listing.
     model.families[place.family].compare_cases(edit server)
-    if action == 15 or Sim.below(8) == 0 { model.compare(edit server) }
+    if action is :restart or Sim.below(8) == 0 { model.compare(edit server) }
   }
 
   model.compare(edit server)
@@ -524,7 +553,7 @@ pub fn play_silent_workers(edit server: any Server, steps: Int) {
       16..=18 => model.call_in(edit server, model.some_job())
       19..=21 => model.report(edit server, model.some_job(), sim.one_of(setbacks))
       22 => model.replan(edit server, 0, sim.one_of(plans_for_silence))
-      else => if server.restart() { model.restarted = server.time() }
+      else => model.restart(edit server)
     }
 
     model.families[0].compare_cases(edit server)
@@ -581,7 +610,7 @@ pub fn play_crashing_workers(edit server: any Server, steps: Int) {
       36 => model.report(edit server, place, sim.one_of(verdicts))
       37 => model.recheck(edit server, 0, sim.one_of(model.families[0].cases).cell, is_open: true)
       38 => model.replan(edit server, 0, sim.one_of(plans_for_crashes))
-      else => if server.restart() { model.restarted = server.time() }
+      else => model.restart(edit server)
     }
 
     model.families[0].compare_cases(edit server)
