@@ -129,10 +129,6 @@ pub fn Attempt.withdraw(edit self, withdrawal: Withdrawal) -> Bool {
   true
 }
 
-pub spec fn Attempt.differs_only_in_withdrawals(self, other: Attempt) -> Bool {
-  identical(self, Attempt { ..other, withdrawals: @withdrawals })
-}
-
 // Whether this is the same attempt as `earlier`, with all of its reports and withdrawals.
 pub fn Attempt.continues(self, earlier: Attempt) -> Bool {
   @case == earlier.case

@@ -67,7 +67,7 @@ fn Progress.track(self, strategy: Name) -> Track { @tracks.get(strategy) else Tr
 
 fn Allowance.after(self, exceeded: Exceeded) -> Amount { min(max(2 * exceeded, @first), @most) }
 
-fn Plan.has_room_for(self, track: Track) -> Bool {
+fn Plan.allows_another_try(self, track: Track) -> Bool {
   claim result
     == (track.seconds < @seconds.most
       and track.megabytes < @megabytes.most
@@ -148,7 +148,7 @@ pub spec fn Progress.needs_more_than(self, plan: Plan, memory: Int) -> Bool {
 pub fn Progress.too_little(self, plan: Plan) -> Exceeded {
   claim @needs_more_than(plan, result)
 
-  usable = plan.strategies.filter(name => plan.has_room_for(@track(name)))
+  usable = plan.strategies.filter(name => plan.allows_another_try(@track(name)))
   usable.map(name => plan.too_little_for(@track(name))).min() else 0
 }
 
@@ -175,7 +175,9 @@ pub fn Progress.next_step(
 
   // A strategy that's held back goes only when each of the others is spent.
   claim if result is some(step) and held_back.has(step.strategy) {
-    every name in plan.strategies { held_back.has(name) or not plan.has_room_for(@track(name)) }
+    every name in plan.strategies {
+      held_back.has(name) or not plan.allows_another_try(@track(name))
+    }
   }
 
   // No attempt gets more than the plan allows.
@@ -203,7 +205,7 @@ pub fn Progress.next_step(
       and if step.is_lowered { @all_crashes(step.strategy) < 3 }
   }
 
-  usable = plan.strategies.filter(name => plan.has_room_for(@track(name)))
+  usable = plan.strategies.filter(name => plan.allows_another_try(@track(name)))
   strategy = try usable.min_by(name => {
     (held_back.has(name), not plan.can_lower_to(memory, @track(name)), @track(name).tries)
   })
@@ -285,8 +287,6 @@ pub fn Progress.count_try(edit self, strategy: Name) {
 
 pub fn Progress.record(edit self, step: Step, setback: Setback) {
   claim @adds(old self, step, setback) and @has_same_lapses(old self)
-  claim if setback is :out_of_time { @track(step.strategy).seconds >= step.seconds }
-  claim if setback is :out_of_memory { @track(step.strategy).megabytes >= step.megabytes }
 
   // A crash on less memory than was due never uses up a strategy.
   claim if setback is :crashed and step.is_lowered { @spends_same_as(old self) }

@@ -128,7 +128,8 @@ proof fn no_leases_means_unleased(state: State, key: CaseKey) {
   }
 }
 
-pub spec fn State.is_waiting(self, key: CaseKey) -> Bool {
+// The case is waiting, or its recheck is. So this may be true of one that's settled.
+pub spec fn State.is_queued(self, key: CaseKey) -> Bool {
   @cases.row(key) is some(case) and case.is_queued()
 }
 
@@ -158,7 +159,7 @@ pub proof fn recheck_comes_back(state: State, key: CaseKey) {
 
   claim if state.cases.row(key) is some(case) and case.has_recheck {
     state.families.row(key.0) is some(family)
-      and state.is_waiting(key)
+      and state.is_queued(key)
         == (state.is_unleased(key) and not case.progress.is_spent(family.plan))
   }
 
@@ -194,7 +195,7 @@ pub spec fn State.is_extreme(self, verdict: Verdict, key: CaseKey) -> Bool {
   has_result = any id: AttemptId { @answer_point(id, key.0, verdict) == case.point }
   has_result and every id: AttemptId {
     if @answer_point(id, key.0, verdict) is some(source) {
-      not @carries(key.0, verdict, source, case.point)
+      not @reaches(key.0, verdict, source, case.point)
     }
   }
 }

@@ -1,10 +1,10 @@
 // Finds the case that a worker gets next.
 part of state
 
-// The case is waiting, and a worker with this much memory can be given it.
-spec fn State.is_waiting_for(self, key: CaseKey, memory: Amount?) -> Bool {
-  amount = memory else return @is_waiting(key)
-  @is_waiting(key)
+// The case is in the queue, and a worker with this much memory can be given it.
+spec fn State.is_queued_for(self, key: CaseKey, memory: Amount?) -> Bool {
+  amount = memory else return @is_queued(key)
+  @is_queued(key)
     and @families.row(key.0) is some(family)
     and @progress_at(key).has_step_within(family.plan, @held_back(key), amount)
 }
@@ -13,10 +13,10 @@ spec fn State.is_waiting_for(self, key: CaseKey, memory: Amount?) -> Bool {
 // the cases that aren't rechecks, that relies on their Case.too_little.
 spec fn State.is_first(self, found: CaseKey?, family: Name?, memory: Amount?) -> Bool {
   (if found is some(first) {
-    @is_waiting_for(first, memory) and (family is none or family == first.0)
+    @is_queued_for(first, memory) and (family is none or family == first.0)
   })
     and every key: CaseKey {
-      if (family is none or family == key.0) and @is_waiting_for(key, memory) {
+      if (family is none or family == key.0) and @is_queued_for(key, memory) {
         @stands_in_for(found, key)
       }
     }
@@ -49,9 +49,9 @@ fn State.first_in_queue(self, family: Name?, memory: Amount?) -> CaseKey? {
   names = @families.all().keys()
   var first: CaseKey? = none
   for done, name in names {
-    invariant if first is some(key) { @is_waiting_for(key, memory) }
+    invariant if first is some(key) { @is_queued_for(key, memory) }
     invariant every key: CaseKey {
-      if names[..done].has(key.0) and @is_waiting_for(key, memory) { @stands_in_for(first, key) }
+      if names[..done].has(key.0) and @is_queued_for(key, memory) { @stands_in_for(first, key) }
     }
 
     key = @first_in_family(name, memory) else continue
@@ -76,17 +76,17 @@ fn State.first_in_family(self, name: Name, memory: Amount?) -> CaseKey? {
 fn State.first_tried(self, name: Name, plan: Plan, memory: Amount?) -> CaseKey? {
   proved require @families.row(name) is some(family) and identical(family.plan, plan)
 
-  claim if result is some(key) { @is_in_lane(key, name, 2) and @is_waiting_for(key, memory) }
+  claim if result is some(key) { @is_in_lane(key, name, 2) and @is_queued_for(key, memory) }
   claim if result is none and @follows_plans() {
     every key: CaseKey {
-      if @is_in_lane(key, name, 2) { not @is_waiting_for(key, memory) }
+      if @is_in_lane(key, name, 2) { not @is_queued_for(key, memory) }
     }
   }
 
   head = try @cases.all_by(it => it.family_queue).under((name, 2)).limit(1).keys().first()
   prove head.0 == name
   prove @is_in_lane(head, name, 2)
-  prove @is_waiting(head)
+  prove @is_queued(head)
   amount = memory else return head
   if @fits(head, @case(head), plan, amount) { return head }
 
@@ -98,7 +98,7 @@ fn State.first_tried(self, name: Name, plan: Plan, memory: Amount?) -> CaseKey? 
 
 // The first case in lane 2 whose Case.too_little is less than the worker's memory.
 fn State.first_by_memory(self, name: Name, memory: Amount) -> CaseKey? {
-  claim if result is some(key) { @is_in_lane(key, name, 2) and @is_waiting(key) }
+  claim if result is some(key) { @is_in_lane(key, name, 2) and @is_queued(key) }
   claim if result is none {
     every key: CaseKey {
       if @is_in_lane(key, name, 2) and @cases.row(key) is some(case) and case.is_queued() {
@@ -114,7 +114,7 @@ fn State.first_by_memory(self, name: Name, memory: Amount) -> CaseKey? {
   // Each group is in the queue's order, so only their first cases have to be compared.
   while @cases.all_by(it => it.by_memory).after((name, group)).limit(1).keys().first()
       is some(key) {
-    invariant @is_in_lane(first, name, 2) and @is_waiting(first)
+    invariant @is_in_lane(first, name, 2) and @is_queued(first)
 
     group = @case(key).too_little
     if key.0 != name or group >= memory { break }
@@ -125,7 +125,7 @@ fn State.first_by_memory(self, name: Name, memory: Amount) -> CaseKey? {
 }
 
 fn State.least_demanding(self, name: Name) -> CaseKey? {
-  claim if result is some(key) { @is_in_lane(key, name, 2) and @is_waiting(key) }
+  claim if result is some(key) { @is_in_lane(key, name, 2) and @is_queued(key) }
   claim every key: CaseKey {
     if key.0 == name and @cases.row(key) is some(case) and case.is_queued() and case.lane() == 2 {
       result is some(first)
@@ -140,26 +140,22 @@ fn State.least_demanding(self, name: Name) -> CaseKey? {
 fn State.first_in_lane(self, name: Name, lane: Int, plan: Plan, memory: Amount?) -> CaseKey? {
   proved require @families.row(name) is some(family) and identical(family.plan, plan)
 
-  claim if result is some(key) {
-    @is_in_lane(key, name, lane) and @is_waiting_for(key, memory)
-  }
+  claim if result is some(key) { @is_in_lane(key, name, lane) and @is_queued_for(key, memory) }
 
   claim if result is none {
     every key: CaseKey {
-      if @is_in_lane(key, name, lane) { not @is_waiting_for(key, memory) }
+      if @is_in_lane(key, name, lane) { not @is_queued_for(key, memory) }
     }
   }
 
   for row in @cases.all_by(it => it.family_queue).under((name, lane)) {
     invariant every key: CaseKey {
-      if @is_in_lane(key, name, lane) and @is_waiting_for(key, memory) {
-        _rest.rows_left().has(key)
-      }
+      if @is_in_lane(key, name, lane) and @is_queued_for(key, memory) { _rest.rows_left().has(key) }
     }
 
     key = row.key()
     prove key.0 == name
-    prove @is_waiting(key)
+    prove @is_queued(key)
     prove @is_in_lane(key, name, lane)
     prove identical(@cases.row(key), some(row.value()))
     if row.read(case => @fits(key, case, plan, memory)) { return key }
@@ -174,7 +170,7 @@ fn State.fits(self, key: CaseKey, case: Case, plan: Plan, memory: Amount?) -> Bo
       and case.is_queued()
       and @families.row(key.0) is some(family)
       and identical(family.plan, plan) {
-    result == @is_waiting_for(key, memory)
+    result == @is_queued_for(key, memory)
   }
 
   if memory is none { return true }

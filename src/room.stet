@@ -21,7 +21,7 @@ fn Family.bytes(self, name: Name) -> Int {
 fn Family.change_bytes(self, name: Name) -> Int { copies_in_change * @bytes(name) }
 
 // `fits` says whether the server can spare that many more bytes.
-pub fn State.has_room_for(self, name: Name, family: Family, fits: fn(Int) -> Bool) -> Bool {
+pub fn State.has_memory_for(self, name: Name, family: Family, fits: fn(Int) -> Bool) -> Bool {
   added = family.bytes(name) + spare_bytes
 
   // Whatever its rule, the QUEUE itself writes every case.

@@ -3,15 +3,15 @@ import ./protocol
 
 // Whether the server takes a family of 1,000 cases, with this many bytes to spare besides the 4 MB
 // for its buffers. Those cases take 361,000.
-fn has_room(server: Session, rule: Str, spare: Int) -> Bool {
+fn has_memory(server: Session, rule: Str, spare: Int) -> Bool {
   request = protocol.parse("QUEUE g {rule} a 1s 1MB n=1..1000") catch _ { panic("it's malformed") }
   :command(:queue(name, family)) = request else panic("it's a QUEUE")
-  server.state.has_room_for(name, family, bytes => bytes <= 4_000_000 + spare)
+  server.state.has_memory_for(name, family, bytes => bytes <= 4_000_000 + spare)
 }
 
 fn expect_needs(server: Session, bytes: Int) {
   for rule in ["monotone", "independent"] {
-    expect has_room(server, rule, bytes) and not has_room(server, rule, bytes - 1)
+    expect has_memory(server, rule, bytes) and not has_memory(server, rule, bytes - 1)
   }
 }
 

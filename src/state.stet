@@ -440,7 +440,7 @@ pub fn State.start_attempt(
   claim if succeeds and result is some(attempt) and not (old self).has_recheck(attempt.case) {
     every key: CaseKey {
       if (family is none or family == key.0) and (old self).has_recheck(key) {
-        not (old self).is_waiting_for(key, memory)
+        not (old self).is_queued_for(key, memory)
       }
     }
   }
@@ -457,7 +457,7 @@ pub fn State.start_attempt(
 
   claim if succeeds and result is none and (old self).is_valid() {
     every key: CaseKey {
-      if family is none or family == key.0 { not (old self).is_waiting_for(key, memory) }
+      if family is none or family == key.0 { not (old self).is_queued_for(key, memory) }
     }
   }
 

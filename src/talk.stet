@@ -118,7 +118,7 @@ fn try_request(line: [u8], send: concurrent fn(Text) fails listener.EndReason) -
 // A change can't ask how much memory is free, so that's checked first.
 fn run_queue(name: Name, family: Family) -> Text {
   semaphore.with_permit(QueueTurn, () => {
-    if not database.state().has_family(name) and not has_room_for(name, family) {
+    if not database.state().has_family(name) and not has_memory_for(name, family) {
       fail Rejection.full
     }
 
@@ -126,8 +126,8 @@ fn run_queue(name: Name, family: Family) -> Text {
   })
 }
 
-fn has_room_for(name: Name, family: Family) -> Bool {
-  database.state().has_room_for(name, family, bytes => config.has_memory_for_growth(bytes))
+fn has_memory_for(name: Name, family: Family) -> Bool {
+  database.state().has_memory_for(name, family, bytes => config.has_memory_for_growth(bytes))
 }
 
 fn run_command(command: Command) -> Text {

@@ -48,7 +48,7 @@ pub spec fn State.is_monotone(self, family: Name) -> Bool {
 }
 
 // Whether a verdict at one point carries over to another, by the family's declared rule.
-spec fn State.carries(self, family: Name, verdict: Verdict, source: Point, target: Point) -> Bool {
+spec fn State.reaches(self, family: Name, verdict: Verdict, source: Point, target: Point) -> Bool {
   @is_monotone(family)
     and source != target
     and if verdict is :success { is_below(target, source) } else { is_below(source, target) }
@@ -65,7 +65,7 @@ spec fn State.bears_out(
   (if evidence.computed is some(id) { @answer_point(id, family, verdict) == point })
     and if evidence.implied is some(other) {
       @answer_point(other, family, verdict) is some(source)
-        and @carries(family, verdict, source, point)
+        and @reaches(family, verdict, source, point)
     }
 }
 
@@ -106,7 +106,7 @@ spec fn State.has_reached(self, id: AttemptId, verdict: Verdict, key: CaseKey) -
   evidence = case.evidence(verdict)
   is_here = @attempts.row(id)?.case == key or (@is_monotone(key.0) and source == case.point)
   (if is_here { evidence.computed is not none })
-    and if @carries(key.0, verdict, source, case.point) { evidence.implied is not none }
+    and if @reaches(key.0, verdict, source, case.point) { evidence.implied is not none }
 }
 
 // A case is marked as exhausted exactly when its family's current plan has no step left for it, and
