@@ -10,7 +10,7 @@ import server/config { Tokens }
 import server/listener
 import server/saved_state
 import ./access
-import ./leases { CallLog, Calls }
+import ./silence { CallLog, Calls }
 import ./state { database }
 import ./talk { QueueTurn }
 import ./upgrade
@@ -33,7 +33,7 @@ fn serve(address: net.Address, tokens: Tokens?) {
     port => Console.line("listening on {address.line_with_port(port)}"),
     connection => talk.handle_connection(edit connection, tokens),
     talk.send_goodbye,
-    background: leases.watch,
+    background: silence.watch,
   )
   if not has_listened { tasks.quit(1) }
 }

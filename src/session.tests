@@ -98,7 +98,7 @@ pub fn Session.take_all(edit self) -> Map<Text, Job> {
   jobs
 }
 
-// Lets time pass, and does what leases.watch would do at the end of it, with no calls meanwhile.
+// Lets time pass, and does what silence.watch would do at the end of it, with no calls meanwhile.
 pub fn Session.wait(edit self, time: Duration) {
   @now += time
   @state.end_lapsed_leases(Set.of(@state.lapsed_leases(@now)), @now)

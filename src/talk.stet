@@ -10,7 +10,7 @@ import server/listener
 import server/rules
 import ./access
 import ./commands
-import ./leases { Calls }
+import ./silence { Calls }
 import ./names { Name }
 import ./protocol { Command, Query, max_line_size, max_report_size }
 import ./queries
