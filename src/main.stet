@@ -13,7 +13,6 @@ import ./access
 import ./silence { CallLog, Calls }
 import ./state { database }
 import ./talk { QueueTurn }
-import ./upgrade
 
 data Options is cli.Cli {
   listen: net.Address,  // where clients connect
@@ -25,7 +24,7 @@ data Options is cli.Cli {
 const store_options = saved_state.Options { max_change_bytes: system.no_limit }
 
 fn serve(address: net.Address, tokens: Tokens?) {
-  upgrade.run()
+  state.upgrade_old_data()
   has_listened = listener.serve(
     address.host,
     address.port,

@@ -1,8 +1,11 @@
 // The stored data: its tables, their indexes, and the lookups that the parts below share.
 part families, queue, leases, reports, withdrawals, rechecks  // what the commands do
 part room, store_rules                                        // what's checked before a save
+part upgrade                                                  // what's done to older servers' data
 part changes, validity, promises                              // what's only there for the proofs
 
+import tasks
+import server/rules
 import server/saved_state
 import server/store
 import ./attempts { Advice, Attempt, CaseKey, Outcome, Report, Withdrawal, lease_period }
@@ -119,33 +122,6 @@ pub fn State.contradicted_cases(self, family: Name) -> List<CaseKey> {
   claim every key: CaseKey { result.has(key) == (key.0 == family and @is_flagged(key)) }
 
   @cases.all_with_key(it => it.contradicted, family).keys()
-}
-
-// Up to `count` of the cases that an older server saved without Case.too_little, and that need it.
-pub fn State.unassessed_cases(self, after: CaseKey?, count: Int) -> List<CaseKey> {
-  var keys = List<CaseKey>()
-  for row in @cases.all().after(after) {
-    if keys.size == count { break }
-    key = row.key()
-    if row.read(
-      case => case.tries > 0 and case.too_little != case.progress.too_little(@plan_for(key))
-    ) {
-      keys.push(key)
-    }
-  }
-
-  keys
-}
-
-pub fn State.assess_cases(edit self, keys: [CaseKey]) {
-  claim if (old self).is_valid() { @is_valid() }
-  claim @knows_same_as(old self)
-  claim @keeps_cases(old self)
-
-  for key in keys {
-    plan = @plan_for(key)
-    @update_case(key, case => case.assess(plan))
-  }
 }
 
 fn State.update_case(edit self, key: CaseKey, make_edit: fn(edit Case)) {
