@@ -2,34 +2,20 @@
 part of state
 
 pub State is saved_state.Stored {
-  // This runs after every change, and nothing is saved if a rule is broken.
+  // This runs after every change, and nothing is saved if a rule is broken. Each `proved require`
+  // has the prover show that no change can break that rule.
   fn rules(before: State, after: State, edit tx: saved_state.Tx) {
-    reports_are_kept = after.attempts.all_changes(before.attempts, (_, earlier, later) => {
-      stored = earlier else return true
-      later is some(attempt) and attempt.continues(stored)
-    })
+    reports_are_final =
+      tx.keeps_rule("a report or a withdrawal is final", after.keeps_reports(before))
+    proved require reports_are_final
 
-    kept_reports_are_kept = tx.keeps_rule("a report or a withdrawal is final", reports_are_kept)
-    proved require kept_reports_are_kept
+    rules_are_fixed =
+      tx.keeps_rule("a family's rule never changes", after.keeps_family_rules(before))
+    proved require rules_are_fixed
 
-    rules_are_fixed = after.families.all_changes(
-      before.families,
-      (_, earlier, later) => earlier is none or later?.rule == earlier?.rule,
-    )
-    kept_rules_are_fixed = tx.keeps_rule("a family's rule never changes", rules_are_fixed)
-    proved require kept_rules_are_fixed
-
-    cases_are_kept = after.cases.all_changes(before.cases, (_, earlier, later) => {
-      stored = earlier else return true
-      later is some(case)
-        and case.point == stored.point
-        and after.keeps_standing(:success, case.success, stored.success)
-        and after.keeps_standing(:failure, case.failure, stored.failure)
-    })
-
-    kept_cases_are_kept =
-      tx.keeps_rule("a case keeps its point and standing evidence", cases_are_kept)
-    proved require kept_cases_are_kept
+    cases_are_kept =
+      tx.keeps_rule("a case keeps its point and standing evidence", after.keeps_evidence(before))
+    proved require cases_are_kept
 
     evidence_is_real = after.cases.all_changes(before.cases, (key, _, later) => {
       case = later else return true
@@ -54,6 +40,30 @@ pub State is saved_state.Stored {
       proved require if before.is_valid() { evidence_is_real }
     }
   }
+}
+
+fn State.keeps_reports(self, before: State) -> Bool {
+  @attempts.all_changes(before.attempts, (_, earlier, later) => {
+    stored = earlier else return true
+    later is some(attempt) and attempt.continues(stored)
+  })
+}
+
+fn State.keeps_family_rules(self, before: State) -> Bool {
+  @families.all_changes(
+    before.families,
+    (_, earlier, later) => earlier is none or later?.rule == earlier?.rule,
+  )
+}
+
+fn State.keeps_evidence(self, before: State) -> Bool {
+  @cases.all_changes(before.cases, (_, earlier, later) => {
+    stored = earlier else return true
+    later is some(case)
+      and case.point == stored.point
+      and @keeps_standing(:success, case.success, stored.success)
+      and @keeps_standing(:failure, case.failure, stored.failure)
+  })
 }
 
 // Whether the evidence has all that `earlier` had, apart from results that have been withdrawn.
