@@ -75,20 +75,18 @@ pub fn State.report(edit self, id: AttemptId, report: Report) {
   if not attempt.add_report(report) { return }
   @put_attempt(id, attempt)
   @set_lapsed(id, attempt, false)
+
+  // The attempt now has a report, so this only holds again once its lapse has been taken back.
   prove if (old self).is_valid() { @counts_crashes_once() }
-  prove every other: AttemptId {
-    @counts_lapse(other) == (other != id and (old self).counts_lapse(other))
-  }
 
   match report.outcome {
     :answered(verdict) => {
-      known = Result { attempt: id, point: @case(attempt.case).point, verdict }
-      @spread(attempt.case, known)
-      prove if (old self).is_valid() { @is_sound() }
-      prove if (old self).is_valid() { @is_complete() }
-      prove if (old self).is_valid() { @is_valid() }
-      prove every other: AttemptId {
-        @counts_lapse(other) == (other != id and (old self).counts_lapse(other))
+      @spread(attempt.case, Result { attempt: id, point: @case(attempt.case).point, verdict })
+
+      // The state isn't valid while a result is stored but hasn't reached its cases. Now it has.
+      prove if (old self).is_valid() { @is_valid() } by {
+        prove @is_sound()
+        prove @is_complete()
       }
 
       _ = @set_recheck(attempt.case, false)
@@ -119,6 +117,7 @@ fn State.spread(edit self, source: CaseKey, known: Result) {
   claim fails == not (old @families).has(source.0)
   claim if succeeds { @has_spread(old self, source, known) }
   claim @keeps_cases(old self)
+  claim every id: AttemptId { @counts_lapse(id) == (old self).counts_lapse(id) }
 
   // No case that the result settles or contradicts is missed.
   claim if succeeds and @families.row(source.0)?.rule == :monotone {
