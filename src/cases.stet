@@ -12,6 +12,12 @@ pub type Status =
   | running    // A worker has it.
   | exhausted  // It has used all that its family's plan allows, and has no answer.
 
+// The parts of the queue, in the order that they're served.
+pub type Lane = recheck | first_try | retry
+
+// Sorts the cases in the queue. See Case.place.
+pub type Place = (Int, Int, Int)
+
 // The reasons to believe one verdict about a case. Each is the first standing result that gave one.
 pub data Evidence {
   computed: AttemptId? = none,  // an attempt at this case
@@ -77,10 +83,13 @@ pub fn Case.is_queued(self) -> Bool {
   @needs_answer() and @stage() is :waiting
 }
 
-// The queue has these parts, in this order: rechecks, cases that haven't been tried, and the rest.
-pub fn Case.lane(self) -> Int {
-  if @has_recheck { 0 } else if @tries == 0 { 1 } else { 2 }
+pub fn Case.lane(self) -> Lane {
+  if @has_recheck { :recheck } else if @tries == 0 { :first_try } else { :retry }
 }
+
+// Within a lane, the queue goes by tries, so that the easy cases finish before the hard ones get
+// large budgets, and then by depth, which makes each round a binary search.
+pub fn Case.place(self) -> Place { (Int(@lane()), @tries, @depth) }
 
 pub spec fn Case.with_recheck(self, is_open: Bool) -> Case { Case { ..self, has_recheck: is_open } }
 

@@ -70,7 +70,7 @@ pub fn State.start_attempt(
     }
   }
 
-  key = try @first_in_queue(family, memory)
+  key = try @next_case(family, memory)
   proof no_leases_means_unleased(self, key)
   var case = @case(key)
 
@@ -207,6 +207,6 @@ fn State.set_lapsed(edit self, id: AttemptId, attempt: Attempt, is_lapsed: Bool)
   claim @progress_at(attempt.case)
     .sets_lapse((old self).progress_at(attempt.case), attempt.step, id, is_lapsed)
 
-  plan = @plan_for(attempt.case)
+  plan = @plan_of(attempt.case.0)
   @update_case(attempt.case, case => case.set_lapsed(plan, attempt.step, id, is_lapsed))
 }

@@ -102,7 +102,7 @@ fn State.record_setback(edit self, attempt: Attempt, setback: Setback) {
   claim if (old self).counts_crashes_once() { @counts_crashes_once() }
   claim every id: AttemptId { @counts_lapse(id) == (old self).counts_lapse(id) }
 
-  plan = @plan_for(attempt.case)
+  plan = @plan_of(attempt.case.0)
   @update_case(attempt.case, case => case.record_setback(plan, attempt.step, setback))
 }
 

@@ -9,7 +9,7 @@ import server/rules
 import server/saved_state
 import server/store
 import ./attempts { Advice, Attempt, CaseKey, Outcome, Report, Withdrawal, lease_period }
-import ./cases { Case, Evidence, Status }
+import ./cases { Case, Evidence, Lane, Place, Status }
 import ./escalation { Amount, Plan, Progress, Setback }
 import ./grid { Grid, Parameter, Point }
 import ./inference { Result, Rule, Verdict, is_below }
@@ -31,15 +31,11 @@ FamilyIndexes is store.Indexes<Name, Family> {
 }
 
 data CaseIndexes {
-  // The queue is a view of the cases that are waiting, so it can't disagree with them. Rechecks go
-  // first. After that it's ordered by tries, so that the easy cases finish before the hard ones get
-  // large budgets, and then by depth, which makes each round a binary search.
-  queue: store.Index<(Int, Int, Int)>,
+  // These three are the queue, which queue.stet explains.
+  queue: store.Index<Place>,
   family_queue: store.Index<(Name, Int, Int, Int)>,
+  retries_by_memory: store.Index<(Name, Int, Int, Int)>,
 
-  // The last lane of a family's queue again, grouped by Case.too_little, so that a small worker can
-  // pass over the cases that are too large for it without reading them.
-  by_memory: store.Index<(Name, Int, Int, Int)>,
   status: store.Index<(Name, Text)>,
   contradicted: store.Index<Name>,
   rechecks: store.Index<Name>,
@@ -51,11 +47,11 @@ CaseIndexes is store.Indexes<CaseKey, Case> {
     if case.is_contradicted() { @contradicted.add(key.0) }
     if case.has_recheck { @rechecks.add(key.0) }
     if case.is_queued() {
-      lane = case.lane()
-      @queue.add((lane, case.tries, case.depth))
-      @family_queue.add((key.0, lane, case.tries, case.depth))
-      if lane == 2 {
-        @by_memory.add((key.0, case.too_little, case.tries, case.depth))
+      (lane, tries, depth) = case.place()
+      @queue.add((lane, tries, depth))
+      @family_queue.add((key.0, lane, tries, depth))
+      if case.lane() is :retry {
+        @retries_by_memory.add((key.0, case.too_little, tries, depth))
       }
     }
   }
@@ -96,8 +92,8 @@ pub fn State.has_family(self, name: Name) -> Bool { @families.has(name) }
 
 pub fn State.all_families(self) -> store.Iter<Name, Family> { @families.all() }
 
-fn State.plan_for(self, key: CaseKey) -> Plan {
-  @families.read(key.0, family => family.plan) else panic("a family is never removed")
+fn State.plan_of(self, name: Name) -> Plan {
+  @families.read(name, family => family.plan) else panic("a family is never removed")
 }
 
 // ## Cases

@@ -26,7 +26,7 @@ fn State.unassessed_cases(self, after: CaseKey?, count: Int) -> List<CaseKey> {
     if keys.size == count { break }
     key = row.key()
     if row.read(
-      case => case.tries > 0 and case.too_little != case.progress.too_little(@plan_for(key))
+      case => case.tries > 0 and case.too_little != case.progress.too_little(@plan_of(key.0))
     ) {
       keys.push(key)
     }
@@ -41,7 +41,7 @@ fn State.assess_cases(edit self, keys: [CaseKey]) {
   claim @keeps_cases(old self)
 
   for key in keys {
-    plan = @plan_for(key)
+    plan = @plan_of(key.0)
     @update_case(key, case => case.assess(plan))
   }
 }
