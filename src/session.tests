@@ -33,7 +33,7 @@ pub fn session_after(lines: [Str]) -> Session {
 // Parses a request and runs it. Unlike talk.stet, it never checks whether a QUEUE fits in memory,
 // and it leaves out a listing's count and a rejection's explanation.
 pub fn Session.send(edit self, line: Str) -> Text {
-  @respond(line) catch e { "ERR {e.code()}" }
+  @respond(line) catch e { "ERR {e.code}" }
 }
 
 fn Session.respond(edit self, line: Str) -> Text {

@@ -18,7 +18,6 @@ import ./rejection { Rejection }
 import ./state { Family, database }
 
 const batch_size = 16_384  // A listing is sent in pieces of about this many bytes.
-const memory_is_full = "ERR down the server's memory is full, so send it again once there's more"
 
 // QUEUEs go one at a time, so that two can't both count on the same free memory.
 pub shared port QueueTurn = semaphore.Semaphore
@@ -33,6 +32,9 @@ pub const options: listener.Options = listener.Options {
   queues_new_callers: false,
 }
 
+// How a reply ends, after any rows.
+type Ending = done(last_line: Text) | rejected(Rejection)
+
 pub fn handle_connection(edit connection: listener.Connection, tokens: Tokens?) {
   // If there are tokens, no request is run until the connection has been admitted.
   claim before respond(_, _) { tokens is none or access.admits returned true }
@@ -41,7 +43,7 @@ pub fn handle_connection(edit connection: listener.Connection, tokens: Tokens?) 
     connection.mark_idle()
     first_line = connection.read_line(max_line_size)
     if not access.admits(valid, connection.socket, first_line) {
-      return connection.send("{refusal(:denied)}\n")
+      return connection.send(Rejection.denied.line())
     }
 
     connection.send("OK\n")
@@ -50,16 +52,13 @@ pub fn handle_connection(edit connection: listener.Connection, tokens: Tokens?) 
   loop {
     connection.mark_idle()  // A shutdown doesn't wait for a connection that is between requests.
     line = read_request(edit connection)
-    reply = respond(edit connection, line) catch e {
-      match e {
-        // The client may be speaking another protocol, so its later lines mustn't run as commands.
-        Rejection(:unknown) => return connection.send("{refusal(:unknown)}\n")
-        Rejection(reason) => refusal(reason)
-        listener.EndReason(reason) => fail reason
-      }
-    }
+    match respond(edit connection, line) {
+      :done(last_line) => connection.send("{last_line}\n")
 
-    connection.send("{reply}\n")
+      // The client may be speaking another protocol, so its later lines mustn't run as commands.
+      :rejected(:unknown) => return connection.send(Rejection.unknown.line())
+      :rejected(reason) => connection.send(reason.line())
+    }
   }
 }
 
@@ -71,45 +70,48 @@ fn read_request(edit connection: listener.Connection) -> List<u8> {
   }
 }
 
-// Returns the reply's last line. The request runs in a task of its own, so that running out of
-// memory stops just that, and the connection is left to say so.
-fn respond(edit connection: listener.Connection, line: [u8]) -> Text {
+// Runs a request, and sends its rows. That takes two tasks. One runs the request in isolation, so
+// that running out of memory stops just that, and the connection is left to say so. But isolated
+// code can't use the connection, so the other task sends the rows that it's passed. The queue
+// between them holds one batch, so a slow reader makes a listing wait and not pile up.
+fn respond(edit connection: listener.Connection, line: [u8]) -> Ending {
   queue.Queue<Text>.new(1).with_handle(batches => {
-    (_, reply) = tasks.all(
+    (_, ending) = tasks.all(
       () => {
         while queue.pop(batches) is :ok(batch) { connection.send(batch) }
       },
       () => {
-        last_line = try_request(line, batch => {
+        ending = try_request(line, batch => {
           if not queue.put(batches, batch) { fail listener.EndReason.aborted }
         })
 
         queue.close(batches)
-        last_line
+        ending
       },
     )
-    reply
+    ending
   })
 }
 
-fn try_request(line: [u8], send: concurrent fn(Text) fails listener.EndReason) -> Text {
-  tasks.isolated(() => match protocol.parse(line) {
+// A rejection is returned, since failing with it would cancel the sending of a batch partway.
+fn try_request(line: [u8], send: concurrent fn(Text) fails listener.EndReason) -> Ending {
+  tasks.isolated(() => Ending.done(match protocol.parse(line) {
     :query(query) => "OK {send_rows(query, send)}"
     :command(:queue(name, family)) => run_queue(name, family)
     :command(command) => run_command(command)
-  }) catch e {
+  })) catch e {
     match e {
-      Rejection(reason) => fail reason
+      Rejection(reason) => :rejected(reason)
       listener.EndReason(reason) => fail reason
-      tasks.CancelReason(_) => give_up(line, is_memory_full: false, had_no_effect: true)
+      tasks.CancelReason(_) => :rejected(give_up(line, is_memory_full: false, had_no_effect: true))
       error.Error(failure) => {
         Log.line("can't save a change: {failure}")
-        give_up(line, failure.cause is :no_memory, failure.had_no_effect())
+        :rejected(give_up(line, failure.cause is :no_memory, failure.had_no_effect()))
       }
       tasks.StopReport(stop) => {
         if stop.reason is :panic | :cpu { fail listener.EndReason.aborted }
         Log.line("can't finish a request: {stop}")
-        give_up(line, stop.reason is :memory, not stop.had_side_effect)
+        :rejected(give_up(line, stop.reason is :memory, not stop.had_side_effect))
       }
     }
   }
@@ -154,29 +156,25 @@ fn send_rows(query: Query, send: fn(Text) fails listener.EndReason) -> Int {
 }
 
 // The reply to a request that the server couldn't carry out.
-fn give_up(line: [u8], is_memory_full: Bool, had_no_effect: Bool) -> Text {
+fn give_up(line: [u8], is_memory_full: Bool, had_no_effect: Bool) -> Rejection {
   text = line.utf8_lossy()
   command = text.words().first()
 
   // The worker has called in, even though that couldn't be saved.
   if command is some("ALIVE" | "REPORT") and text.words().get(1) is some(id) { Calls.hear(id) }
 
-  if not is_memory_full {
-    return "ERR down the request may not have been saved, so send it again later"
-  }
-
-  if command == "QUEUE" and had_no_effect { return refusal(:full) }
-  memory_is_full
+  if not is_memory_full { return :down }
+  if command == "QUEUE" and had_no_effect { :full } else { :no_memory }
 }
-
-fn refusal(reason: Rejection) -> Text { "ERR {reason.code()} {reason.explanation}" }
 
 // The listener calls this when it's the one that ends a connection.
 pub fn send_goodbye(socket: net.Conn, reason: listener.EndReason) {
-  match reason {
-    :full => _ = Net.write(socket, "ERR busy the server is overloaded, so try again later\n")
-    :too_long => _ = Net.write(socket, "ERR too_long a line has at most {max_line_size} bytes\n")
-    :stopped(:memory) => _ = Net.write(socket, "{memory_is_full}\n")  // even for reading a line
-    :draining | :idle | :stopped(_) | :closed | :aborted => {}
+  rejection: Rejection = match reason {
+    :full => :busy
+    :too_long => :too_long
+    :stopped(:memory) => :no_memory  // even for reading a line
+    :draining | :idle | :stopped(_) | :closed | :aborted => return
   }
+
+  _ = Net.write(socket, rejection.line())
 }

@@ -85,7 +85,7 @@ test "a request that there's no memory for is told so, and changes nothing" {
 test "a full disk isn't taken for full memory" {
   with_server(() => {
     set_disk_fault(:full)
-    reply = send("team", "QUEUE f monotone a 1s 1MB n=1")
-    expect reply.starts_with("ERR down ") and not reply.contains("memory")
+    expect send("team", "QUEUE f monotone a 1s 1MB n=1")
+      == "ERR down the request may not have been saved, so send it again later"
   })
 }
