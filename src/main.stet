@@ -10,9 +10,10 @@ import server/config { Tokens }
 import server/listener
 import server/saved_state
 import ./access
+import ./shortage { QueueTurn }
 import ./silence { CallLog, Calls }
 import ./state { database }
-import ./talk { QueueTurn }
+import ./talk
 
 data Options is cli.Cli {
   listen: net.Address,  // where clients connect

@@ -197,3 +197,17 @@ fn parse_parameter(word: Str, max_values: Int) -> Parameter {
 
   Parameter { name: parse_name(name), values }
 }
+
+// ## Requests that were given up
+//
+// These look at a line's first words alone. Parsing it may be what ran out of memory, and nothing
+// that was parsed outlives the task that was stopped.
+
+pub fn is_queue(line: [u8]) -> Bool { line.words().first() == "QUEUE" }
+
+// The attempt whose worker sent this line, if it's an ALIVE or a REPORT.
+pub fn calling_attempt(line: [u8]) -> AttemptId? {
+  command = try line.words().first()
+  if command != "ALIVE" and command != "REPORT" { return none }
+  (try line.words().get(1)).utf8_lossy()
+}

@@ -56,6 +56,19 @@ test "a note keeps each character that's safe to print, and has U+FFFD for any o
   }
 }
 
+test "a request that was given up is known by its first words, however they're spaced" {
+  gap = each(" ", "\t", "\r", "\u{c}", "   ")
+  for request in ["ALIVE{gap}7", "{gap}REPORT{gap}7{gap}success"] {
+    expect parse(request) is :command(:alive("7") | :report("7", _, _))
+    expect calling_attempt(request) == "7" and not is_queue(request)
+  }
+
+  expect is_queue("{gap}QUEUE{gap}f")
+  for request in ["", "ALIVE{gap}", "WITHDRAW 7 success typo", "QUEUED 7"] {
+    expect calling_attempt(request) is none and not is_queue(request)
+  }
+}
+
 test "no line makes the parser panic" (line: List<u8>) {
   _ = parse(line) catch _ {}
 }

@@ -3,24 +3,20 @@
 import error
 import net
 import queue
-import semaphore
 import tasks
 import server/config { Tokens }
 import server/listener
 import server/rules
 import ./access
 import ./commands
+import ./shortage
 import ./silence { Calls }
-import ./names { Name }
 import ./protocol { Command, Query, max_line_size, max_report_size }
 import ./queries
 import ./rejection { Rejection }
-import ./state { Family, database }
+import ./state { database }
 
 const batch_size = 16_384  // A listing is sent in pieces of about this many bytes.
-
-// QUEUEs go one at a time, so that two can't both count on the same free memory.
-pub shared port QueueTurn = semaphore.Semaphore
 
 pub const options: listener.Options = listener.Options {
   idle_timeout: 10m,
@@ -95,41 +91,39 @@ fn respond(edit connection: listener.Connection, line: [u8]) -> Ending {
 
 // A rejection is returned, since failing with it would cancel the sending of a batch partway.
 fn try_request(line: [u8], send: concurrent fn(Text) fails listener.EndReason) -> Ending {
-  tasks.isolated(() => Ending.done(match protocol.parse(line) {
-    :query(query) => "OK {send_rows(query, send)}"
-    :command(:queue(name, family)) => run_queue(name, family)
-    :command(command) => run_command(command)
-  })) catch e {
+  tasks.isolated(() => Ending.done(run_request(line, send))) catch e {
     match e {
       Rejection(reason) => :rejected(reason)
       listener.EndReason(reason) => fail reason
-      tasks.CancelReason(_) => :rejected(give_up(line, is_memory_full: false, had_no_effect: true))
+      tasks.CancelReason(_) => give_up(line, :down)
       error.Error(failure) => {
         Log.line("can't save a change: {failure}")
-        :rejected(give_up(line, failure.cause is :no_memory, failure.had_no_effect()))
+        if failure.cause is not :no_memory { return give_up(line, :down) }
+        give_up(line, shortage.rejection(line, failure.had_no_effect()))
       }
       tasks.StopReport(stop) => {
         if stop.reason is :panic | :cpu { fail listener.EndReason.aborted }
         Log.line("can't finish a request: {stop}")
-        :rejected(give_up(line, stop.reason is :memory, not stop.had_side_effect))
+        if stop.reason is not :memory { return give_up(line, :down) }
+        give_up(line, shortage.rejection(line, not stop.had_side_effect))
       }
     }
   }
 }
 
-// A change can't ask how much memory is free, so that's checked first.
-fn run_queue(name: Name, family: Family) -> Text {
-  semaphore.with_permit(QueueTurn, () => {
-    if not database.state().has_family(name) and not has_memory_for(name, family) {
-      fail Rejection.full
-    }
-
-    run_command(:queue(name, family))
-  })
+// Ends a request that the server couldn't carry out. A worker that sent it has still called in, so
+// it keeps its lease.
+fn give_up(line: [u8], reason: Rejection) -> Ending {
+  if protocol.calling_attempt(line) is some(id) { Calls.hear(id) }
+  :rejected(reason)
 }
 
-fn has_memory_for(name: Name, family: Family) -> Bool {
-  database.state().has_memory_for(name, family, bytes => config.has_memory_for_growth(bytes))
+// Returns the reply's last line.
+fn run_request(line: [u8], send: fn(Text) fails listener.EndReason) -> Text {
+  match protocol.parse(line) {
+    :query(query) => "OK {send_rows(query, send)}"
+    :command(command) => shortage.check_room_then(command, () => run_command(command))
+  }
 }
 
 fn run_command(command: Command) -> Text {
@@ -153,18 +147,6 @@ fn send_rows(query: Query, send: fn(Text) fails listener.EndReason) -> Int {
 
   send(batch)
   count
-}
-
-// The reply to a request that the server couldn't carry out.
-fn give_up(line: [u8], is_memory_full: Bool, had_no_effect: Bool) -> Rejection {
-  text = line.utf8_lossy()
-  command = text.words().first()
-
-  // The worker has called in, even though that couldn't be saved.
-  if command is some("ALIVE" | "REPORT") and text.words().get(1) is some(id) { Calls.hear(id) }
-
-  if not is_memory_full { return :down }
-  if command == "QUEUE" and had_no_effect { :full } else { :no_memory }
 }
 
 // The listener calls this when it's the one that ends a connection.
