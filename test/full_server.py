@@ -6,7 +6,7 @@ They have 64 MB, unless an argument gives another number.
 import itertools
 import sys
 
-from driver import Client, report_on_all, running_server, send_all
+from driver import running_server, values_of
 
 MEMORY = int(sys.argv[1]) if sys.argv[1:] else 64
 LONG_NAME = "w" * 64
@@ -22,9 +22,9 @@ def wide(cases):
 
 
 def is_taken(client, request):
-    reply = client.reply_to(request)
-    assert reply.startswith(("OK ", "ERR full ")), reply
-    return reply.startswith("OK ")
+    reply = client.try_asking(request)
+    assert reply.error in (None, "full"), reply
+    return reply.error is None
 
 
 def queue_largest(client, name, plan, parameters, cases=100_000):
@@ -42,40 +42,41 @@ def queue_until_full(client):
             pass
 
 
-def take_ends(name, count):
+def take_ends(server, name, count):
     """Takes that many cases, and returns the attempts at the smallest and the largest of them."""
-    jobs = [reply.split() for reply in send_all([f"NEXT w {name}"] * count)]
-    jobs.sort(key=lambda job: int(job[6].removeprefix("n=")))
-    return jobs[0][1], jobs[-1][1]
+    jobs = [reply.words for reply in server.ask_all([f"NEXT w {name}"] * count)]
+    jobs.sort(key=lambda job: values_of(job[5:]))
+    return jobs[0][0], jobs[-1][0]
 
 
-def check_room_for_results(name, parameters, tries):
+def check_room_for_results(server, name, parameters, tries):
     """However many families it takes, it can still change nearly every case of the largest."""
-    client = Client()
+    client = server.connect()
     strategies = ",".join(f"{i:x>64}" for i in range(tries + 1))
     most = MEMORY * 50 if tries else 100_000  # The attempts need room too.
     cases = queue_largest(client, name, f"{strategies} 99999s 1MB", parameters, most)
     for _ in range(tries):
-        report_on_all(name, cases, "out_of_time")
-    smallest, largest = take_ends(name, 127)
+        server.report_on_all(name, cases, "out_of_time")
+    smallest, largest = take_ends(server, name, 127)
     queue_until_full(client)
 
     client.ask(f"REPORT {largest} success")
     client.ask(f"REPORT {smallest} failure")
     client.ask(f"WITHDRAW {largest} success bug")
-    assert client.ask("CASES " + name)[0][-1][1:3] == ["skipped", "failure"]
+    assert client.ask("CASES " + name).rows[-1][1:3] == ["skipped", "failure"]
 
 
-def check_queues_at_once():
+def check_queues_at_once(server):
     """They mustn't all count on the same free memory, and leave no room for a result."""
-    cases = queue_largest(Client(), "f", "a 99999s 1MB", narrow, MEMORY * 150)
-    _, largest = take_ends("f", 127)
-    clients = [Client() for _ in range(40)]
+    cases = queue_largest(server.connect(), "f", "a 99999s 1MB", narrow, MEMORY * 150)
+    _, largest = take_ends(server, "f", 127)
+    clients = [server.connect() for _ in range(40)]
     for number, client in enumerate(clients):
         client.send(f"QUEUE g{number} independent a 1s 1MB n=1..{cases // 2}")
-    replies = {" ".join(client.read_line().split()[:2]) for client in clients}
-    assert replies == {f"OK {cases // 2}", "ERR full"}
-    Client().ask(f"REPORT {largest} success")
+    replies = [client.read_reply() for client in clients]
+    assert {reply.error for reply in replies} == {None, "full"}
+    assert all(reply.error or reply.words == [str(cases // 2)] for reply in replies)
+    server.connect().ask(f"REPORT {largest} success")
 
 
 def check_every_request_is_answered(client, attempt):
@@ -98,43 +99,42 @@ def check_every_request_is_answered(client, attempt):
         "RECHECKS f",
     ]:
         before = client.ask("FAMILIES")
-        reply = client.reply_to(request)
-        if reply.startswith("OK"):
+        reply = client.try_asking(request)
+        if reply.error is None:
             continue
         if request.startswith("QUEUE"):
-            assert reply.startswith("ERR full "), reply
-        elif not (request.startswith("WITHDRAW") and reply.startswith("ERR missing ")):
-            assert reply.startswith("ERR down ") and "memory" in reply, (request, reply)
+            assert reply.error == "full", reply
+        elif not (request.startswith("WITHDRAW") and reply.error == "missing"):
+            assert reply.says_memory_is_full(), (request, reply)
         assert client.ask("FAMILIES") == before
 
 
-def fill_with_attempts():
+def fill_with_attempts(server):
     """Long notes fill it fastest. Returns a running attempt that can settle half of the family f."""
-    client = Client()
+    client = server.connect()
     queue_largest(client, "f", "a 99999s 1MB", narrow, MEMORY * 150)
-    attempt = client.ask("NEXT w f")[1][0]
+    attempt = client.ask("NEXT w f").words[0]
     client.ask(f"QUEUE notes independent a 99999s 1MB n=1..{MEMORY * 50}")
     while True:
-        reply = client.reply_to("NEXT w notes")
-        if reply.startswith("OK"):
-            job = reply.split()[1]
-            reply = client.reply_to(f"REPORT {job} success ".ljust(8_192, "\x1b"))
-        if not reply.startswith("OK"):
-            assert reply.startswith("ERR down ") and "memory" in reply, reply
+        reply = client.try_asking("NEXT w notes")
+        if reply.error is None:
+            reply = client.try_asking(f"REPORT {reply.words[0]} success ".ljust(8_192, "\x1b"))
+        if reply.error is not None:
+            assert reply.says_memory_is_full(), reply
             return attempt
 
 
 families = [("f", narrow, 0), (LONG_NAME, narrow, 0), (LONG_NAME, wide, 0), (LONG_NAME, wide, 3)]
 for number, family in enumerate(families):
-    with running_server(f"results-{number}", f"{MEMORY}MB"):
-        check_room_for_results(*family)
+    with running_server(f"results-{number}", f"{MEMORY}MB") as server:
+        check_room_for_results(server, *family)
 
-with running_server("at-once", f"{MEMORY}MB"):
-    check_queues_at_once()
+with running_server("at-once", f"{MEMORY}MB") as server:
+    check_queues_at_once(server)
 
-with running_server(memory=f"{MEMORY}MB"):
-    attempt = fill_with_attempts()
-    check_every_request_is_answered(Client(), attempt)
+with running_server(memory=f"{MEMORY}MB") as server:
+    attempt = fill_with_attempts(server)
+    check_every_request_is_answered(server.connect(), attempt)
 
-with running_server(memory=f"{MEMORY * 9 // 10}MB"):
-    check_every_request_is_answered(Client(), attempt)
+with running_server(memory=f"{MEMORY * 9 // 10}MB") as server:
+    check_every_request_is_answered(server.connect(), attempt)
