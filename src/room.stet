@@ -1,6 +1,7 @@
 // Whether the server has the memory for another family, and then for any one report or withdrawal.
 //
-// These sizes are a little over the most that was measured, and test/full_server.py checks them.
+// These sizes are a little over the most that was measured. test/answers_when_memory_is_full.py
+// checks them.
 part of state
 
 // A change holds several copies of each case that it writes, until it has been saved.

@@ -1,5 +1,5 @@
 #!/usr/bin/env python3
-"""Times requests in the largest families, once every case has been tried."""
+"""Times withdrawals, and the NEXTs of small workers, in the largest families."""
 import time
 
 from driver import Reply, running_server
@@ -18,7 +18,8 @@ def check_many_withdrawals(server):
     assert client.ask("FAMILIES").rows[0][6:9] == ["computed=99000", "skipped=0", "waiting=1000"]
 
 
-def check_small_workers(server):
+def check_outgrown_cases(server):
+    """Every case has run out of the small workers' memory."""
     server.connect().ask("QUEUE f independent a 1..8s 512..8192MB n=1..100000")
     server.report_on_all("f", 100_000, "out_of_memory")
     workers, large = [server.connect() for _ in range(100)], server.connect()
@@ -34,8 +35,26 @@ def check_small_workers(server):
         assert elapsed < 0.5
 
 
-with running_server("small-workers") as server:
-    check_small_workers(server)
+def check_large_families(server):
+    """A million cases are in families whose first amount is more than the worker has."""
+    client = server.connect()
+    for number in range(9):
+        client.ask(f"QUEUE f{number} independent a 1s 2MB n=1..100000")
+    client.ask("QUEUE f9 independent a 1s 1MB n=1..100000")
+    assert client.ask("NEXT w memory=1MB").words[1] == "f9"
+    client.ask("PLAN f9 a 1s 2MB")
+
+    started = time.monotonic()
+    for _ in range(100):
+        assert client.ask("NEXT w memory=1MB").words == ["none"]
+    assert time.monotonic() - started < 10
+
+
+with running_server("outgrown-cases") as server:
+    check_outgrown_cases(server)
+
+with running_server("large-families") as server:
+    check_large_families(server)
 
 with running_server("withdrawals") as server:
     check_many_withdrawals(server)

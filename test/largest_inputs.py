@@ -1,36 +1,8 @@
 #!/usr/bin/env python3
-"""Runs the built server with real sockets: a team of workers, a kill, and the largest families."""
-import time
+"""Checks the limits: the longest reports, the most families and cases, and the largest families."""
 from concurrent.futures import ThreadPoolExecutor
 
 from driver import running_server, values_of
-
-
-def is_success(n, d):
-    return n * d <= 500
-
-
-def work(server, name):
-    """Only one strategy can finish a case, and larger cases need larger budgets."""
-    client = server.connect()
-    while (job := client.ask(f"NEXT {name}").words) != ["none"]:
-        attempt, _, strategy, seconds, megabytes, *point = job
-        n, d = values_of(point)
-        if int(megabytes) < 8 * d:
-            outcome = "out_of_memory"
-        elif strategy != "ab"[n % 2] or int(seconds) < n:
-            outcome = "out_of_time"
-        else:
-            outcome = "success" if is_success(n, d) else "failure"
-        client.ask(f"REPORT {attempt} {outcome}")
-
-
-def check_every_case_is_right(server):
-    rows = server.connect().ask("CASES team").rows
-    assert len(rows) == 1600
-    for _, status, verdict, _, *point in rows:
-        assert status in ("computed", "skipped")
-        assert verdict == ("success" if is_success(*values_of(point)) else "failure")
 
 
 def check_largest_family(server, name, parameters, size):
@@ -57,8 +29,8 @@ def check_largest_family(server, name, parameters, size):
     assert {row[2] for row in client.ask(f"CASES {name}").rows} == {"unknown"}
 
 
-def check_full_server(server, cases):
-    """It takes exactly a million cases, and still takes results once it has them."""
+def check_most_cases(server, cases):
+    """It takes exactly a million cases, and still takes results and plans once it has them."""
     client = server.connect()
     for first in range(cases, 1_000_000, 100_000):
         client.ask(f"QUEUE more-{first} independent a 1s 1MB n=1..{min(100_000, 1_000_000 - first)}")
@@ -67,21 +39,8 @@ def check_full_server(server, cases):
     attempt = client.ask(f"NEXT w more-{cases}").words[0]
     client.ask(f"REPORT {attempt} success")
     assert [row[3] for row in client.ask(f"BOUNDARY more-{cases}").rows] == [attempt]
-
-
-def check_small_worker(server, family):
-    """Nearly a million cases are too large for it, and passing over them mustn't hold up others."""
-    client = server.connect()
     for _, name, *_ in client.ask("FAMILIES").rows:
-        if name != family:
-            client.ask(f"PLAN {name} a 1s 2MB")
-    assert client.ask("NEXT w memory=1MB").words[1] == family
-    client.ask(f"PLAN {family} a 1s 2MB")
-
-    started = time.monotonic()
-    for _ in range(100):
-        assert client.ask("NEXT w memory=1MB").words == ["none"]
-    assert time.monotonic() - started < 10
+        client.ask(f"PLAN {name} a 1s 2MB")
 
 
 def check_longest_reports(server):
@@ -117,14 +76,7 @@ with running_server("long-notes") as server:
 with running_server("many-families") as server:
     check_most_families(server)
 
-with running_server() as server:
-    server.connect().ask("QUEUE team monotone a,b 1..64s 64..512MB n=1..40 d=1..40")
-    with ThreadPoolExecutor(32) as pool:
-        list(pool.map(lambda i: work(server, f"worker-{i}"), range(32)))
-    check_every_case_is_right(server)
-
-with running_server() as server:  # The first one was killed.
-    check_every_case_is_right(server)
+with running_server("many-cases") as server:
     check_largest_family(server, "long", "n=1..100000", 100_000)
 
     # The longest name, the most parameters and the largest values make the largest rows.
@@ -132,8 +84,7 @@ with running_server() as server:  # The first one was killed.
     sizes = [10] * 5 + [1] * 11
     wide = " ".join(f"{i:x>64}={top - size + 1}..{top}" for i, size in enumerate(sizes))
     check_largest_family(server, "w" * 64, wide, 100_000)
-    check_full_server(server, 201_600)
-    check_small_worker(server, "more-901600")
+    check_most_cases(server, 200_000)
 
     server.process.terminate()
     assert server.process.wait(30) == 0

@@ -1,5 +1,5 @@
 #!/usr/bin/env python3
-"""Gives the largest families to servers that have little memory."""
+"""Checks that a server with little memory either refuses a large family, or can store its results."""
 from driver import running_server
 
 

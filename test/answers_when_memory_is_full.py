@@ -1,7 +1,8 @@
 #!/usr/bin/env python3
 """Fills small servers in several ways, and checks what they still owe their callers.
 
-They have 64 MB, unless an argument gives another number.
+They have 64 MB, unless an argument gives another number. Run it with `stet test --thorough --scripts`,
+since a build that isn't optimized can't answer at all after the last restart.
 """
 import itertools
 import sys
