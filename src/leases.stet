@@ -78,6 +78,9 @@ pub fn State.start_attempt(
   attempt = Attempt(key, worker, case.start(@family(key.0).plan, @held_back(key), memory), now)
   @cases.put(key, case)
   @attempts.insert(id, attempt)
+
+  // Counting a try spends no strategy. This is the slowest part of `is_valid` to prove.
+  prove if (old self).is_valid() { @follows_plans() }
   attempt
 }
 
