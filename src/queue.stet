@@ -69,6 +69,7 @@ fn State.scan_lane(self, name: Name, lane: Lane, plan: Plan, memory: Amount?) ->
       if @is_in_lane(key, name, lane) and @is_queued_for(key, memory) { _rest.rows_left().has(key) }
     }
 
+    // The prover needs these steps to get from the index's entry to its case.
     key = row.key()
     prove key.0 == name
     prove @is_queued(key)
@@ -98,9 +99,12 @@ fn State.next_retry(self, name: Name, plan: Plan, memory: Amount?) -> CaseKey? {
 
   retries = @cases.all_by(it => it.family_queue).under((name, Int(Lane.retry)))
   head = try retries.limit(1).keys().first()
+
+  // As in scan_lane, these get from the index's entry to its case.
   prove head.0 == name
   prove @is_in_lane(head, name, :retry)
   prove @is_queued(head)
+
   amount = memory else return head
   if @fits(head, @case(head), plan, amount) { return head }
 

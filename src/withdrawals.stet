@@ -159,6 +159,7 @@ fn State.standing_results(self, family: Name, verdict: Verdict) -> List<Result> 
   ids = @answers_in_order(family, verdict)
   var results = List<Result>()
   for done, id in ids {
+    // Only standing results have been listed.
     invariant every known in results {
       @answer_point(known.attempt, family, verdict) == known.point
     }
