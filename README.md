@@ -1,51 +1,88 @@
 # Escalating algebra job queue
 
-A TCP server for computations that may take a second or a month. You queue a family of cases, and
-workers call in for them. An unfinished case comes back with another strategy or a doubled budget, a
-case that other results have settled is skipped, and the server reports the boundary between the
-successes and the failures. You can have a result checked again, and withdraw one that's wrong.
-Everything is on disk before it's confirmed.
+This is a TCP server for a research team whose computations may each take a second or a month. You
+queue a *family* of cases, which has one case for each combination of some whole-number parameters.
+The server hands the cases out, and gives an unfinished one another strategy or a doubled budget. It
+skips the cases that other results have settled, and reports the boundary between the successes and
+the failures. You can have a result checked again, and withdraw one that's wrong.
+
+The server computes nothing itself. Your team supplies the *workers*, which are programs in any
+language that ask for a case, run your algebra system on it and report how that ended.
+
+## Running it
+Build the server and start it. It keeps everything in the folder `data`, and saves each change there
+before it confirms it.
 
     stet build
     tmp/main --listen 127.0.0.1:7000 --data data
 
-To serve other machines, set `TOKENS=name:token,…` in its environment, with 16 or more random bytes
-in each token, and no spaces. It won't listen beyond this machine without them. With TOKENS set, each
-connection has to begin with `AUTH token`, wherever the server listens. Any token allows every
-command, and nothing is encrypted, so use a network that you trust or a tunnel. Set TOKENS behind a
-tunnel too, since its callers arrive on the loopback address. If TOKENS is empty or can't be read, the
-server refuses to start, with exit code 2.
+Then paste this into another terminal. It queues a family of seven cases, works on them until none is
+left, and prints the boundary.
 
-## An example
-Connect with any line-based client, such as `nc`. The server's lines are indented here, and `ID1`
-and the like stand for the ids that it makes up.
+```sh
+python3 - <<'END'
+import socket
 
-    QUEUE ranks monotone groebner,resultant 1..2592000s 512..65536MB n=1..7
-        OK 7
-    NEXT alice
-        OK ID1 ranks groebner 1 512 n=4
-    REPORT ID1 success certificate in ranks/4.txt
-        OK
-    NEXT alice
-        OK ID2 ranks groebner 1 512 n=6
-    REPORT ID2 failure
-        OK
-    NEXT alice
-        OK ID3 ranks groebner 1 512 n=5
-    REPORT ID3 out_of_time
-        OK
-    NEXT alice
-        OK ID4 ranks resultant 1 512 n=5
-    REPORT ID4 out_of_memory
-        OK
-    NEXT alice
-        OK ID5 ranks groebner 2 512 n=5
-    ALIVE ID5
-        OK continue
-    BOUNDARY ranks
-        boundary consistent success ID1 n=4
-        boundary consistent failure ID2 n=6
-        OK 2
+server = socket.create_connection(("127.0.0.1", 7000)).makefile("rw")
+
+def ask(request):
+    """Returns the words of each line of the reply."""
+    print(request, file=server, flush=True)
+    lines = [server.readline().split()]
+    while lines[-1][0] not in ("OK", "ERR"):
+        lines.append(server.readline().split())
+    return lines
+
+def compute(n, strategy, seconds):
+    """This stands in for your algebra system."""
+    if n == 5 and seconds < 2:
+        return "out_of_time"
+    return "success" if n <= 5 else "failure"
+
+ask("QUEUE ranks monotone groebner,resultant 1..3600s 512..8192MB n=1..7")
+while (job := ask("NEXT alice ranks")[0]) != ["OK", "none"]:
+    _, attempt, family, strategy, seconds, megabytes, point = job
+    outcome = compute(int(point[2:]), strategy, int(seconds))
+    ask(f"REPORT {attempt} {outcome}")
+    print(f"{point} by {strategy} in {seconds} s: {outcome}")
+
+for _, flag, verdict, attempt, point in ask("BOUNDARY ranks")[:-1]:
+    print(f"boundary: {verdict} at {point}")
+END
+```
+
+It prints the lines below. The results at `n=4` and `n=6` settle four other cases, which never run.
+
+```text
+n=4 by groebner in 1 s: success
+n=6 by groebner in 1 s: failure
+n=5 by groebner in 1 s: out_of_time
+n=5 by resultant in 1 s: out_of_time
+n=5 by groebner in 2 s: success
+boundary: success at n=5
+boundary: failure at n=6
+```
+
+A real worker also enforces its budgets and sends ALIVE while it computes, as "Working" describes.
+
+### Serving other machines
+Set `TOKENS=name:token,…` in the server's environment, with 16 or more random bytes in each token, and
+no spaces. It won't listen beyond this machine without them. With TOKENS set, each connection has to
+begin with `AUTH token`, wherever the server listens. Any token allows every command, and nothing is
+encrypted, so use a network that you trust or a tunnel. Set TOKENS behind a tunnel too, since its
+callers arrive on the loopback address.
+
+### Exit codes
+| Code | Meaning |
+|-|-|
+| 0 | The server was asked to stop, as by SIGTERM, and stopped cleanly. |
+| 1 | Something else failed. For example, the port was in use. |
+| 2 | An option or a setting is wrong. That includes a TOKENS that's empty, unreadable, or needed and not set. |
+| 3 | Another server is using the data. |
+| 4 | The data is damaged. |
+
+One kind of damage isn't noticed. If the server didn't stop cleanly and its data file has been cut
+short, it carries on without the results that were cut off.
 
 ## The protocol
 A request is one line of words. Its reply ends with a line that begins with `OK`, or with
@@ -169,122 +206,81 @@ gives an amount, as in `STET_MEMORY=1GB`.
   families of 100,000 cases, 512 MB holds four, and 256 MB none.
 - **Any other request that runs out of memory** gets an `ERR down` that says memory is full. That can
   happen once attempts have used up the reserve, or after a restart with less memory, and to most
-  writes once three quarters of it is in use. Restart the server with more, and send it again.
+  writes once three quarters of it is in use. Restart the server with more, and send it again. One
+  that's restarted with little more memory than its data takes may not answer at all.
 
 Each connection is allowed 160 KB, since it may be sending the longest REPORT, and together they may
-have half of the memory. So a server with 1 GB takes about 3,000 at once. The reserve doesn't allow for
-that many long reports. A low limit on open files lowers the number of connections too. A caller that
-there's no room for gets `ERR busy`, and a worker that gets that for five minutes loses its lease.
+have half of the memory. So a server with 1 GB takes about 3,000 at once, though the reserve doesn't
+allow for that many long reports. A low limit on open files lowers that number. A caller that there's
+no room for gets `ERR busy`, and a worker that gets that for five minutes loses its lease.
 
-Recording a result in a monotone family takes about 5 ms with 5,000 cases. With 100,000 it takes
-about 40 ms, or a few seconds if it settles most of them, and other writes wait meanwhile.
-Withdrawing one takes up to about 2 s there, with 3,000 other results, which slow/withdraw.py times.
-With 16 parameters and about 80,000 results it can take 12 s, and other writes wait for it.
-Opening or cancelling 100,000 rechecks takes up to about 2 s. In an independent family of any size,
-storing or withdrawing a result takes under a millisecond, besides the wait for the disk.
-
-A NEXT with `memory=` passes over a family that's too large all at once, and takes up to about 50 ms
-with 10,000 families. It does the same for the cases that need more than it has, however many there
-are. But it passes over rechecks one by one, which takes about 300 ms for each 100,000, and other
-writes wait meanwhile.
+Writes go one at a time, so the others wait for a slow one.
+- **In an independent family** of any size, storing or withdrawing a result takes under a millisecond,
+  besides the wait for the disk.
+- **Storing a result in a monotone family** takes about 5 ms with 5,000 cases. With 100,000 it takes
+  about 40 ms, or a few seconds if it settles most of them.
+- **Withdrawing one** there takes up to about 2 s with 3,000 other results. With 16 parameters and
+  about 80,000 results, it can take 12 s.
+- **Opening or cancelling 100,000 rechecks** takes up to about 2 s.
+- **A NEXT with `memory=`** passes over a family that's too large all at once, and takes up to about
+  50 ms with 10,000 families. It does the same for the cases that need more than it has, however many
+  there are. But it passes over rechecks one by one, which takes about 300 ms for each 100,000.
 
 The queue goes from the middle of a family outward by halving, so that early results settle many
 cases. That saves little where parameters have only two values. With twelve of those, and success
 wherever at most ten are 1, all 4,096 cases are computed, though far fewer would imply the rest.
 
-## What's proved, and what isn't
-A new server's state is proved to be valid (src/validity.stet), and every change is proved to keep it
-so. Most of the promises below follow from that (src/promises.stet). They're about the code that
-carries out a request. Reading the request, passing it to that code and writing the reply are only
-tested, except where a promise says otherwise.
+## What's proved, and what's only tested
+These promises are proved, for any sequence of commands:
+1. **Running out of budget is never an answer.** Only a report of `success` or `failure`, or a
+   WITHDRAW, changes a verdict.
+2. **A case is skipped only when a standing result implies its outcome** under its family's rule. If
+   that rule is true and the result is right, so is what's inferred.
+3. **Contradictory results are both kept and flagged.** A case is flagged only if standing results
+   imply both verdicts for it, and CONFLICTS finds exactly those cases.
+4. **No command changes or removes a stored report.** A result counts wherever the rule takes it until
+   a WITHDRAW names it, and then it counts nowhere.
+5. **A monotone family's boundary is exact.** BOUNDARY finds the cases with the largest standing
+   successes and the smallest standing failures, and no others.
 
-**Proved about results:**
-- A case is skipped only when a standing result in its family implies its outcome under the declared
-  rule. If that rule is true and the result is right, so is what's inferred.
-- Only a report of `success` or `failure` stores an answer, and only that or WITHDRAW changes a
-  verdict. Running out of budget, a crash, a lapsed lease, ALIVE, PLAN, NEXT, QUEUE, RECHECK and
-  CANCEL never do.
-- A REPORT's words are parsed as the attempt and the outcome that they name, whatever words follow.
-  Reading the line, shortening it and cleaning its note are only tested.
-- A report on a known attempt stores its outcome and no other, even if it's late or contradicts another.
-- A standing result always counts at its own case, and in a monotone family, at every case that it
-  implies. A withdrawn one counts nowhere.
-- A stored report or withdrawal, a case's point and a family's rule are never changed or removed.
-- Any result can be withdrawn, only by WITHDRAW, which withdraws no other. That changes no case's
-  tries, budgets, crashes, workers or recheck. Repeating it, or the report, changes nothing.
-- If two standing results are opposite at one case, or by the monotone rule, both of their cases are
-  flagged. A case is flagged only if standing results imply both verdicts for it.
-- CONFLICTS finds exactly the flagged cases, and pairs every standing result at each with one that
-  implies the opposite.
-- A monotone BOUNDARY finds exactly the cases with the largest standing successes and the smallest
-  standing failures.
+These are proved about handing out work:
+- An unsettled case that no worker has a lease on is waiting, unless its plan has nothing left to try.
+- NEXT gives a case whenever one that fits the worker is waiting in the families that it asked for, and
+  rechecks go first. It never gives one that's leased, or one that's settled and has no open recheck.
+- An attempt's budgets are within the plan and the worker's memory. They're larger than any that's been
+  reported to run out for that strategy and case, and double the largest as far as those limits allow.
+- A lapse uses up no budget, and an attempt never counts as two crashes at once. A crash on a lowered
+  attempt never drops a strategy.
 
-**Proved about unfinished cases:**
-- A report of `out_of_time`, `out_of_memory` or `crashed` counts once, on its own case and no other.
-- A PLAN reaches every case in its family, forgives their crashes and lapses, and remembers the budgets
-  that they ran out of.
-- Ending silent workers' leases counts a lapse for just the attempts that lose them. ALIVE counts
-  none. Neither changes any case's budgets or reported crashes.
-- `OK continue` or a new report takes back that attempt's lapse, and no other's. Any other reply to
-  ALIVE takes back none.
-- A lapse counts once, on its own case and strategy, and only while its attempt has no lease and no
-  report. So it's never counted beside that attempt's reported crash.
-- An unsettled case that nobody holds a lease on is exhausted if its family's current plan has nothing
-  left to try, and is waiting otherwise.
-- NEXT picks a case whenever a case or a recheck that fits the worker is waiting in the families that
-  were asked for. If it picks none, it changes nothing. Every case fits a worker that names no memory.
-  Otherwise the worker needs the family's first amount, and enough for some strategy that hasn't been
-  dropped, and that no recheck holds back. That's more than has run out on the case, and after three
-  crashes, all that's due.
-- The case that NEXT picks is unsettled or has an open recheck, and nobody else holds a lease on it.
-- An attempt's budgets are within the current plan, and larger than any that's been reported to run
-  out for that strategy and case. Each is double the largest that the case records as too small, as
-  far as the plan and the worker's memory allow.
-- An attempt has no more memory than its worker named.
-- An attempt is recorded as lowered exactly when it gets less than is due, and none is lowered while
-  its strategy has three crashes on the case. A crash or a lapse on one never drops a strategy.
-- ALIVE decides `settled` exactly when the attempt hasn't reported and its case is computed or
-  skipped, with no open recheck. If it decides `continue`, the lease is set to end five minutes later.
+It's also proved that if TOKENS is set at all, no request runs before its connection has passed the
+check of its token. `stet prove --list-claims` lists every claim.
 
-**Proved about rechecks:**
-- Opening or cancelling one changes nothing else about any case.
-- An open one is waiting exactly when nobody holds its case and the plan has something left to try.
-- Among the waiting cases that fit the worker, in the families that it asked for, rechecks go first.
-- While one is open, it holds back each strategy that has answered the case, even if that was
-  withdrawn, until the others have nothing left to try.
-- A new success or failure ends its own case's recheck and no other. No other report ends one.
+The proofs are about the code that carries out a request, and say nothing of a request that panics or
+runs out of memory. They assume that the store's tables work, that each case was given the right
+point, and that the data on disk is what this program wrote.
 
-It's also proved that if TOKENS is set at all, on any address, no request is run before the connection
-has passed the check of its token. That check itself, and reading the tokens, are only tested.
+Take everything else as only tested. In particular, these are only tested:
+- Requests are read, tokens are checked and replies are written correctly.
+- Confirmed writes survive crashes and power failures.
+- A family has each combination of its parameters once, and an independent one's boundary is right.
+- The queue and the strategies go in the usual order, and no case goes round small workers forever.
+- RECHECK and CANCEL pick the right cases, and the first result that arrived takes a withdrawn one's
+  place.
+- Leases lapse at the right time, so a worker that keeps calling in keeps its case.
+- The limits hold, a request that runs out of memory is told so and changes nothing, and a QUEUE leaves
+  room for a result. The times above are only measured.
 
-**Where the proofs stop:**
-- They say nothing of a request that panics or runs out of memory.
-- They assume that the store's tables work, that each case was given the right point, and that the
-  data on disk is what this program wrote.
-- The server refuses to start on a damaged file, with one exception. If it didn't stop cleanly and the
-  file has been cut short, it carries on without the results that were cut off.
+## Changing it
+NOTES.md has the rules that must always hold, and the finer ones that this page leaves out. Check a
+change with these two commands:
 
-**Checked on every change as well.** A change isn't saved unless:
-- It loses no report, withdrawal or case, and changes no family's rule.
-- Each case that it changes keeps the verdicts that standing results gave it, and gains none without one.
-- Each case's count of workers matches its leases.
+    stet prove --thorough
+    stet test --thorough --scripts
 
-**Only tested:**
-- That a family has each combination of its parameters once, and an independent one's BOUNDARY.
-- The order of the queue and whose turn it is among the strategies, except as above.
-- That the result which takes a withdrawn one's place is the first that arrived.
-- Which cases RECHECK and CANCEL pick, the number that they reply with, and that NEXT, ALIVE, QUEUE
-  and a lapse neither open nor end a recheck.
-- That NEXT, QUEUE and a report of an answer use up no budget, and change no count of crashes except
-  as above.
-- When leases lapse, and so that a worker which keeps calling in keeps its case. That's tested with
-  disk faults, a frozen server, restarts and changes of the clock.
-- That a request which runs out of memory is told so and changes nothing, and that a QUEUE leaves room
-  for a result. Those are tested on the built program, with small servers filled in several ways. One
-  that's restarted with little more memory than its data takes may not answer at all.
-- How long anything takes, and that a case never goes round small workers forever.
-- The limits on families and cases, and that confirmed writes survive crashes and power failures.
+A request goes from src/talk.stet through src/protocol.stet to src/commands.stet or src/queries.stet.
+Those work on the tables in src/state.stet, which lists its parts. src/promises.stet derives most of
+the promises above from src/validity.stet, which every change is proved to keep.
 
-The tests include workers that act at the same time, and a plain model of two families whose plans
-change, whose workers may be short of memory, and whose results are rechecked and withdrawn. The model
-is also played against the whole program, with kills and power failures.
+The tests in src/scenes/ run the whole program on a simulated network, disk and clock, and
+src/queue_model.tests compares it with a plain model. The scripts in test/ run the built program at
+its real size. slow/withdraw.py takes minutes, so run that one by hand.
