@@ -9,11 +9,11 @@ import server/listener
 import server/rules
 import ./access
 import ./commands
-import ./shortage
-import ./silence { Calls }
 import ./protocol { Command, Query, max_line_size, max_report_size }
 import ./queries
 import ./rejection { Rejection }
+import ./shortage
+import ./silence { Calls }
 import ./state { database }
 
 const batch_size = 16_384  // A listing is sent in pieces of about this many bytes.
@@ -112,7 +112,7 @@ fn try_request(line: [u8], send: concurrent fn(Text) fails listener.EndReason) -
 }
 
 // Ends a request that the server couldn't carry out. A worker that sent it has still called in, so
-// it keeps its lease.
+// it keeps its lease. Only the raw line is left to say so, since it was parsed in isolation.
 fn give_up(line: [u8], reason: Rejection) -> Ending {
   if protocol.calling_attempt(line) is some(id) { Calls.hear(id) }
   :rejected(reason)
